@@ -1,0 +1,41 @@
+// Which syllables can be taken for which. A syllable is just a number here, counted from 0.
+import bitset { BitSet }
+
+// Row a holds the syllables that can be taken for a. It holds a itself too, since matching and
+// sounding alike do the same harm to a call.
+pub type Graph { rows: List<BitSet> }
+
+// Makes a graph in which nothing sounds alike yet.
+pub fn Graph.new(size: Size) -> Graph {
+  Graph { rows: List.filled_by(size, syllable => BitSet.of([syllable])) }
+}
+
+pub fn Graph.size(self) -> Size { @rows.size }
+
+pub fn Graph.add_syllable(edit self) -> Size {
+  syllable = @rows.size
+  @rows.push(BitSet.of([syllable]))
+  syllable
+}
+
+// Records that two syllables sound alike.
+pub fn Graph.confuse(edit self, a: Size, b: Size) {
+  require a < @size(), b < @size()
+
+  @rows[a].add(b)
+  @rows[b].add(a)
+}
+
+pub fn Graph.is_confusable(self, a: Size, b: Size) -> Bool { a == b or @rows[a].has(b) }
+
+// Returns the syllable and all those that sound like it.
+pub fn Graph.neighborhood(self, syllable: Size) -> read BitSet { @rows[syllable] }
+
+test "confusion goes both ways, and isn't passed on" {
+  var graph = Graph.new(3)
+  graph.confuse(0, 1)
+  graph.confuse(2, 1)
+  expect graph.is_confusable(1, 0) and graph.is_confusable(1, 2) and graph.is_confusable(2, 2)
+  expect not graph.is_confusable(0, 2)
+  expect graph.neighborhood(0).list() == [0, 1]
+}

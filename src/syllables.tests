@@ -1,0 +1,46 @@
+test "syllables sound alike just when they share a line" (lines: List<List<Name>>) {
+  text = lines.map(line => line.map(syllable => syllable.name).join(" ")).join("\n")
+  if lines.all(line => line.is_empty()) {
+    expect Syllables.parse(text) fails :no_syllables
+    return
+  }
+
+  parsed = Syllables.parse(text)
+  used = Name.all.filter(syllable => lines.any(line => line.has(syllable)))
+  expect parsed.names.size == used.size
+  for a in used {
+    for b in used {
+      expect parsed.graph.is_confusable(number_of(parsed, a), number_of(parsed, b))
+        == lines.any(line => line.has(a) and line.has(b))
+    }
+  }
+}
+
+type Name = ba | da | ka | ma | pa
+
+fn number_of(parsed: Syllables, syllable: Name) -> Size {
+  parsed.names.find_where(name => name == syllable.name) else panic("a syllable was lost")
+}
+
+test "comments, blank lines, tabs, CR LF and a byte-order mark are layout" {
+  parsed = Syllables.parse("\u{feff}# Lips, mostly\r\n\r\n ba\t pa# not ma\r\nk'a\r\n")
+  expect parsed.names == ["ba", "pa", "k'a"]
+  expect parsed.graph.is_confusable(0, 1) and not parsed.graph.is_confusable(1, 2)
+}
+
+test "case, and the way that an accent was typed, don't make a new syllable" {
+  expect Syllables.parse("Bé bé\nbe\u{301} be ma3 कि").names == ["Bé", "be", "ma3", "कि"]
+}
+
+test "punctuation and invisible characters are refused" {
+  expect Syllables.parse("ba pa\nba, da") fails :bad_character(2, ',')
+  expect Syllables.parse("ba-pa") fails :bad_character(1, '-')
+  expect Syllables.parse("ba\u{200b} ba") fails :bad_character(1, '\u{200b}')
+  expect Syllables.parse("ba\u{3164}") fails :bad_character(1, '\u{3164}')
+  expect Syllables.parse("ba\rpa") fails :bad_character(1, '\r')
+}
+
+test "any text is read or refused, with no panic" (text: Text) {
+  parsed = Syllables.parse(text) catch _ { return }
+  expect parsed.names.all(name => not name.is_empty())
+}
