@@ -10,6 +10,13 @@ pub fn Graph.new(size: Size) -> Graph {
   Graph { rows: List.filled_by(size, syllable => BitSet.of([syllable])) }
 }
 
+// Makes a graph in which each syllable sounds like the next, and the last like the first.
+pub fn Graph.ring(size: Size) -> Graph {
+  var graph = Graph.new(size)
+  for syllable in 0..size { graph.confuse(syllable, (syllable + 1) % size) }
+  graph
+}
+
 pub fn Graph.size(self) -> Size { @rows.size }
 
 pub fn Graph.add_syllable(edit self) -> Size {
@@ -26,7 +33,9 @@ pub fn Graph.confuse(edit self, a: Size, b: Size) {
   @rows[b].add(a)
 }
 
-pub fn Graph.is_confusable(self, a: Size, b: Size) -> Bool { a == b or @rows[a].has(b) }
+pub fn Graph.is_confusable(self, a: Size, b: Size) -> Bool {
+  a == b or (@rows.get(a) is some(row) and row.has(b))
+}
 
 // Returns the syllable and all those that sound like it.
 pub fn Graph.neighborhood(self, syllable: Size) -> read BitSet { @rows[syllable] }

@@ -1,0 +1,87 @@
+// The only way to a printed call. Whatever a search proposes is checked here against the graph that
+// the user gave, so a mistake in a search can't put two confusable calls in a report.
+import ./graph { Graph }
+
+// pairs[first] lists the syllables that may follow first.
+pub type Vocabulary {
+  pub readonly graph: Graph,
+  pub readonly singles: List<Size>,
+  pub readonly pairs: List<List<Size>>,
+}
+  claim are_safe_singles(@graph, @singles)
+  claim are_safe_pairs(@graph, @pairs)
+
+// No two of the singles match or sound alike.
+spec fn are_safe_singles(graph: Graph, singles: [Size]) -> Bool {
+  every i in 0..singles.size {
+    singles[i] < graph.size()
+      and every j in 0..singles.size { i == j or not graph.is_confusable(singles[i], singles[j]) }
+  }
+}
+
+// No two of the pairs match or sound alike in both their first and their second syllables.
+spec fn are_safe_pairs(graph: Graph, pairs: [List<Size>]) -> Bool {
+  pairs.size == graph.size() and every a in 0..pairs.size {
+    every i in 0..pairs[a].size {
+      pairs[a][i] < graph.size() and every b in 0..pairs.size {
+        every j in 0..pairs[b].size {
+          (a == b and i == j)
+            or not (graph.is_confusable(a, b) and graph.is_confusable(pairs[a][i], pairs[b][j]))
+        }
+      }
+    }
+  }
+}
+
+// Returns none if any two of the singles, or any two of the pairs, could be mixed up.
+pub fn Vocabulary.checked(
+  take graph: Graph,
+  take singles: List<Size>,
+  take pairs: List<List<Size>>,
+) -> Vocabulary? {
+  claim (result is not none)
+    == (are_safe_singles(old graph, old singles) and are_safe_pairs(old graph, old pairs))
+  claim if result is some(made) {
+    identical(made.graph, old graph) and made.singles == old singles and made.pairs == old pairs
+  }
+
+  if not check_singles(graph, singles) or not check_pairs(graph, pairs) { return none }
+  Vocabulary { graph, singles, pairs }
+}
+
+pub fn Vocabulary.pair_count(self) -> Int { @pairs.sum(seconds => seconds.size) }
+
+fn check_singles(graph: Graph, singles: [Size]) -> Bool {
+  claim result == are_safe_singles(graph, singles)
+
+  for i, single in singles {
+    if single >= graph.size() { return false }
+    for j, other in singles {
+      if i != j and graph.is_confusable(single, other) { return false }
+    }
+  }
+
+  true
+}
+
+// Only rows whose first syllables are confusable are compared, which is far less than every two
+// calls.
+fn check_pairs(graph: Graph, pairs: [List<Size>]) -> Bool {
+  claim result == are_safe_pairs(graph, pairs)
+
+  if pairs.size != graph.size() { return false }
+  for a, seconds in pairs {
+    if not check_singles(graph, seconds) { return false }
+    for b, others in pairs {
+      if a != b and graph.is_confusable(a, b) and not are_apart(graph, seconds, others) {
+        return false
+      }
+    }
+  }
+
+  true
+}
+
+fn are_apart(graph: Graph, these: [Size], those: [Size]) -> Bool {
+  these.all(this => those.all(that => not graph.is_confusable(this, that)))
+}
