@@ -1,0 +1,48 @@
+// The strong product of two graphs, which is what the searches work on. Its vertices are calls,
+// with a first syllable from one graph and a second from the other. Its edges aren't stored, since
+// there can be as many as the fourth power of the number of syllables.
+import ./graph { Graph }
+
+// Each list has a syllable's neighborhood, which includes the syllable itself.
+pub type Product { firsts: List<List<u32>>, seconds: List<List<u32>> }
+
+// What's known about the largest safe vocabulary in a product: it's at least as large as `calls`,
+// and has at most `ceiling` calls. Only a proof may lower the ceiling.
+pub data Best { calls: List<Size>, ceiling: Size }
+
+pub fn Best.is_largest(self) -> Bool { @calls.size == @ceiling }
+
+pub fn Product.new(first: Graph, second: Graph) -> Product {
+  Product { firsts: neighborhoods(first), seconds: neighborhoods(second) }
+}
+
+// Singles are pairs whose second syllable is always the same, and each has its syllable's number.
+pub fn Product.of_singles(graph: Graph) -> Product { Product.new(graph, Graph.new(1)) }
+
+fn neighborhoods(graph: Graph) -> List<List<u32>> {
+  List.filled_by(graph.size(), syllable => graph.neighborhood(syllable).list().map(it => u32(it)))
+}
+
+pub fn Product.size(self) -> Size { @firsts.size * @seconds.size }
+
+pub fn Product.call(self, first: Size, second: Size) -> Size { first * @seconds.size + second }
+
+pub inline fn Product.syllables(self, call: Size) -> (Size, Size) {
+  (call / @seconds.size, call % @seconds.size)
+}
+
+// Returns how many calls can be taken for this one, counting itself.
+pub inline fn Product.confusable_count(self, call: Size) -> Size {
+  (first, second) = @syllables(call)
+  @firsts[first].size * @seconds[second].size
+}
+
+// Visits each call that can be taken for this one, including itself.
+pub inline fn Product.each_confusable(self, call: Size, visit: fn(Size)) {
+  (first, second) = @syllables(call)
+  seconds = @seconds[second]
+  for other_first in @firsts[first] {
+    row = Int(other_first) * @seconds.size
+    for other_second in seconds { visit(row + other_second) }
+  }
+}
