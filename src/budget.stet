@@ -16,3 +16,20 @@ pub inline fn Budget.spend(edit self, steps: Steps) -> Bool {
   @left -= steps
   true
 }
+
+// Gives the work one of `ways` equal shares of what's left, and takes back what it doesn't spend.
+pub fn Budget.share(edit self, ways: Int, work: fn(edit Budget)) {
+  require ways >= 1
+
+  granted = @left / ways
+  var share = Budget.new(granted)
+  work(edit share)
+  @left -= granted - share.left
+}
+
+test "a share can't be overspent, and what's left of it comes back" {
+  var budget = Budget.new(100)
+  budget.share(4, (edit share) => { expect share.spend(10) and not share.spend(16) })
+
+  expect budget.left == 90
+}

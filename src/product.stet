@@ -31,6 +31,11 @@ pub inline fn Product.syllables(self, call: Size) -> (Size, Size) {
   (call / @seconds.size, call % @seconds.size)
 }
 
+// Returns each of the firsts followed by each of the seconds.
+pub fn Product.combine(self, firsts: [Size], seconds: [Size]) -> List<Size> {
+  firsts.flat_map(first => seconds.map(second => @call(first, second)))
+}
+
 // Returns how many calls can be taken for this one, counting itself.
 pub inline fn Product.confusable_count(self, call: Size) -> Size {
   (first, second) = @syllables(call)

@@ -1,0 +1,52 @@
+import ./model { Call, Sketch }
+import ./verdict
+
+const plenty = 1_000_000_000
+
+// Expects all that has to hold whatever the budget is, apart from the ceilings.
+fn coin_safely(sketch: Sketch, steps: Steps) -> Coinage {
+  coinage = coin(sketch.graph(), steps)
+  singles: List<Call> = coinage.vocabulary.singles.map(single => [single])
+  var pairs = List<Call>()
+  for first, seconds in coinage.vocabulary.pairs {
+    for second in seconds { pairs.push([first, second]) }
+  }
+
+  expect sketch.is_safe(singles) and sketch.is_safe(pairs)
+  expect singles.size >= 1 and pairs.size >= singles.size * singles.size
+  expect coinage.single_bounds().found == singles.size and coinage.pair_bounds().found == pairs.size
+  coinage
+}
+
+fn exactly(size: Size) -> Bounds { Bounds { found: size, ceiling: size } }
+
+fn expect_exact(sketch: Sketch) {
+  coinage = coin_safely(sketch, plenty)
+  expect coinage.single_bounds() == exactly(sketch.most_safe(sketch.all_singles()))
+  expect coinage.pair_bounds() == exactly(sketch.most_safe(sketch.all_pairs()))
+}
+
+test "five syllables in a ring give two singles and five pairs" {
+  coinage = coin_safely(Sketch.ring(5), plenty)
+  expect coinage.single_bounds() == exactly(2) and coinage.pair_bounds() == exactly(5)
+  expect verdict.judge(coinage.single_bounds(), coinage.pair_bounds()) == :pairs_win
+}
+
+test "every graph of up to five syllables agrees with brute force" {
+  set_time_limit(120s)
+  for size in 1..=5 {
+    for mask in 0..1 << (size * (size - 1) / 2) { expect_exact(Sketch.of_mask(size, u64(mask))) }
+  }
+}
+
+test "graphs of six and seven syllables agree with brute force" (is_seven: Bool, seed: u64) {
+  set_time_limit(120s)
+  expect_exact(Sketch.of_seed(if is_seven { 7 } else { 6 }, seed))
+}
+
+test "on any budget, the true sizes are within the bounds" (size: u8, seed: u64, steps: u16) {
+  sketch = Sketch.of_seed(1 + size % 6, seed)
+  coinage = coin_safely(sketch, steps)
+  expect sketch.most_safe(sketch.all_singles()) <= coinage.singles_ceiling
+  expect sketch.most_safe(sketch.all_pairs()) <= coinage.pairs_ceiling
+}
