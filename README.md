@@ -1,3 +1,2 @@
 # Unmistakable Market Calls
-`calls` turns a graph of confusable syllables into market calls that can't be mixed up. So far it
-reads the graph and lists it.
+`calls` turns a graph of confusable syllables into market calls that can't be mixed up.

@@ -11,17 +11,47 @@ fn refusal(message: Str) -> CommandResult {
 
 test "a graph is read from a file or from standard input" with scenarios {
   expected = """
-    4 syllables
+    Syllables: 4
       ba  sounds like pa   ma
       pa  sounds like ba
       ma  sounds like ba
       sho is always heard right
+
+    Singles: 3, proved the largest vocabulary
+      pa   ma   sho
+
+    Pairs: 9, proved the largest vocabulary
+      pa-pa    pa-ma    pa-sho   ma-pa    ma-ma    ma-sho   sho-pa   sho-ma
+      sho-sho
+
+    Combining the best singles gives 3 x 3 = 9, and pairs give 9.
+    Pairs can't beat singles.
 
     """
 
   with_tool(() => {
     expect run_command("read lips") == CommandResult { stdout: expected }
     expect run_command("read", input: "ba pa\nba ma\nsho") == CommandResult { stdout: expected }
+  })
+}
+
+const ring = "ba da\nda ga\nga ka\nka pa\npa ba\n"
+
+test "five syllables in a ring give two singles and five pairs" with scenarios {
+  with_tool(() => {
+    report = run_command("read", input: ring).stdout
+    expect report.contains("Singles: 2, proved the largest vocabulary\n")
+    expect report.contains("Pairs: 5, proved the largest vocabulary\n")
+    expect report.ends_with("gives 2 x 2 = 4, and pairs give 5.\nPairs beat singles.\n")
+  })
+}
+
+test "with no budget, the singles are only combined" with scenarios {
+  with_tool(() => {
+    report = run_command("read --budget 0", input: ring).stdout
+    expect report.contains("Pairs: 4, the best found within the budget")
+    expect report.ends_with("Undecided: a larger --budget might find better pairs.\n")
+    expect run_command("read --budget {each("-1", "9223372036855")}", input: ring).exit_code == 2
   })
 }
 
