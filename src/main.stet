@@ -3,6 +3,7 @@ import cli
 import io
 import system
 import ./coin
+import ./invent
 import ./report
 import ./syllables { Syllables }
 
@@ -14,12 +15,23 @@ data Options {
 
 const million = 1_000_000
 
-type Millions = Int where 0 <= it <= Int.max_value() / million
+type Millions = Int where 0 <= it <= Int.max_value() / million, "is negative or too large"
 
 type Source =
   // read a file or standard input, with syllables that sound alike on each line
   | read(file: cli.File?)
+  | ring(count: Count)             // invent syllables that each sound like the next, in a ring
+  | random(count: Count, Chances)  // invent syllables that sound alike at random
 
+data Chances {
+  alike: invent.Percent = 30,  // the chance that two syllables sound alike
+  seed: Int = 1,               // the same seed gives the same graph
+}
+
+// The searches keep a syllable's number in a u32.
+type Count = u32 where it >= 1, "has to be at least 1"
+
+Chances is cli.Cli { alike as "-a --alike PERCENT", seed as "-s --seed" }
 Options is cli.Cli { budget as "-b --budget MILLIONS", source as "COMMAND" }
 
 fn load(source: Source) -> Syllables {
@@ -28,6 +40,8 @@ fn load(source: Source) -> Syllables {
       bytes = io.reader_or_stdin(file?.path()).read_all()
       Syllables.parse(bytes.utf8() else fail NotUtf8 {})
     }
+    :ring(count) => invent.ring(count)
+    :random(count, chances) => invent.at_random(count, chances.alike, chances.seed)
   }
 }
 

@@ -55,6 +55,29 @@ test "with no budget, the singles are only combined" with scenarios {
   })
 }
 
+test "an invented ring is reported like one that was read" with scenarios {
+  with_tool(() => {
+    expect run_command("ring 5") == run_command("read", input: ring)
+  })
+}
+
+test "a seed repeats a random graph" with scenarios {
+  with_tool(() => {
+    report = run_command("random 7 --alike 40 --seed 2").stdout
+    expect report.starts_with("Syllables: 7\n")
+    expect run_command("random 7 --alike 40 --seed 2").stdout == report
+    expect run_command("random 7 --alike 40 --seed 3").stdout != report
+    expect run_command("random 7 --alike 100").stdout.contains("Pairs: 1, proved")
+  })
+}
+
+test "a count or a chance that makes no sense is refused" with scenarios {
+  with_tool(() => {
+    result = run_command(each("ring 0", "ring -1", "random 0", "random 5 --alike 101"))
+    expect result.exit_code == 2 and result.stdout == ""
+  })
+}
+
 test "bad input is refused, with the reason" with scenarios {
   advice =
     "can't be in a syllable. Use letters, digits and apostrophes, with spaces between syllables"
