@@ -1,5 +1,6 @@
 // Finds the singles and then the pairs, and shares the budget between them.
 import ./budget { Budget, Steps }
+import ./clusters { Cluster }
 import ./exact
 import ./graph { Graph }
 import ./product { Best, Product }
@@ -17,27 +18,88 @@ pub fn Coinage.pair_bounds(self) -> Bounds {
   Bounds { found: @vocabulary.pair_count(), ceiling: @pairs_ceiling }
 }
 
+// A product that can be searched alone, and what's known of it so far.
+type Job { product: Product, best: Best }
+
 pub fn coin(graph: Graph, steps: Steps) -> Coinage {
   claim identical(result.vocabulary.graph, graph)
 
   var budget = Budget.new(steps)
-  var singles = Best { calls: greedy_singles(graph), ceiling: graph.size() }
-  budget.share(2, (edit half) => exact.improve(Product.of_singles(graph), edit singles, edit half))
+  parts = clusters.split(graph)
 
-  product = Product.new(graph, graph)
-  var pairs = Best { calls: product.combine(singles.calls, singles.calls), ceiling: product.size() }
-  exact.improve(product, edit pairs, edit budget)
-
-  var rows = List.filled(graph.size(), List<Size>())
-  for call in pairs.calls.sorted() {
-    (first, second) = product.syllables(call)
-    rows[first].push(second)
+  // The singles may take half of the budget, though they seldom need much of it.
+  var single_jobs = parts.map(part => singles_job(part.graph))
+  budget.share(2, (edit half) => run_jobs(edit single_jobs, edit half))
+  var singles = List<Size>()
+  for at, job in single_jobs {
+    for call in job.best.calls { singles.push(parts[at].syllables[call]) }
   }
 
-  vocabulary = Vocabulary.checked(graph, singles.calls.sorted(), rows)
+  (pairs, pairs_ceiling) = coin_pairs(graph.size(), parts, single_jobs, edit budget)
+  vocabulary = Vocabulary.checked(graph, singles.sorted(), pairs)
     else panic("the search chose calls that can be mixed up")
-  Coinage { vocabulary, singles_ceiling: singles.ceiling, pairs_ceiling: pairs.ceiling }
+  Coinage { vocabulary, singles_ceiling: single_jobs.sum(job => job.best.ceiling), pairs_ceiling }
 }
+
+// Returns the syllables that may follow each syllable, and the ceiling on the number of pairs.
+fn coin_pairs(
+  syllable_count: Size,
+  parts: [Cluster],
+  single_jobs: [Job],
+  edit budget: Budget,
+) -> (List<List<Size>>, Size) {
+  // Two clusters are searched in one order only. The other order has the same calls, backward.
+  var sources = List<(Size, Size)>(), jobs = List<Job>()
+  for a in 0..parts.size {
+    for b in a..parts.size {
+      sources.push((a, b))
+      jobs.push(pairs_job(parts[a].graph, single_jobs[a].best, parts[b].graph, single_jobs[b].best))
+    }
+  }
+
+  run_jobs(edit jobs, edit budget)
+
+  var pairs = List.filled(syllable_count, List<Size>()), ceiling = 0
+  for at, job in jobs {
+    (a, b) = sources[at]
+    ceiling += job.best.ceiling * if a == b { 1 } else { 2 }
+    for call in job.best.calls {
+      (in_a, in_b) = job.product.syllables(call)
+      first = parts[a].syllables[in_a]
+      second = parts[b].syllables[in_b]
+      pairs[first].push(second)
+      if a != b { pairs[second].push(first) }
+    }
+  }
+
+  for edit seconds in pairs { seconds.sort() }
+  (pairs, ceiling)
+}
+
+fn singles_job(graph: Graph) -> Job {
+  best = Best { calls: greedy_singles(graph), ceiling: graph.size() }
+  Job { product: Product.of_singles(graph), best }
+}
+
+// The search starts from the combined singles, so it never gives fewer calls than they do.
+fn pairs_job(first: Graph, first_singles: Best, second: Graph, second_singles: Best) -> Job {
+  product = Product.new(first, second)
+  calls = product.combine(first_singles.calls, second_singles.calls)
+  Job { best: Best { calls, ceiling: product.size() }, product }
+}
+
+// The smallest jobs go first, so that the larger ones inherit the steps that they don't need.
+fn run_jobs(edit jobs: [Job], edit budget: Budget) {
+  open = List
+    .filled_by(jobs.size, at => at)
+    .filter(at => not jobs[at].best.is_largest())
+    .sorted_by(at => jobs[at].product.size())
+  for done, at in open {
+    budget.share(open.size - done, (edit share) => jobs[at].run(edit share))
+  }
+}
+
+fn Job.run(edit self, edit budget: Budget) { exact.improve(@product, edit @best, edit budget) }
 
 // Takes the clearest syllables first, so that even a budget of nothing gives a useful answer.
 fn greedy_singles(graph: Graph) -> List<Size> {

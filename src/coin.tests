@@ -50,3 +50,11 @@ test "on any budget, the true sizes are within the bounds" (size: u8, seed: u64,
   expect sketch.most_safe(sketch.all_singles()) <= coinage.singles_ceiling
   expect sketch.most_safe(sketch.all_pairs()) <= coinage.pairs_ceiling
 }
+
+// Two rings of five, with their syllables interleaved, and two syllables that sound alike.
+test "separate clusters are solved exactly, though the whole product is too large for that" {
+  edges = List.filled_by(10, a => (Size(a), Size((a + 2) % 10))) + [(Size(10), Size(11))]
+  coinage = coin_safely(Sketch { size: 12, edges }, 1_000_000)
+  expect coinage.single_bounds() == exactly(2 + 2 + 1)
+  expect coinage.pair_bounds() == exactly(4 * 5 + 4 * 2 + 1)
+}

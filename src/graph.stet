@@ -40,6 +40,18 @@ pub fn Graph.is_confusable(self, a: Size, b: Size) -> Bool {
 // Returns the syllable and all those that sound like it.
 pub fn Graph.neighborhood(self, syllable: Size) -> read BitSet { @rows[syllable] }
 
+// Returns the graph of just these syllables, numbered by their places in the list.
+pub fn Graph.restricted_to(self, syllables: [Size]) -> Graph {
+  var graph = Graph.new(syllables.size)
+  for a, syllable in syllables {
+    for b, other in syllables[..a] {
+      if @is_confusable(syllable, other) { graph.confuse(a, b) }
+    }
+  }
+
+  graph
+}
+
 test "confusion goes both ways, and isn't passed on" {
   var graph = Graph.new(3)
   graph.confuse(0, 1)

@@ -1,0 +1,26 @@
+import ./model { Sketch }
+
+fn members(sketch: Sketch) -> List<List<Size>> {
+  split(sketch.graph()).map(cluster => copy cluster.syllables)
+}
+
+test "one of a group that all sound alike is enough" {
+  expect members(Sketch { size: 4, edges: [(0, 1), (1, 2), (0, 2)] }) == [[0], [3]]
+}
+
+test "a chain falls apart into single syllables" {
+  chain = Sketch { size: 7, edges: [(6, 5), (5, 0), (0, 1), (1, 2), (2, 3), (3, 4)] }
+  expect members(chain).map(cluster => cluster.size) == [1, 1, 1, 1]
+}
+
+test "a ring stays whole, and is numbered in order" {
+  star = Sketch { size: 6, edges: [(0, 2), (2, 4), (4, 1), (1, 3), (3, 0)] }
+  expect members(star) == [[0, 3, 1, 4, 2], [5]]
+  expect split(star.graph())[0].graph.neighborhood(0).list() == [0, 1, 4]
+}
+
+test "the clusters hold as many safe singles as the whole graph" (size: u8, seed: u64) {
+  sketch = Sketch.of_seed(size % 12, seed)
+  expect members(sketch).sum(cluster => sketch.most_safe(cluster.map(syllable => [syllable])))
+    == sketch.most_safe(sketch.all_singles())
+}
