@@ -1,6 +1,7 @@
 // Finds the singles and then the pairs, and shares the budget between them.
 import ./budget { Budget, Steps }
 import ./clusters { Cluster }
+import ./cover { Cover }
 import ./exact
 import ./graph { Graph }
 import ./product { Best, Product }
@@ -21,42 +22,47 @@ pub fn Coinage.pair_bounds(self) -> Bounds {
 // A product that can be searched alone, and what's known of it so far.
 type Job { product: Product, best: Best }
 
+// A cluster, with its best singles.
+type Part { cluster: Cluster, cover: Cover, singles: Best }
+
 pub fn coin(graph: Graph, steps: Steps) -> Coinage {
   claim identical(result.vocabulary.graph, graph)
 
-  var budget = Budget.new(steps)
-  parts = clusters.split(graph)
-
   // The singles may take half of the budget, though they seldom need much of it.
-  var single_jobs = parts.map(part => singles_job(part.graph))
-  budget.share(2, (edit half) => run_jobs(edit single_jobs, edit half))
-  var singles = List<Size>()
-  for at, job in single_jobs {
-    for call in job.best.calls { singles.push(parts[at].syllables[call]) }
-  }
+  var budget = Budget.new(steps), parts = List<Part>()
+  budget.share(2, (edit half) => { parts = coin_singles(clusters.split(graph), edit half) })
+  singles = parts.flat_map(part => part.singles.calls.map(call => part.cluster.syllables[call]))
 
-  (pairs, pairs_ceiling) = coin_pairs(graph.size(), parts, single_jobs, edit budget)
+  (pairs, pairs_ceiling) = coin_pairs(graph.size(), parts, edit budget)
   vocabulary = Vocabulary.checked(graph, singles.sorted(), pairs)
     else panic("the search chose calls that can be mixed up")
-  Coinage { vocabulary, singles_ceiling: single_jobs.sum(job => job.best.ceiling), pairs_ceiling }
+  Coinage { vocabulary, singles_ceiling: parts.sum(part => part.singles.ceiling), pairs_ceiling }
+}
+
+fn coin_singles(all: [Cluster], edit budget: Budget) -> List<Part> {
+  covers = all.map(cluster => Cover.of(cluster.graph))
+  var jobs = List.filled_by(all.size, at => singles_job(all[at].graph, covers[at]))
+  run_jobs(edit jobs, edit budget)
+  List.filled_by(all.size, at => Part {
+    cluster: all[at],
+    cover: covers[at],
+    singles: jobs[at].best,
+  })
 }
 
 // Returns the syllables that may follow each syllable, and the ceiling on the number of pairs.
 fn coin_pairs(
   syllable_count: Size,
-  parts: [Cluster],
-  single_jobs: [Job],
+  parts: [Part],
   edit budget: Budget,
 ) -> (List<List<Size>>, Size) {
   // Two clusters are searched in one order only. The other order has the same calls, backward.
-  var sources = List<(Size, Size)>(), jobs = List<Job>()
+  var sources = List<(Size, Size)>()
   for a in 0..parts.size {
-    for b in a..parts.size {
-      sources.push((a, b))
-      jobs.push(pairs_job(parts[a].graph, single_jobs[a].best, parts[b].graph, single_jobs[b].best))
-    }
+    for b in a..parts.size { sources.push((a, b)) }
   }
 
+  var jobs = sources.map(((a, b)) => pairs_job(parts[a], parts[b]))
   run_jobs(edit jobs, edit budget)
 
   var pairs = List.filled(syllable_count, List<Size>()), ceiling = 0
@@ -65,8 +71,8 @@ fn coin_pairs(
     ceiling += job.best.ceiling * if a == b { 1 } else { 2 }
     for call in job.best.calls {
       (in_a, in_b) = job.product.syllables(call)
-      first = parts[a].syllables[in_a]
-      second = parts[b].syllables[in_b]
+      first = parts[a].cluster.syllables[in_a]
+      second = parts[b].cluster.syllables[in_b]
       pairs[first].push(second)
       if a != b { pairs[second].push(first) }
     }
@@ -76,16 +82,20 @@ fn coin_pairs(
   (pairs, ceiling)
 }
 
-fn singles_job(graph: Graph) -> Job {
-  best = Best { calls: greedy_singles(graph), ceiling: graph.size() }
+fn singles_job(graph: Graph, cover: Cover) -> Job {
+  best = Best { calls: greedy_singles(graph), ceiling: cover.ceiling(1) }
   Job { product: Product.of_singles(graph), best }
 }
 
 // The search starts from the combined singles, so it never gives fewer calls than they do.
-fn pairs_job(first: Graph, first_singles: Best, second: Graph, second_singles: Best) -> Job {
-  product = Product.new(first, second)
-  calls = product.combine(first_singles.calls, second_singles.calls)
-  Job { best: Best { calls, ceiling: product.size() }, product }
+fn pairs_job(first: Part, second: Part) -> Job {
+  product = Product.new(first.cluster.graph, second.cluster.graph)
+  calls = product.combine(first.singles.calls, second.singles.calls)
+
+  // These take the singles' ceilings, since the singles that were found may not be the largest.
+  by_first = first.cover.ceiling(second.singles.ceiling)
+  by_second = second.cover.ceiling(first.singles.ceiling)
+  Job { product, best: Best { calls, ceiling: min(by_first, by_second) } }
 }
 
 // The smallest jobs go first, so that the larger ones inherit the steps that they don't need.

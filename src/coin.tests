@@ -58,3 +58,8 @@ test "separate clusters are solved exactly, though the whole product is too larg
   expect coinage.single_bounds() == exactly(2 + 2 + 1)
   expect coinage.pair_bounds() == exactly(4 * 5 + 4 * 2 + 1)
 }
+
+test "an even ring is settled with no search at all" {
+  coinage = coin_safely(Sketch.ring(20), 0)
+  expect coinage.single_bounds() == exactly(10) and coinage.pair_bounds() == exactly(100)
+}
