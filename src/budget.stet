@@ -17,14 +17,20 @@ pub inline fn Budget.spend(edit self, steps: Steps) -> Bool {
   true
 }
 
-// Gives the work one of `ways` equal shares of what's left, and takes back what it doesn't spend.
+// Gives the work a budget of its own out of this one, and takes back what it doesn't spend.
+pub fn Budget.lend(edit self, steps: Steps, work: fn(edit Budget)) {
+  require steps <= @left
+
+  var loan = Budget.new(steps)
+  work(edit loan)
+  @left -= steps - loan.left
+}
+
+// Lends one of `ways` equal shares of what's left.
 pub fn Budget.share(edit self, ways: Int, work: fn(edit Budget)) {
   require ways >= 1
 
-  granted = @left / ways
-  var share = Budget.new(granted)
-  work(edit share)
-  @left -= granted - share.left
+  @lend(@left / ways, work)
 }
 
 test "a share can't be overspent, and what's left of it comes back" {

@@ -1,4 +1,5 @@
 // Finds the singles and then the pairs, and shares the budget between them.
+import ./anneal
 import ./budget { Budget, Steps }
 import ./clusters { Cluster }
 import ./cover { Cover }
@@ -7,6 +8,8 @@ import ./graph { Graph }
 import ./product { Best, Product }
 import ./verdict { Bounds }
 import ./vocabulary { Vocabulary }
+
+const warm_up_steps_per_call = 20_000
 
 // No safe vocabulary has more singles or pairs than its ceiling.
 pub data Coinage { vocabulary: Vocabulary, singles_ceiling: Size, pairs_ceiling: Size }
@@ -109,7 +112,14 @@ fn run_jobs(edit jobs: [Job], edit budget: Budget) {
   }
 }
 
-fn Job.run(edit self, edit budget: Budget) { exact.improve(@product, edit @best, edit budget) }
+// A short walk gives branch and bound a good record to prune with. If that can't finish in half of
+// what's left, more walking is the better use of the rest.
+fn Job.run(edit self, edit budget: Budget) {
+  warm_up = min(warm_up_steps_per_call * @product.size(), budget.left / 8)
+  budget.lend(warm_up, (edit share) => anneal.improve(@product, edit @best, edit share))
+  budget.share(2, (edit half) => exact.improve(@product, edit @best, edit half))
+  anneal.improve(@product, edit @best, edit budget)
+}
 
 // Takes the clearest syllables first, so that even a budget of nothing gives a useful answer.
 fn greedy_singles(graph: Graph) -> List<Size> {

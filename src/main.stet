@@ -9,7 +9,7 @@ import ./syllables { Syllables }
 
 // Coins market calls that can't be mixed up, and shows when pairs of syllables beat singles.
 data Options {
-  budget: Millions = 3000,  // how many million steps the search may take
+  budget: Millions = 5000,  // how many million steps the search may take
   source: Source,
 }
 
