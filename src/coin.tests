@@ -63,3 +63,34 @@ test "an even ring is settled with no search at all" {
   coinage = coin_safely(Sketch.ring(20), 0)
   expect coinage.single_bounds() == exactly(10) and coinage.pair_bounds() == exactly(100)
 }
+
+// These are too large for brute force. Branch and bound on the whole product takes none of the
+// shortcuts, so it checks the dropped syllables, the clusters, the covers and the walks together.
+test "the shortcuts agree with a search of the whole product" (seed: u64, steps: u16) {
+  set_time_limit(120s)
+  var sketch = Sketch.of_seed(9, seed)
+
+  // Thinning the edges and planting a ring makes pairs win far more often.
+  if seed % 2 == 0 {
+    sketch.edges = sketch.edges.last_items(4) + Sketch.ring(5).edges
+  }
+
+  var whole = Best { calls: [], ceiling: 81 }, budget = Budget.new(plenty)
+  exact.improve(Product.new(sketch.graph(), sketch.graph()), edit whole, edit budget)
+  expect whole.is_largest()
+  expect coin_safely(sketch, plenty).pair_bounds() == exactly(whole.calls.size)
+  expect coin_safely(sketch, steps).pairs_ceiling >= whole.calls.size
+}
+
+test "ceilings hold even where the first singles that are tried aren't the best" {
+  var missed = 0
+  for seed in 0..200 {
+    sketch = Sketch.of_seed(14, u64(seed))
+    most = sketch.most_safe(sketch.all_singles())
+    coinage = coin_safely(sketch, 0)
+    expect coinage.singles_ceiling >= most and coinage.pairs_ceiling >= most * most
+    missed += Int(coinage.vocabulary.singles.size < most)
+  }
+
+  expect missed > 0
+}
