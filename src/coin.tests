@@ -94,3 +94,18 @@ test "ceilings hold even where the first singles that are tried aren't the best"
 
   expect missed > 0
 }
+
+// Covers settle most small graphs, but here they allow 5 singles and 20 pairs. Lovász showed in
+// 1979 that no length of call beats its four singles.
+test "the Petersen graph is settled by branch and bound" {
+  set_time_limit(120s)
+  var petersen = Sketch { size: 10, edges: Sketch.ring(5).edges }
+  for a in 0..5 {
+    petersen.edges.extend([(Size(a), Size(5 + a)), (Size(5 + a), Size(5 + (a + 2) % 5))])
+  }
+
+  expect coin_safely(petersen, 0).singles_ceiling > 4
+
+  coinage = coin_safely(petersen, plenty)
+  expect coinage.single_bounds() == exactly(4) and coinage.pair_bounds() == exactly(16)
+}
