@@ -29,6 +29,15 @@ pub fn Graph.add_syllable(edit self) -> Size {
 pub fn Graph.confuse(edit self, a: Size, b: Size) {
   require a < @size(), b < @size()
 
+  // The two are confusable both ways from now on, and nothing else changes.
+  claim @size() == (old self).size()
+  claim every x in 0..@size() {
+    every y in 0..@size() {
+      @is_confusable(x, y)
+        == ((old self).is_confusable(x, y) or (x == a and y == b) or (x == b and y == a))
+    }
+  }
+
   @rows[a].add(b)
   @rows[b].add(a)
 }
