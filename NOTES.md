@@ -12,3 +12,18 @@
 5. Five syllables confused in a ring give two singles and five pairs.
 6. A product of a few dozen calls is solved exactly in seconds. On one of a few thousand, the search
    stops within its budget, and I get the best that it found.
+
+## Other rules
+- Sounding alike goes both ways, and isn't passed on: "ba pa" and "pa ta" don't confuse ba with ta.
+- Singles and pairs are separate vocabularies. A single is never compared with a pair.
+- A syllable is made of letters, accents, digits and the apostrophe ('). Any other character is
+  refused, with its line number, and so is input that has no syllables.
+- Spellings that differ only in case, or in how an accent was typed, are one syllable. The report
+  uses the first spelling.
+- The same input and options give the same report on any machine.
+- The singles may use half of the budget, and the pairs get all that's left.
+- The budget covers the searches, and the memory that they set up at a step for each bit. It doesn't
+  cover reading, simplifying, the first greedy answer, the final check or printing. So a budget of 0
+  still gives safe calls, and a graph of thousands of syllables takes longer than its budget suggests.
+- There's no limit on the syllables in a file, but the report is built in memory, and can have the
+  square of their number of calls.
