@@ -5,12 +5,14 @@
 // sets free. An even swap is always made. A move that evicts two calls is made only now and then,
 // and less often as the walk cools.
 import parallel
-import random { Rng }
 import ./budget { Budget, Steps }
+import ./dice { Dice }
+import ./grid { Format }
 import ./product { Best, Product }
+import ./sprint
 
 // At a chill of n, one in 2^n of the moves that evict two calls is made.
-type Chill = Int where 0 <= it < 32
+pub type Chill = Int where 0 <= it < 32
 data Schedule { from: Chill, to: Chill } where from <= to
 
 // Sparse, regular graphs such as rings do best when it's very cold, and dense ones when it's warm.
@@ -23,9 +25,14 @@ const schedules: List<Schedule> = [
   Schedule { from: 18, to: 24 },
 ]
 
-const steps_per_try = 2
+pub const steps_per_try = 2
 const steps_per_move = 40
 const steps_per_neighbor = 2
+
+// A call's own eviction is paid for when it's chosen.
+pub inline fn move_price(confusable_count: Size) -> Steps {
+  steps_per_move + steps_per_neighbor * confusable_count
+}
 
 // The chosen calls that are confusable with some call, which blocks itself if it's chosen. `mix` is
 // their numbers joined by xor, so when there's only one, it says which.
@@ -37,7 +44,7 @@ type Walk {
   blockers: List<Blockers>,
   size: Int,
   freed: List<Size>,  // The calls that have lost their last blocker during this move.
-  rng: Rng,
+  dice: Dice,
 }
 
 // Looks for a larger vocabulary, starting from the best one. It never changes the ceiling.
@@ -45,7 +52,8 @@ pub fn improve(product: Product, edit best: Best, edit budget: Budget) {
   if best.is_largest() { return }
 
   steps = budget.left / schedules.size
-  outcomes = parallel.map(schedules, schedule => walk_from(best, product, schedule, steps))
+  format = Format.of(product, best.ceiling)
+  outcomes = parallel.map(schedules, schedule => walk_from(best, product, format, schedule, steps))
   for (found, spent) in outcomes {
     if not budget.spend(spent) { panic("the walks took more than their shares") }
     if found.calls.size > best.calls.size { best = found }
@@ -53,13 +61,22 @@ pub fn improve(product: Product, edit best: Best, edit budget: Budget) {
 }
 
 // Returns the best vocabulary that one walk passed through, and the steps that it took.
-fn walk_from(start: Best, product: Product, schedule: Schedule, steps: Steps) -> (Best, Steps) {
+fn walk_from(
+  start: Best,
+  product: Product,
+  format: Format?,
+  schedule: Schedule,
+  steps: Steps,
+) -> (Best, Steps) {
   var best = copy start, budget = Budget.new(steps)
   if Walk.new(product, start.calls, schedule.from, edit budget) is some(fresh) {
     var walk = fresh
     for chill in schedule.from..=schedule.to {
       stages_left = schedule.to - chill + 1
-      budget.share(stages_left, (edit share) => walk.wander(product, chill, edit best, edit share))
+      budget.share(
+        stages_left,
+        (edit share) => walk.wander(product, format, chill, edit best, edit share),
+      )
     }
   }
 
@@ -72,7 +89,7 @@ fn Walk.new(product: Product, calls: [Size], seed: Int, edit budget: Budget) -> 
   if not budget.spend(bits_per_blockers * product.size()) { return none }
 
   blockers = List.filled(product.size(), Blockers { count: 0, mix: 0 })
-  var walk = Walk { blockers, size: 0, freed: [], rng: random.new(seed) }
+  var walk = Walk { blockers, size: 0, freed: [], dice: Dice.new(u64(seed)) }
   for call in calls {
     if not walk.force(product, call, edit budget) { return none }
   }
@@ -80,21 +97,56 @@ fn Walk.new(product: Product, calls: [Size], seed: Int, edit budget: Budget) -> 
   walk
 }
 
-fn Walk.wander(edit self, product: Product, chill: Chill, edit best: Best, edit budget: Budget) {
-  luck_mask = (u64(1) << chill) - 1
-  while not best.is_largest() and budget.spend(steps_per_try) {
-    // The high bits pick the call, and the low ones say whether a bad move is lucky.
-    bits = @rng.next()
-    call = Int(bits.mul_high(u64(@blockers.size)))
-    if @blockers[call].count > 1 + Int((bits & luck_mask) == 0) or @has(call) { continue }
-
-    if not @force(product, call, edit budget) { return }
-    while @freed.pop() is some(free) {
-      if @blockers[free].count == 0 and not @force(product, free, edit budget) { return }
-    }
-
-    if @size > best.calls.size and budget.spend(@blockers.size) { best.calls = @chosen() }
+fn Walk.wander(
+  edit self,
+  product: Product,
+  format: Format?,
+  chill: Chill,
+  edit best: Best,
+  edit budget: Budget,
+) {
+  // A sprint can't take over the freed calls of a move that the last stage cut short.
+  while not @freed.is_empty() {
+    if not @try_once(product, chill, edit best, edit budget) { return }
   }
+
+  // A short one isn't worth laying out a grid for.
+  if format is some(suited)
+      and not best.is_largest()
+      and budget.left > 4 * sprint.margin(product, best.ceiling) {
+    var calls = @chosen()
+    sprint.run(suited, product, chill, edit calls, edit @dice, edit best, edit budget)
+    @blockers.fill(Blockers { count: 0, mix: 0 })
+    @size = 0
+    for call in calls { @choose(product, call) }
+  }
+
+  while @try_once(product, chill, edit best, edit budget) {}
+}
+
+// Returns false if the stage is over.
+inline fn Walk.try_once(
+  edit self,
+  product: Product,
+  chill: Chill,
+  edit best: Best,
+  edit budget: Budget,
+) -> Bool {
+  if best.is_largest() or not budget.spend(steps_per_try) { return false }
+
+  // The high bits pick the call, and the low ones say whether a bad move is lucky.
+  bits = @dice.roll()
+  call = Int(bits.mul_high(u64(@blockers.size)))
+  is_lucky = (bits & ((u64(1) << chill) - 1)) == 0
+  if @blockers[call].count > 1 + Int(is_lucky) or @has(call) { return true }
+
+  if not @force(product, call, edit budget) { return false }
+  while @freed.pop() is some(free) {
+    if @blockers[free].count == 0 and not @force(product, free, edit budget) { return false }
+  }
+
+  if @size > best.calls.size and budget.spend(@blockers.size) { best.calls = @chosen() }
+  true
 }
 
 inline fn Walk.has(self, call: Size) -> Bool {
@@ -110,13 +162,12 @@ fn Walk.chosen(self) -> List<Size> {
   calls
 }
 
-// Chooses a call that has at most two blockers, and evicts them. Its own eviction is paid for now
-// too. Returns false, with nothing changed, if the budget is too small.
+// Chooses a call that has at most two blockers, and evicts them. Returns false, with nothing
+// changed, if the budget is too small.
 fn Walk.force(edit self, product: Product, call: Size, edit budget: Budget) -> Bool {
   require @blockers[call].count <= 2, not @has(call)
 
-  steps = steps_per_move + steps_per_neighbor * product.confusable_count(call)
-  if not budget.spend(steps) { return false }
+  if not budget.spend(move_price(product.confusable_count(call))) { return false }
 
   // With two blockers, one has to be looked for. The mix then gives the other.
   if @blockers[call].count == 2 {
@@ -127,6 +178,12 @@ fn Walk.force(edit self, product: Product, call: Size, edit budget: Budget) -> B
 
   // Choosing before evicting keeps the neighbors that the two calls share out of `freed`.
   remaining = @blockers[call]
+  @choose(product, call)
+  if remaining.count == 1 { @evict(product, remaining.mix) }
+  true
+}
+
+inline fn Walk.choose(edit self, product: Product, call: Size) {
   id = u32(call)
   product.each_confusable(call, other => {
     edit blockers = @blockers[other]
@@ -135,8 +192,6 @@ fn Walk.force(edit self, product: Product, call: Size, edit budget: Budget) -> B
   })
 
   @size += 1
-  if remaining.count == 1 { @evict(product, remaining.mix) }
-  true
 }
 
 inline fn Walk.evict(edit self, product: Product, call: Size) {

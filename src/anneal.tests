@@ -1,5 +1,6 @@
 import ./graph { Graph }
 import ./model { Sketch }
+import ./plain_anneal
 
 test "after any moves, the chosen calls are safe and their counts are right" (
   seed: u64,
@@ -38,4 +39,44 @@ test "the walks find the 39 pairs of a ring of 13, and stop there" {
   var budget = Budget.new(40_000_000)
   improve(product, edit best, edit budget)
   expect best.calls.size == 39 and budget.left > 0
+}
+
+// The walks start from nothing, so that they pass through many records and unblocked calls.
+fn expect_plain(first: Graph, second: Graph, steps: Steps, ceiling: Size? = none) {
+  product = Product.new(first, second)
+  start = Best { calls: [], ceiling: ceiling else product.size() }
+  var best = copy start, budget = Budget.new(steps)
+  var plain_best = copy start, plain_budget = Budget.new(steps)
+  improve(product, edit best, edit budget)
+  plain_anneal.improve(product, edit plain_best, edit plain_budget)
+  expect best == plain_best and budget.left == plain_budget.left
+}
+
+test "the walks match the plain ones on generated products" (
+  seed: u64,
+  sizes: [u8; 2],
+  steps: u16,
+) {
+  set_time_limit(120s)
+  first = Sketch.of_seed(1 + sizes[0] % 12, seed)
+  second = Sketch.of_seed(1 + sizes[1] % 12, seed / 2)
+  expect_plain(first.graph(), second.graph(), 40 * Int(steps))
+}
+
+test "the walks match the plain ones on every format of grid, and on none" {
+  set_time_limit(120s)
+  first = each(Sketch.ring(9), Sketch.sparse(14, 5, 1), Sketch.sparse(16, 9, 2))
+  second = Sketch.sparse(each(1, 63, 64, 65, 124, 125), 4, 3)
+  expect_plain(first.graph(), second.graph(), 12_000_000)
+}
+
+test "the walks match the plain ones at a grid's last row, and when they reach the ceiling" {
+  set_time_limit(120s)
+  expect_plain(Graph.ring(124), Graph.ring(7), 8_000_000)
+  expect_plain(Graph.ring(13), Graph.ring(13), 8_000_000, ceiling: 39)
+}
+
+test "the walks match the plain ones when a call has as many blockers as a grid can count" {
+  set_time_limit(120s)
+  expect_plain(Sketch.star(10).graph(), Sketch.star(15).graph(), 12_000_000)
 }

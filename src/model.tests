@@ -37,6 +37,26 @@ pub fn Sketch.ring(size: Size) -> Sketch {
   Sketch { size, edges: List.filled_by(size, a => (Size(a), Size((a + 1) % size))) }
 }
 
+// Makes a graph in which one syllable sounds like all the others.
+pub fn Sketch.star(size: Size) -> Sketch {
+  Sketch { size, edges: List.filled_by(size - 1, a => (Size(0), Size(a + 1))) }
+}
+
+// Makes a graph like a market's, in which a syllable sounds like up to `most` others.
+pub fn Sketch.sparse(size: Size, most: Size, seed: u64) -> Sketch {
+  var rng = random.new(seed), edges = List<(Size, Size)>(), degrees = List.filled(size, 0)
+  for _ in 0..size * most {
+    a = Size(rng.below(size))
+    b = Size(rng.below(size))
+    if a >= b or max(degrees[a], degrees[b]) == most or edges.has((a, b)) { continue }
+    edges.push((a, b))
+    degrees[a] += 1
+    degrees[b] += 1
+  }
+
+  Sketch { size, edges }
+}
+
 // Only for giving the sketch to the code that's tested.
 pub fn Sketch.graph(self) -> Graph {
   var graph = Graph.new(@size)

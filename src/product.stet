@@ -4,7 +4,7 @@
 import ./graph { Graph }
 
 // Each list has a syllable's neighborhood, which includes the syllable itself.
-pub type Product { firsts: List<List<u32>>, seconds: List<List<u32>> }
+pub type Product { pub readonly firsts: List<List<u32>>, pub readonly seconds: List<List<u32>> }
 
 // What's known about the largest safe vocabulary in a product: it's at least as large as `calls`,
 // and has at most `ceiling` calls. Only a proof may lower the ceiling.
@@ -41,6 +41,11 @@ pub inline fn Product.confusable_count(self, call: Size) -> Size {
   (first, second) = @syllables(call)
   @firsts[first].size * @seconds[second].size
 }
+
+// Returns the most calls that can be taken for any one call, counting itself.
+pub fn Product.most_confusable(self) -> Size { longest(@firsts) * longest(@seconds) }
+
+fn longest(lists: [List<u32>]) -> Size { lists.max_by(list => list.size)?.size else 0 }
 
 // Visits each call that can be taken for this one, including itself.
 pub inline fn Product.each_confusable(self, call: Size, visit: fn(Size)) {

@@ -1,0 +1,147 @@
+// The walks as they were first written, with no grid and the library's random numbers. The tuned
+// ones have to find the same calls, and spend the same steps.
+import random { Rng }
+import ./budget { Budget, Steps }
+import ./product { Best, Product }
+
+// At a chill of n, one in 2^n of the moves that evict two calls is made.
+type Chill = Int where 0 <= it < 32
+data Schedule { from: Chill, to: Chill } where from <= to
+
+// Sparse, regular graphs such as rings do best when it's very cold, and dense ones when it's warm.
+// There's one walk for each schedule, however many cores there are, so the calls don't depend on
+// that.
+const schedules: List<Schedule> = [
+  Schedule { from: 1, to: 5 },
+  Schedule { from: 4, to: 11 },
+  Schedule { from: 10, to: 18 },
+  Schedule { from: 18, to: 24 },
+]
+
+const steps_per_try = 2
+const steps_per_move = 40
+const steps_per_neighbor = 2
+
+// The chosen calls that are confusable with some call, which blocks itself if it's chosen. `mix` is
+// their numbers joined by xor, so when there's only one, it says which.
+data Blockers { count: u32, mix: u32 }
+
+const bits_per_blockers = 64
+
+type Walk {
+  blockers: List<Blockers>,
+  size: Int,
+  freed: List<Size>,  // The calls that have lost their last blocker during this move.
+  rng: Rng,
+}
+
+// Looks for a larger vocabulary, starting from the best one. It never changes the ceiling.
+pub fn improve(product: Product, edit best: Best, edit budget: Budget) {
+  if best.is_largest() { return }
+
+  steps = budget.left / schedules.size
+  outcomes = schedules.map(schedule => walk_from(best, product, schedule, steps))
+  for (found, spent) in outcomes {
+    if not budget.spend(spent) { panic("the walks took more than their shares") }
+    if found.calls.size > best.calls.size { best = found }
+  }
+}
+
+// Returns the best vocabulary that one walk passed through, and the steps that it took.
+fn walk_from(start: Best, product: Product, schedule: Schedule, steps: Steps) -> (Best, Steps) {
+  var best = copy start, budget = Budget.new(steps)
+  if Walk.new(product, start.calls, schedule.from, edit budget) is some(fresh) {
+    var walk = fresh
+    for chill in schedule.from..=schedule.to {
+      stages_left = schedule.to - chill + 1
+      budget.share(stages_left, (edit share) => walk.wander(product, chill, edit best, edit share))
+    }
+  }
+
+  (best, steps - budget.left)
+}
+
+// As in branch and bound, memory costs a step for each bit. Returns none if the budget is too
+// small.
+fn Walk.new(product: Product, calls: [Size], seed: Int, edit budget: Budget) -> Walk? {
+  if not budget.spend(bits_per_blockers * product.size()) { return none }
+
+  blockers = List.filled(product.size(), Blockers { count: 0, mix: 0 })
+  var walk = Walk { blockers, size: 0, freed: [], rng: random.new(seed) }
+  for call in calls {
+    if not walk.force(product, call, edit budget) { return none }
+  }
+
+  walk
+}
+
+fn Walk.wander(edit self, product: Product, chill: Chill, edit best: Best, edit budget: Budget) {
+  luck_mask = (u64(1) << chill) - 1
+  while not best.is_largest() and budget.spend(steps_per_try) {
+    // The high bits pick the call, and the low ones say whether a bad move is lucky.
+    bits = @rng.next()
+    call = Int(bits.mul_high(u64(@blockers.size)))
+    if @blockers[call].count > 1 + Int((bits & luck_mask) == 0) or @has(call) { continue }
+
+    if not @force(product, call, edit budget) { return }
+    while @freed.pop() is some(free) {
+      if @blockers[free].count == 0 and not @force(product, free, edit budget) { return }
+    }
+
+    if @size > best.calls.size and budget.spend(@blockers.size) { best.calls = @chosen() }
+  }
+}
+
+inline fn Walk.has(self, call: Size) -> Bool {
+  @blockers[call].count == 1 and @blockers[call].mix == call
+}
+
+fn Walk.chosen(self) -> List<Size> {
+  var calls = List<Size>()
+  for call in 0..@blockers.size {
+    if @has(call) { calls.push(call) }
+  }
+
+  calls
+}
+
+// Chooses a call that has at most two blockers, and evicts them. Its own eviction is paid for now
+// too. Returns false, with nothing changed, if the budget is too small.
+fn Walk.force(edit self, product: Product, call: Size, edit budget: Budget) -> Bool {
+  require @blockers[call].count <= 2, not @has(call)
+
+  steps = steps_per_move + steps_per_neighbor * product.confusable_count(call)
+  if not budget.spend(steps) { return false }
+
+  // With two blockers, one has to be looked for. The mix then gives the other.
+  if @blockers[call].count == 2 {
+    var blocker = call
+    product.each_confusable(call, other => if @has(other) { blocker = other })
+    @evict(product, blocker)
+  }
+
+  // Choosing before evicting keeps the neighbors that the two calls share out of `freed`.
+  remaining = @blockers[call]
+  id = u32(call)
+  product.each_confusable(call, other => {
+    edit blockers = @blockers[other]
+    blockers.count += 1
+    blockers.mix ^= id
+  })
+
+  @size += 1
+  if remaining.count == 1 { @evict(product, remaining.mix) }
+  true
+}
+
+inline fn Walk.evict(edit self, product: Product, call: Size) {
+  id = u32(call)
+  product.each_confusable(call, other => {
+    edit blockers = @blockers[other]
+    blockers.count -= 1
+    blockers.mix ^= id
+    if blockers.count == 0 { @freed.push(other) }
+  })
+
+  @size -= 1
+}
