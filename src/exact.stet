@@ -3,26 +3,42 @@
 // A clique is a group of calls that are all confusable, so a vocabulary has at most one call from
 // each. At every node, the calls that are still allowed are divided into cliques. If there are too
 // few cliques to beat the best vocabulary so far, the node is dropped.
+//
+// Nodes are far cheaper to divide in batches, so the search explores ahead of its turn. But it pays
+// for them and takes their records strictly depth first, so it ends just where a search of one node
+// at a time would. Whatever it has explored beyond that point is thrown away.
+import ./batch { Batch, Node, max_nodes }
 import ./budget { Budget }
+import ./clashes { Clashes }
+import ./ledger { Entry, Ledger }
 import ./product { Best, Product }
+import ./sets { chunk_words }
 
 // What a node costs for each call that's still allowed, beyond a pass over that call's row.
 const steps_per_candidate = 4
 
-// A choice that's still to be tried: keep the first `depth` chosen calls, and add this one. No
-// vocabulary down that way has more than `bound` calls.
-data Branch { position: u32, depth: u32, bound: u32 }
+// The search starts with a long dive, whose side branches it may never get back to. So it takes one
+// node at a time until it has met this many dead ends, and then no more at once than it has met.
+const dead_ends_before_batches = 32
 
-// A bit set takes `words` words, and holds calls by their positions in `order`.
+// A node that has branches left, from `first_branch` on. `depth` is theirs, `bound` is that of the
+// last one, which is taken next, and `gap` is their place in the ledger.
+data Fork { depth: u32, bound: u32, gap: u32, first_branch: u32 }
+
+// Twice a call's position, plus 1 if it leads its clique.
+type PackedBranch = u32
+
 type Search {
-  order: List<Size>,
-  words: Size,
-  rows: List<u64>,        // A set for each position: the calls that can be taken for it.
-  candidates: List<u64>,  // A set for each depth: the calls that may still be chosen there.
-  chosen: List<u32>,
-  branches: List<Branch>,
-  uncovered: List<u64>,  // This and the next are scratch space for push_branches.
-  joinable: List<u64>,
+  clashes: Clashes,
+  batch: Batch,
+  ledger: Ledger,
+  forks: List<Fork> = [],      // A stack, in the reverse order of their gaps.
+  candidates: List<u64> = [],  // A set for each fork: the calls that may still be chosen there.
+  branches: List<PackedBranch> = [],
+  dead_ends: Size = 0,
+  chosen: List<u32> = [],  // The call at each depth, on the way to the last node that was paid for.
+  // The ledger's next entries are dropped while they're deeper than this.
+  dropped_depth: u32? = none,
 }
 
 // Looks for a larger vocabulary. If the search ends within the budget, it lowers the ceiling to
@@ -30,132 +46,158 @@ type Search {
 pub fn improve(product: Product, edit best: Best, edit budget: Budget) {
   if best.is_largest() { return }
 
-  // The rows cost a step for each bit, so the budget limits their memory too.
-  row_bits = product.size().checked_mul(product.size()) else return
-  if not budget.spend(row_bits) { return }
+  // Setting up costs a step for every two calls, which also limits the search's memory.
+  setup_steps = product.size().checked_mul(product.size()) else return
+  if not budget.spend(setup_steps) { return }
 
-  var search = Search.new(product)
+  var search = Search.new(product, best.calls.size)
   if search.run(edit best, edit budget) { best.ceiling = best.calls.size }
 }
 
-fn Search.new(product: Product) -> Search {
-  size = product.size()
-  words = size.ceil_div(64)
-  order = search_order(product)
-  var position_of = List.filled(size, 0)
-  for position, call in order { position_of[call] = position }
-
-  var rows = List.filled(size * words, u64(0)), candidates = List.filled(words, u64(0))
-  for position, call in order {
-    product.each_confusable(call, other => add(edit rows[position * words..], position_of[other]))
-    add(edit candidates, position)
-  }
-
+// The root is the first batch.
+fn Search.new(product: Product, record: Size) -> Search {
+  clashes = Clashes.of(product)
+  var all = List.filled(clashes.words, u64(0))
+  for call in 0..product.size() { sets.add(edit all, call) }
+  root = Entry { call: 0, depth: 0, bound: u32.max_value(), candidates: u32(product.size()) }
   Search {
-    order,
-    words,
-    rows,
-    candidates,
-    chosen: [],
-    branches: [],
-    uncovered: List.filled(words, u64(0)),
-    joinable: List.filled(words, u64(0)),
+    clashes,
+    batch: Batch { nodes: [Node { entry: 0, spared: u32(record) }], candidates: all },
+    ledger: Ledger.new(root),
+    chosen: List.filled(product.size() + 1, u32(0)),
   }
-}
-
-// Puts last the call that's confusable with the most others, and orders the rest in the same way.
-// Cliques are started from the front, so the calls that are hardest to cover get the first pick. On
-// products of 100 to 200 calls, this takes several times fewer steps than a plain sort by degree.
-fn search_order(product: Product) -> List<Size> {
-  var degrees = List.filled_by(product.size(), call => Int(product.confusable_count(call)))
-  var order = List.filled_by(product.size(), call => Size(call))
-  for last in reverse 0..order.size {
-    var busiest = last
-    for at in reverse 0..last {
-      if degrees[order[at]] > degrees[order[busiest]] { busiest = at }
-    }
-
-    order.swap(busiest, last)
-    product.each_confusable(order[last], other => degrees[other] -= 1)
-  }
-
-  order
 }
 
 // Returns true if no larger vocabulary exists, and false if the budget ran out first.
-simd fn Search.run(edit self, edit best: Best, edit budget: Budget) -> Bool {
-  var candidate_count: Int = @order.size
-  while not best.is_largest() {
-    if not budget.spend((candidate_count + 1) * (@words + steps_per_candidate)) { return false }
-    @push_branches(best.calls.size)
-    branch = @next_branch(best.calls.size) else return true
-    candidate_count = @choose(branch)
-    if candidate_count == 0 and @chosen.size > best.calls.size {
-      best.calls = @chosen.map(position => @order[position])
+fn Search.run(edit self, edit best: Best, edit budget: Budget) -> Bool {
+  loop {
+    @batch.divide(@clashes)
+    @push_forks()
+    if @pay(edit best, edit budget) is some(is_proved) { return is_proved }
+    @fill_batch(best.calls.size)
+  }
+}
+
+// Stacks the batch's nodes that have branches, with the earliest on top.
+simd fn Search.push_forks(edit self) {
+  words = @clashes.words
+  nodes = @batch.nodes[..]
+
+  // Listing them first saves a mispredicted branch for each dead end.
+  var forking = [u16(0); max_nodes + 1], count = 0
+  for at in reverse 0..nodes.size {
+    forking[count] = u16(at)
+    count += Int(nodes[at].branches > 0)
+  }
+
+  @dead_ends += nodes.size - count
+  var next_branch = [u32(0); max_nodes], end = u32(@branches.size)
+  @candidates.grow_to((@forks.size + count) * words, 0)
+  for at in forking[..count] {
+    node = nodes[at]
+    for word in 0..words by chunk_words {
+      chunk = sets.load(@batch.candidates, at * words + word)
+      sets.store(edit @candidates, @forks.size * words + word, chunk)
     }
+
+    depth = @ledger.at(node.entry).depth
+    gap = @ledger.add_gap_after(node.entry, depth + 1)
+    bound = depth + node.spared + node.cliques
+    @forks.push(Fork { depth: depth + 1, bound, gap, first_branch: end })
+    next_branch[at] = end
+    end += node.branches
+  }
+
+  @branches.grow_to(end, 0)
+  for branch in @batch.branches {
+    @branches[next_branch[branch.node]] = 2 * branch.call + u32(branch.leads_clique)
+    next_branch[branch.node] += 1
+  }
+}
+
+// Pays for the ledger's entries as far as its first gap. Returns none if the search has to go on,
+// and otherwise whether it proved the best vocabulary the largest.
+fn Search.pay(edit self, edit best: Best, edit budget: Budget) -> Bool? {
+  price = @clashes.order.size.ceil_div(64) + steps_per_candidate
+  while @ledger.first() is some(entry) {
+    if @dropped_depth is some(dropped) and entry.depth > dropped {
+      if entry.is_gap() { @pop_fork() }
+    } else if entry.is_gap() {
+      return none
+    } else if entry.bound <= best.calls.size {
+      // The record has risen since this was explored.
+      @dropped_depth = entry.depth
+    } else {
+      @dropped_depth = none
+      @chosen[entry.depth] = entry.call
+      if (entry.candidates == 0) & (entry.depth > best.calls.size) {
+        best.calls = @chosen[1..=entry.depth].map(call => Size(@clashes.order[call]))
+        if best.is_largest() { return true }
+      }
+
+      if not budget.spend((Int(entry.candidates) + 1) * price) { return false }
+    }
+
+    @ledger.remove_first()
   }
 
   true
 }
 
-// Divides the candidates into cliques, greedily. The first few cliques can't beat the record by
-// themselves, so a better vocabulary needs a call from a later one, and only those are branches.
-inline fn Search.push_branches(edit self, record: Size) {
-  words = @words
-  depth = @chosen.size
-  edit uncovered = @uncovered[..words]
-  edit joinable = @joinable[..words]
-  uncovered.copy_from(@candidates[depth * words..(depth + 1) * words])
-  var bound: Int = depth
-  for start in 0..words {
-    while uncovered[start] != 0 {
-      bound += 1
-      for at in start..words { joinable[at] = uncovered[at] }
-      for word in start..words {
-        while joinable[word] != 0 {
-          bit = joinable[word].trailing_zeros()
-          position = 64 * word + bit
-          uncovered[word] ^= u64(1) << bit
-          joinable[word] ^= u64(1) << bit
-          row = @rows[position * words..(position + 1) * words]
-          for at in word..words { joinable[at] &= row[at] }
-          if bound > record {
-            @branches.push(Branch { position: u32(position), depth: u32(depth), bound: u32(bound) })
-          }
-        }
-      }
+fn Search.pop_fork(edit self) {
+  fork = @forks.pop() else panic("every gap has a fork")
+  @branches.truncate(fork.first_branch)
+}
+
+// Takes the earliest branches that are left.
+simd fn Search.fill_batch(edit self, record: Size) {
+  words = @clashes.words
+  size = if @dead_ends < dead_ends_before_batches { 1 } else { min(@dead_ends, max_nodes) }
+  @batch.nodes.clear()
+  @batch.candidates.grow_to(size * words, 0)
+  while @batch.nodes.size < size and @forks.last() is some(top) {
+    fork = copy top
+    at = @forks.size - 1
+    if fork.bound <= record {
+      @ledger.at(fork.gap) = Entry { call: 0, depth: fork.depth, bound: fork.bound, candidates: 0 }
+      @pop_fork()
+      continue
+    }
+
+    branch = @branches.pop() else panic("every fork has a branch")
+    call = branch / 2
+    start = @batch.nodes.size * words
+    candidates = choose(
+      @clashes,
+      call,
+      edit @candidates[at * words..at * words + words],
+      edit @batch.candidates[start..start + words],
+    )
+
+    @ledger.at(fork.gap) = Entry { call, depth: fork.depth, bound: fork.bound, candidates }
+    @batch.nodes.push(Node { entry: fork.gap, spared: u32(max(record - fork.depth, 0)) })
+    if @branches.size == fork.first_branch {
+      @forks.truncate(at)
+    } else {
+      @forks[at].bound -= branch % 2
+      @forks[at].gap = @ledger.add_gap_after(fork.gap, fork.depth)
     }
   }
 }
 
-// The record may have risen since a branch was pushed, so its bound is tested again.
-inline fn Search.next_branch(edit self, record: Size) -> Branch? {
-  loop {
-    branch = try @branches.pop()
-    if branch.bound > record { return branch }
-  }
-}
-
-// Takes the branch, and returns how many candidates are left below it.
-inline fn Search.choose(edit self, branch: Branch) -> Int {
-  words = @words
-  above = Int(branch.depth) * words
-  position = Int(branch.position)
-  @chosen.truncate(branch.depth)
-  @chosen.push(branch.position)
-  @candidates.grow_to(above + 2 * words, 0)
-
-  // This branch covers every vocabulary that has the call, so its siblings leave the call out.
-  @candidates[above + position / 64] &= ~(u64(1) << (position % 64))
-
+// Writes the candidates that are left below a branch, and returns how many there are. The branch
+// covers every vocabulary that has its call, so its siblings leave the call out.
+inline fn choose(clashes: Clashes, call: u32, edit above: [u64], edit below: [u64]) -> u32 {
+  row = clashes.row(call)
   var count = 0
-  for at in 0..words {
-    allowed = @candidates[above + at] & ~@rows[position * words + at]
-    @candidates[above + words + at] = allowed
-    count += allowed.count_ones()
+  for word in 0..clashes.words by chunk_words {
+    allowed = sets.without(sets.load(above, word), row.chunk(word))
+    sets.store(edit below, word, allowed)
+    var in_chunk = 0
+    for k in 0..chunk_words { in_chunk += allowed[k].count_ones() }
+    count += in_chunk
   }
 
-  count
+  sets.remove(edit above, call)
+  u32(count)
 }
-
-fn add(edit set: [u64], position: Size) { set[position / 64] |= u64(1) << (position % 64) }

@@ -1,4 +1,6 @@
+import ./graph { Graph }
 import ./model { Call, Sketch }
+import ./plain_exact
 
 const plenty = 1_000_000_000
 
@@ -53,4 +55,41 @@ test "a search that's cut short at any point claims no proof that it lacks" {
   }
 
   expect was_cut_short and solve_pairs(ring, plenty).is_largest()
+}
+
+// Starting from no calls makes the record rise many times while nodes are waiting in the ledger.
+fn expect_plain(first: Graph, second: Graph, steps: Size, calls: List<Size> = []) {
+  product = Product.new(first, second)
+  start = Best { calls, ceiling: product.size() }
+  var best = copy start, budget = Budget.new(steps)
+  var plain_best = copy start, plain_budget = Budget.new(steps)
+  improve(product, edit best, edit budget)
+  plain_exact.improve(product, edit plain_best, edit plain_budget)
+  expect best == plain_best and budget.left == plain_budget.left
+}
+
+test "the search matches the plain one on generated products" (
+  seed: u64,
+  sizes: [u8; 2],
+  steps: u16,
+) {
+  set_time_limit(120s)
+  first = Sketch.of_seed(1 + sizes[0] % 16, seed)
+  second = Sketch.of_seed(1 + sizes[1] % 16, seed / 2)
+  expect_plain(first.graph(), second.graph(), 30 * Int(steps))
+}
+
+test "the search matches the plain one on sets of several chunks, with lists and without" {
+  set_time_limit(120s)
+  first = each(Sketch.ring(23), Sketch.sparse(32, 4, 1), Sketch.of_seed(33, 2))
+  second = each(Sketch.ring(23), Sketch.sparse(32, 3, 3), Sketch.of_seed(17, 4))
+  expect_plain(first.graph(), second.graph(), 15_000_000)
+}
+
+test "the search matches the plain one on singles, and from a record that it can't beat" {
+  set_time_limit(120s)
+  expect_plain(Sketch.sparse(each(70, 512, 513), 5, 1).graph(), Graph.new(1), 10_000_000)
+  singles = List.filled_by(7, at => Size(2 * at))
+  combined = Product.new(Graph.ring(15), Graph.ring(15)).combine(singles, singles)
+  expect_plain(Graph.ring(15), Graph.ring(15), 30_000_000, combined)
 }
