@@ -21,6 +21,11 @@ const steps_per_candidate = 4
 // node at a time until it has met this many dead ends, and then no more at once than it has met.
 const dead_ends_before_batches = 32
 
+// Only a large, dense product's batches take long enough to be worth handing to other cores.
+fn batch_count(clashes: Clashes) -> Size {
+  if clashes.has_lists() or clashes.words == chunk_words { 1 } else { 4 }
+}
+
 // A node that has branches left, from `first_branch` on. `depth` is theirs, `bound` is that of the
 // last one, which is taken next, and `gap` is their place in the ledger.
 data Fork { depth: u32, bound: u32, gap: u32, first_branch: u32 }
@@ -30,7 +35,7 @@ type PackedBranch = u32
 
 type Search {
   clashes: Clashes,
-  batch: Batch,
+  batches: List<Batch>,
   ledger: Ledger,
   forks: List<Fork> = [],      // A stack, in the reverse order of their gaps.
   candidates: List<u64> = [],  // A set for each fork: the calls that may still be chosen there.
@@ -60,9 +65,11 @@ fn Search.new(product: Product, record: Size) -> Search {
   var all = List.filled(clashes.words, u64(0))
   for call in 0..product.size() { sets.add(edit all, call) }
   root = Entry { call: 0, depth: 0, bound: u32.max_value(), candidates: u32(product.size()) }
+  var batches = List.filled(batch_count(clashes), Batch {})
+  batches[0] = Batch { nodes: [Node { entry: 0, spared: u32(record) }], candidates: all }
   Search {
     clashes,
-    batch: Batch { nodes: [Node { entry: 0, spared: u32(record) }], candidates: all },
+    batches,
     ledger: Ledger.new(root),
     chosen: List.filled(product.size() + 1, u32(0)),
   }
@@ -70,18 +77,27 @@ fn Search.new(product: Product, record: Size) -> Search {
 
 // Returns true if no larger vocabulary exists, and false if the budget ran out first.
 fn Search.run(edit self, edit best: Best, edit budget: Budget) -> Bool {
+  var filled = 1
   loop {
-    @batch.divide(@clashes)
-    @push_forks()
+    clashes = @clashes
+    @batches[..filled].parallel_each((_, edit batch) => batch.divide(clashes))
+    for at in reverse 0..filled { @push_forks(at) }
     if @pay(edit best, edit budget) is some(is_proved) { return is_proved }
-    @fill_batch(best.calls.size)
+
+    size = if @dead_ends < dead_ends_before_batches { 1 } else { @dead_ends }
+    filled = 0
+    while filled < min(size.ceil_div(max_nodes), @batches.size) and not @forks.is_empty() {
+      @fill_batch(filled, min(size, max_nodes), best.calls.size)
+      filled += 1
+    }
   }
 }
 
 // Stacks the batch's nodes that have branches, with the earliest on top.
-simd fn Search.push_forks(edit self) {
+simd fn Search.push_forks(edit self, number: Size) {
+  batch = @batches[number]
   words = @clashes.words
-  nodes = @batch.nodes[..]
+  nodes = batch.nodes[..]
 
   // Listing them first saves a mispredicted branch for each dead end.
   var forking = [u16(0); max_nodes + 1], count = 0
@@ -96,7 +112,7 @@ simd fn Search.push_forks(edit self) {
   for at in forking[..count] {
     node = nodes[at]
     for word in 0..words by chunk_words {
-      chunk = sets.load(@batch.candidates, at * words + word)
+      chunk = sets.load(batch.candidates, at * words + word)
       sets.store(edit @candidates, @forks.size * words + word, chunk)
     }
 
@@ -109,7 +125,7 @@ simd fn Search.push_forks(edit self) {
   }
 
   @branches.grow_to(end, 0)
-  for branch in @batch.branches {
+  for branch in batch.branches {
     @branches[next_branch[branch.node]] = 2 * branch.call + u32(branch.leads_clique)
     next_branch[branch.node] += 1
   }
@@ -121,7 +137,7 @@ fn Search.pay(edit self, edit best: Best, edit budget: Budget) -> Bool? {
   price = @clashes.order.size.ceil_div(64) + steps_per_candidate
   while @ledger.first() is some(entry) {
     if @dropped_depth is some(dropped) and entry.depth > dropped {
-      if entry.is_gap() { @pop_fork() }
+      if entry.is_gap() { pop_fork(edit @forks, edit @branches) }
     } else if entry.is_gap() {
       return none
     } else if entry.bound <= best.calls.size {
@@ -144,38 +160,38 @@ fn Search.pay(edit self, edit best: Best, edit budget: Budget) -> Bool? {
   true
 }
 
-fn Search.pop_fork(edit self) {
-  fork = @forks.pop() else panic("every gap has a fork")
-  @branches.truncate(fork.first_branch)
+fn pop_fork(edit forks: List<Fork>, edit branches: List<PackedBranch>) {
+  fork = forks.pop() else panic("every gap has a fork")
+  branches.truncate(fork.first_branch)
 }
 
 // Takes the earliest branches that are left.
-simd fn Search.fill_batch(edit self, record: Size) {
+simd fn Search.fill_batch(edit self, number: Size, size: Size, record: Size) {
+  edit batch = @batches[number]
   words = @clashes.words
-  size = if @dead_ends < dead_ends_before_batches { 1 } else { min(@dead_ends, max_nodes) }
-  @batch.nodes.clear()
-  @batch.candidates.grow_to(size * words, 0)
-  while @batch.nodes.size < size and @forks.last() is some(top) {
+  batch.nodes.clear()
+  batch.candidates.grow_to(size * words, 0)
+  while batch.nodes.size < size and @forks.last() is some(top) {
     fork = copy top
     at = @forks.size - 1
     if fork.bound <= record {
       @ledger.at(fork.gap) = Entry { call: 0, depth: fork.depth, bound: fork.bound, candidates: 0 }
-      @pop_fork()
+      pop_fork(edit @forks, edit @branches)
       continue
     }
 
     branch = @branches.pop() else panic("every fork has a branch")
     call = branch / 2
-    start = @batch.nodes.size * words
+    start = batch.nodes.size * words
     candidates = choose(
       @clashes,
       call,
       edit @candidates[at * words..at * words + words],
-      edit @batch.candidates[start..start + words],
+      edit batch.candidates[start..start + words],
     )
 
     @ledger.at(fork.gap) = Entry { call, depth: fork.depth, bound: fork.bound, candidates }
-    @batch.nodes.push(Node { entry: fork.gap, spared: u32(max(record - fork.depth, 0)) })
+    batch.nodes.push(Node { entry: fork.gap, spared: u32(max(record - fork.depth, 0)) })
     if @branches.size == fork.first_branch {
       @forks.truncate(at)
     } else {
@@ -198,6 +214,6 @@ inline fn choose(clashes: Clashes, call: u32, edit above: [u64], edit below: [u6
     count += in_chunk
   }
 
-  sets.remove(edit above, call)
+  sets.remove_by_chunk(edit above, call)
   u32(count)
 }

@@ -17,6 +17,20 @@ pub inline fn remove(edit set: [u64], number: Size) {
   set[number / 64] &= ~(u64(1) << (number % 64))
 }
 
+// Does the same with a whole chunk. Loading a chunk soon after a store to one of its words would
+// stall.
+pub inline fn remove_by_chunk(edit set: [u64], number: Size) {
+  start = number / chunk_bits * chunk_words
+  word = number / 64 % chunk_words
+  mask = u64(1) << (number % 64)
+  var chunk = load(set, start)
+  for k in 0..chunk_words {
+    chunk[k] &= ~(if k == word { mask } else { 0 })
+  }
+
+  store(edit set, start, chunk)
+}
+
 pub inline fn load(set: [u64], word: Size) -> Chunk {
   words = set[word..word + chunk_words]
   var chunk = [u64(0); chunk_words]
