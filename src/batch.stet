@@ -4,6 +4,7 @@
 // the members so far. Nodes that are near each other in the search have much the same candidates,
 // so a batch does that for all of them in one pass over the calls, with a bit for each node.
 import ./clashes { Clashes }
+import ./patchwork { Patchwork }
 import ./sets { Chunk, chunk_bits, chunk_words, no_bits }
 
 pub const max_nodes = chunk_bits
@@ -30,6 +31,7 @@ pub data Batch {
 }
 
 pub type Scratch {
+  patchwork: Patchwork = Patchwork.new(),
   uncovered: List<u64> = [],  // The calls that some node has yet to cover.
   owners: List<Nodes> = [],   // For each of those calls, which nodes.
   joinable: List<u64> = [],
@@ -40,7 +42,9 @@ pub type Scratch {
 pub fn Batch.divide(edit self, clashes: Clashes) {
   @branches.clear()
   @scratch.uncovered.grow_to(clashes.words, 0)
-  if @nodes.size == 1 {
+  if @nodes.size == 1 and clashes.has_lists() {
+    @patch_one(clashes)
+  } else if @nodes.size == 1 {
     @divide_one(clashes)
   } else if @nodes.size > 1 {
     @find_owners(clashes)
@@ -52,6 +56,13 @@ pub fn Batch.divide(edit self, clashes: Clashes) {
     node.branches += 1
     node.cliques += u32(branch.leads_clique)
   }
+}
+
+simd fn Batch.patch_one(edit self, clashes: Clashes) {
+  @scratch.patchwork.update(clashes, @candidates[..clashes.words])
+  @scratch.patchwork.each_call(clashes, @nodes[0].spared, (call, leads_clique) => {
+    @branches.push(Branch { call, node: 0, leads_clique })
+  })
 }
 
 simd fn Batch.divide_one(edit self, clashes: Clashes) {

@@ -98,6 +98,11 @@ fn later_lists(product: Product, order: [u32]) -> (List<u32>, List<u32>) {
 
 pub inline fn Clashes.has_lists(self) -> Bool { not @list_starts.is_empty() }
 
+// Returns the later calls that clash with this one, in order. There have to be lists.
+pub inline fn Clashes.later(self, call: Size) -> [u32] {
+  @lists[@list_starts[call]..@list_starts[call + 1]]
+}
+
 // The calls that clash with one call, including itself, are those in both of these sets.
 pub data Row { first: [u64], second: [u64] } where first.size == second.size
 
@@ -122,7 +127,7 @@ pub inline fn Row.chunk(self, word: Size) -> Chunk {
 pub inline fn Clashes.among(self, call: Size, set: [u64], edit found: [u32]) -> Size {
   var count: Size = 0
   if @has_lists() {
-    for other in @lists[@list_starts[call]..@list_starts[Int(call) + 1]] {
+    for other in @later(call) {
       found[count] = other
       count += Int(sets.bit(set, other))
     }
