@@ -232,56 +232,78 @@ inline fn Grid.choose_part<parts, trios>(edit self, spot: Spot, offset: Int) -> 
   ones = at_most(shape, 1)
   own = at_most(shape, chosen + u8(spot.row))
   var peak = [u8(0); part_size]
-  add(edit @cells, @reaches[spot.row].trios[0], offset, own, ones, edit peak)
+  add(edit @cells, @reaches[spot.row].trios[0], offset, ones, edit peak, own, has_own_row: true)
   if trios > 1 {
-    add(edit @cells, @reaches[spot.row].trios[1], offset, ones, ones, edit peak)
+    add(edit @cells, @reaches[spot.row].trios[1], offset, ones, edit peak, own)
   }
 
   if trios > 2 {
-    for trio in @later_trios[spot.row] { add(edit @cells, trio, offset, ones, ones, edit peak) }
+    for trio in @later_trios[spot.row] { add(edit @cells, trio, offset, ones, edit peak, own) }
   }
 
   store(edit @peaks, offset, peak)
-  masks.bitmask_x64(k => (peak[k] >= chosen) & (ones[k] != 0))
+  var limit = [u8(0); part_size]
+  for k in 0..part_size {
+    limit[k] = if shape[k] == 0 { 255 } else { chosen }
+  }
+
+  masks.bitmask_x64(k => peak[k] > limit[k])
 }
 
 inline fn Grid.evict_part<parts, trios>(edit self, spot: Spot, offset: Int, edit least: Part) {
   shape = load(@shapes, spot.column * part_size * parts + offset)
   ones = at_most(shape, 1)
   own = at_most(shape, chosen + u8(spot.row))
-  subtract(edit @cells, @reaches[spot.row].trios[0], offset, own, ones, edit least)
+  subtract(
+    edit @cells,
+    @reaches[spot.row].trios[0],
+    offset,
+    ones,
+    edit least,
+    own,
+    has_own_row: true,
+  )
   if trios > 1 {
-    subtract(edit @cells, @reaches[spot.row].trios[1], offset, ones, ones, edit least)
+    subtract(edit @cells, @reaches[spot.row].trios[1], offset, ones, edit least, own)
   }
 
   if trios > 2 {
     for trio in @later_trios[spot.row] {
-      subtract(edit @cells, trio, offset, ones, ones, edit least)
+      subtract(edit @cells, trio, offset, ones, edit least, own)
     }
   }
 }
 
-// Adds `own` to a trio's first row and `ones` to the others.
+// Adds `ones` to a trio's rows, but `own` to the call's own row. The guard on `top` covers the
+// other sums.
 inline fn add<parts, n>(
   edit cells: [u8; n],
   trio: Trio<parts>,
   offset: Int,
-  own: Part,
   ones: Part,
   edit peak: Part,
+  own: Part,
+  has_own_row: Bool = false,
 ) {
   a = load(cells, Int(trio.from[0]) + offset)
   b = load(cells, Int(trio.from[1]) + offset)
   c = load(cells, Int(trio.from[2]) + offset)
-  var top = [u8(0); part_size], new_b = [u8(0); part_size], new_c = [u8(0); part_size]
+  var top = [u8(0); part_size]
+  var new_a = [u8(0); part_size], new_b = [u8(0); part_size], new_c = [u8(0); part_size]
   for k in 0..part_size {
     top[k] = max(max(a[k], b[k]), c[k]) + ones[k]
+    new_a[k] = a[k] + ones[k]
     new_b[k] = b[k] + ones[k]
     new_c[k] = c[k] + ones[k]
   }
 
   for k in 0..part_size { peak[k] = max(peak[k], top[k]) }
-  for k in 0..part_size { cells[Int(trio.to[0]) + offset + k] = a[k] + own[k] }
+  if has_own_row {
+    for k in 0..part_size { cells[Int(trio.from[0]) + offset + k] = a[k] + own[k] }
+  } else {
+    store(edit cells, Int(trio.to[0]) + offset, new_a)
+  }
+
   store(edit cells, Int(trio.to[1]) + offset, new_b)
   store(edit cells, Int(trio.to[2]) + offset, new_c)
 }
@@ -291,22 +313,30 @@ inline fn subtract<parts, n>(
   edit cells: [u8; n],
   trio: Trio<parts>,
   offset: Int,
-  own: Part,
   ones: Part,
   edit least: Part,
+  own: Part,
+  has_own_row: Bool = false,
 ) {
   a = load(cells, Int(trio.from[0]) + offset)
   b = load(cells, Int(trio.from[1]) + offset)
   c = load(cells, Int(trio.from[2]) + offset)
-  var bottom = [u8(0); part_size], new_b = [u8(0); part_size], new_c = [u8(0); part_size]
+  var bottom = [u8(0); part_size]
+  var new_a = [u8(0); part_size], new_b = [u8(0); part_size], new_c = [u8(0); part_size]
   for k in 0..part_size {
     bottom[k] = min(min(a[k], b[k]), c[k]) - ones[k]
+    new_a[k] = a[k] - ones[k]
     new_b[k] = b[k] - ones[k]
     new_c[k] = c[k] - ones[k]
   }
 
   for k in 0..part_size { least[k] = min(least[k], bottom[k]) }
-  for k in 0..part_size { cells[Int(trio.to[0]) + offset + k] = a[k] - own[k] }
+  if has_own_row {
+    for k in 0..part_size { cells[Int(trio.from[0]) + offset + k] = a[k] - own[k] }
+  } else {
+    store(edit cells, Int(trio.to[0]) + offset, new_a)
+  }
+
   store(edit cells, Int(trio.to[1]) + offset, new_b)
   store(edit cells, Int(trio.to[2]) + offset, new_c)
 }
