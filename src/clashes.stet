@@ -96,6 +96,14 @@ fn later_lists(product: Product, order: [u32]) -> (List<u32>, List<u32>) {
   (lists, starts)
 }
 
+// Returns the set of every call.
+pub fn Clashes.all(self) -> List<u64> {
+  var set = List.filled(@words, u64(0))
+  set[..@order.size / 64].fill(u64.max_value())
+  for call in @order.size.round_down(64)..@order.size { sets.add(edit set, call) }
+  set
+}
+
 pub inline fn Clashes.has_lists(self) -> Bool { not @list_starts.is_empty() }
 
 // Returns the later calls that clash with this one, in order. There have to be lists.

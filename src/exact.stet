@@ -10,6 +10,7 @@
 import ./batch { Batch, Node, max_nodes }
 import ./budget { Budget }
 import ./clashes { Clashes }
+import ./forks { Fork, Forks }
 import ./ledger { Entry, Ledger }
 import ./product { Best, Product }
 import ./sets { chunk_words }
@@ -26,20 +27,12 @@ fn batch_count(clashes: Clashes) -> Size {
   if clashes.has_lists() or clashes.words == chunk_words { 1 } else { 4 }
 }
 
-// A node that has branches left, from `first_branch` on. `depth` is theirs, `bound` is that of the
-// last one, which is taken next, and `gap` is their place in the ledger.
-data Fork { depth: u32, bound: u32, gap: u32, first_branch: u32 }
-
-// Twice a call's position, plus 1 if it leads its clique.
-type PackedBranch = u32
-
 type Search {
   clashes: Clashes,
   batches: List<Batch>,
   ledger: Ledger,
-  forks: List<Fork> = [],      // A stack, in the reverse order of their gaps.
-  candidates: List<u64> = [],  // A set for each fork: the calls that may still be chosen there.
-  branches: List<PackedBranch> = [],
+  forks: Forks,  // In the reverse order of their gaps.
+  unshelver: Batch = Batch {},
   dead_ends: Size = 0,
   chosen: List<u32> = [],  // The call at each depth, on the way to the last node that was paid for.
   // The ledger's next entries are dropped while they're deeper than this.
@@ -62,12 +55,11 @@ pub fn improve(product: Product, edit best: Best, edit budget: Budget) {
 // The root is the first batch.
 fn Search.new(product: Product, record: Size) -> Search {
   clashes = Clashes.of(product)
-  var all = List.filled(clashes.words, u64(0))
-  for call in 0..product.size() { sets.add(edit all, call) }
   root = Entry { call: 0, depth: 0, bound: u32.max_value(), candidates: u32(product.size()) }
   var batches = List.filled(batch_count(clashes), Batch {})
-  batches[0] = Batch { nodes: [Node { entry: 0, spared: u32(record) }], candidates: all }
+  batches[0] = Batch { nodes: [Node { entry: 0, spared: u32(record) }], candidates: clashes.all() }
   Search {
+    forks: Forks.new(clashes.words),
     clashes,
     batches,
     ledger: Ledger.new(root),
@@ -90,6 +82,9 @@ fn Search.run(edit self, edit best: Best, edit budget: Budget) -> Bool {
       @fill_batch(filled, min(size, max_nodes), best.calls.size)
       filled += 1
     }
+
+    // The dive's forks would take most of the memory, and few of them are ever needed.
+    if @dead_ends == 0 { @forks.shelve_top() }
   }
 }
 
@@ -107,27 +102,24 @@ simd fn Search.push_forks(edit self, number: Size) {
   }
 
   @dead_ends += nodes.size - count
-  var next_branch = [u32(0); max_nodes], end = u32(@branches.size)
-  @candidates.grow_to((@forks.size + count) * words, 0)
+  var next_slots = [u32(0); max_nodes], slot = @forks.add_slots(batch.branches.size)
   for at in forking[..count] {
     node = nodes[at]
-    for word in 0..words by chunk_words {
-      chunk = sets.load(batch.candidates, at * words + word)
-      sets.store(edit @candidates, @forks.size * words + word, chunk)
+    depth = @ledger.at(node.entry).depth
+    fork = Fork {
+      depth: depth + 1,
+      bound: depth + node.spared + node.cliques,
+      gap: @ledger.add_gap_after(node.entry, depth + 1),
     }
 
-    depth = @ledger.at(node.entry).depth
-    gap = @ledger.add_gap_after(node.entry, depth + 1)
-    bound = depth + node.spared + node.cliques
-    @forks.push(Fork { depth: depth + 1, bound, gap, first_branch: end })
-    next_branch[at] = end
-    end += node.branches
+    @forks.push(fork, batch.candidates[at * words..], slot)
+    next_slots[at] = slot
+    slot += node.branches
   }
 
-  @branches.grow_to(end, 0)
   for branch in batch.branches {
-    @branches[next_branch[branch.node]] = 2 * branch.call + u32(branch.leads_clique)
-    next_branch[branch.node] += 1
+    @forks.set_branch(next_slots[branch.node], branch)
+    next_slots[branch.node] += 1
   }
 }
 
@@ -137,7 +129,7 @@ fn Search.pay(edit self, edit best: Best, edit budget: Budget) -> Bool? {
   price = @clashes.order.size.ceil_div(64) + steps_per_candidate
   while @ledger.first() is some(entry) {
     if @dropped_depth is some(dropped) and entry.depth > dropped {
-      if entry.is_gap() { pop_fork(edit @forks, edit @branches) }
+      if entry.is_gap() { @forks.pop() }
     } else if entry.is_gap() {
       return none
     } else if entry.bound <= best.calls.size {
@@ -160,45 +152,66 @@ fn Search.pay(edit self, edit best: Best, edit budget: Budget) -> Bool? {
   true
 }
 
-fn pop_fork(edit forks: List<Fork>, edit branches: List<PackedBranch>) {
-  fork = forks.pop() else panic("every gap has a fork")
-  branches.truncate(fork.first_branch)
-}
-
 // Takes the earliest branches that are left.
 simd fn Search.fill_batch(edit self, number: Size, size: Size, record: Size) {
   edit batch = @batches[number]
   words = @clashes.words
   batch.nodes.clear()
   batch.candidates.grow_to(size * words, 0)
-  while batch.nodes.size < size and @forks.last() is some(top) {
-    fork = copy top
-    at = @forks.size - 1
-    if fork.bound <= record {
-      @ledger.at(fork.gap) = Entry { call: 0, depth: fork.depth, bound: fork.bound, candidates: 0 }
-      pop_fork(edit @forks, edit @branches)
+  while batch.nodes.size < size and not @forks.is_empty() {
+    Fork { depth, bound, gap } = copy @forks.top()
+    if bound <= record {
+      @ledger.at(gap) = Entry { call: 0, depth, bound, candidates: 0 }
+      @forks.pop()
       continue
     }
 
-    branch = @branches.pop() else panic("every fork has a branch")
-    call = branch / 2
+    if @forks.is_top_shelved() {
+      unshelve(edit @forks, edit @unshelver, @clashes, @chosen[1..=depth], record)
+    }
+
+    call = @forks.take_branch()
     start = batch.nodes.size * words
     candidates = choose(
       @clashes,
       call,
-      edit @candidates[at * words..at * words + words],
+      edit @forks.top_candidates(),
       edit batch.candidates[start..start + words],
     )
-
-    @ledger.at(fork.gap) = Entry { call, depth: fork.depth, bound: fork.bound, candidates }
-    batch.nodes.push(Node { entry: fork.gap, spared: u32(max(record - fork.depth, 0)) })
-    if @branches.size == fork.first_branch {
-      @forks.truncate(at)
+    @ledger.at(gap) = Entry { call, depth, bound, candidates }
+    batch.nodes.push(Node { entry: gap, spared: u32(max(record - depth, 0)) })
+    if @forks.is_top_spent() {
+      @forks.pop()
     } else {
-      @forks[at].bound -= branch % 2
-      @forks[at].gap = @ledger.add_gap_after(fork.gap, fork.depth)
+      @forks.top().gap = @ledger.add_gap_after(gap, depth)
     }
   }
+}
+
+// Works out the top fork again. It's on the dive, so it and its ancestors have taken only the
+// branches in `path`.
+simd fn unshelve(
+  edit forks: Forks,
+  edit batch: Batch,
+  clashes: Clashes,
+  path: [u32],
+  record: Size,
+) {
+  depth = path.size - 1
+  batch.candidates = clashes.all()
+  for call in path[..depth] {
+    row = clashes.row(call)
+    for word in 0..clashes.words by chunk_words {
+      allowed = sets.without(sets.load(batch.candidates, word), row.chunk(word))
+      sets.store(edit batch.candidates, word, allowed)
+    }
+  }
+
+  batch.nodes = [Node { entry: 0, spared: u32(max(record - depth, 0)) }]
+  batch.divide(clashes)
+  taken = batch.branches.pop() else panic("a fork has lost its branches")
+  sets.remove(edit batch.candidates, taken.call)
+  forks.unshelve_top(batch.candidates, batch.branches)
 }
 
 // Writes the candidates that are left below a branch, and returns how many there are. The branch
