@@ -34,6 +34,7 @@ type Search {
   forks: Forks,  // In the reverse order of their gaps.
   unshelver: Batch = Batch {},
   dead_ends: Size = 0,
+  has_room: Bool = false,
   chosen: List<u32> = [],  // The call at each depth, on the way to the last node that was paid for.
   // The ledger's next entries are dropped while they're deeper than this.
   dropped_depth: u32? = none,
@@ -77,6 +78,7 @@ fn Search.run(edit self, edit best: Best, edit budget: Budget) -> Bool {
     if @pay(edit best, edit budget) is some(is_proved) { return is_proved }
 
     size = if @dead_ends < dead_ends_before_batches { 1 } else { @dead_ends }
+    if size > 1 and not @has_room { @make_room() }
     filled = 0
     while filled < min(size.ceil_div(max_nodes), @batches.size) and not @forks.is_empty() {
       @fill_batch(filled, min(size, max_nodes), best.calls.size)
@@ -86,6 +88,15 @@ fn Search.run(edit self, edit best: Best, edit budget: Budget) -> Bool {
     // The dive's forks would take most of the memory, and few of them are ever needed.
     if @dead_ends == 0 { @forks.shelve_top() }
   }
+}
+
+// Reserves about as much as batches ever need. Room that's never touched takes no memory, whereas a
+// list that grows leaves its old blocks behind.
+fn Search.make_room(edit self) {
+  @has_room = true
+  for edit batch in @batches { batch.candidates.reserve(max_nodes * @clashes.words) }
+  @forks.reserve(16 * max_nodes)
+  @ledger.reserve(64 * max_nodes)
 }
 
 // Stacks the batch's nodes that have branches, with the earliest on top.

@@ -22,6 +22,12 @@ pub type Forks {
 
 pub fn Forks.new(words: Size) -> Forks { Forks { words } }
 
+pub fn Forks.reserve(edit self, forks: Size) {
+  @stack.reserve(forks)
+  @candidates.reserve(forks * @words)
+  @branches.reserve(16 * forks)
+}
+
 pub inline fn Forks.is_empty(self) -> Bool { @stack.is_empty() }
 
 pub inline fn Forks.top(self) -> edit Fork { @stack[@stack.size - 1].fork }

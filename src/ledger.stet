@@ -21,6 +21,8 @@ pub fn Ledger.new(root: Entry) -> Ledger {
   Ledger { links: [Link { entry: root, next: end }], head: 0, unused: end }
 }
 
+pub fn Ledger.reserve(edit self, entries: Size) { @links.reserve(entries) }
+
 pub inline fn Ledger.at(self, number: u32) -> edit Entry { @links[number].entry }
 
 pub inline fn Ledger.first(self) -> Entry? {
