@@ -9,6 +9,10 @@ import ./sets { Chunk, chunk_bits, chunk_words, no_bits }
 
 pub const max_nodes = chunk_bits
 
+// In a very dense product, the nodes have too little in common, and one pass for them all is slower
+// than one for each. When that happens, it isn't tried again for this many batches.
+const rests_after_slow_pass = 15
+
 // A set of a batch's nodes. Node n is bit n / 8 of word n % 8, which is how `transpose` leaves it.
 type Nodes = Chunk
 
@@ -16,6 +20,7 @@ type Nodes = Chunk
 // a call from a later one. Those calls are its branches.
 pub data Node {
   entry: u32,
+  candidates: u32,
   spared: u32,
   cliques: u32 = 0,   // How many later cliques there are.
   branches: u32 = 0,  // How many calls are in them.
@@ -31,6 +36,7 @@ pub data Batch {
 }
 
 pub type Scratch {
+  rests: Size = 0,  // How many more batches are divided a node at a time.
   patchwork: Patchwork = Patchwork.new(),
   uncovered: List<u64> = [],  // The calls that some node has yet to cover.
   owners: List<Nodes> = [],   // For each of those calls, which nodes.
@@ -44,11 +50,8 @@ pub fn Batch.divide(edit self, clashes: Clashes) {
   @scratch.uncovered.grow_to(clashes.words, 0)
   if @nodes.size == 1 and clashes.has_lists() {
     @patch_one(clashes)
-  } else if @nodes.size == 1 {
-    @divide_one(clashes)
-  } else if @nodes.size > 1 {
-    @find_owners(clashes)
-    @divide_all(clashes)
+  } else if not @divide_together(clashes) {
+    for node in 0..@nodes.size { @divide_one(clashes, u16(node)) }
   }
 
   for branch in @branches {
@@ -58,6 +61,24 @@ pub fn Batch.divide(edit self, clashes: Clashes) {
   }
 }
 
+// Returns false, with no branches, if the nodes are better divided one at a time.
+fn Batch.divide_together(edit self, clashes: Clashes) -> Bool {
+  if @nodes.size <= 1 { return false }
+  if @scratch.rests > 0 {
+    @scratch.rests -= 1
+    return false
+  }
+
+  // This is about how many comparisons of two calls take as long as dividing each node would.
+  patience = @nodes.sum(node => Int(node.candidates)) * (clashes.words + 16) / 3
+  @find_owners(clashes)
+  if @divide_all(clashes, patience) { return true }
+
+  @branches.clear()
+  @scratch.rests = rests_after_slow_pass
+  false
+}
+
 simd fn Batch.patch_one(edit self, clashes: Clashes) {
   @scratch.patchwork.update(clashes, @candidates[..clashes.words])
   @scratch.patchwork.each_call(clashes, @nodes[0].spared, (call, leads_clique) => {
@@ -65,12 +86,12 @@ simd fn Batch.patch_one(edit self, clashes: Clashes) {
   })
 }
 
-simd fn Batch.divide_one(edit self, clashes: Clashes) {
+simd fn Batch.divide_one(edit self, clashes: Clashes, node: u16) {
   words = clashes.words
   @scratch.joinable.grow_to(words, 0)
   edit uncovered = @scratch.uncovered[..words]
   edit joinable = @scratch.joinable[..words]
-  uncovered.copy_from(@candidates[..words])
+  uncovered.copy_from(@candidates[node * words..node * words + words])
   var cliques = 0
   for start in 0..words {
     while uncovered[start] != 0 {
@@ -85,8 +106,8 @@ simd fn Batch.divide_one(edit self, clashes: Clashes) {
         while bits != 0 {
           call = 64 * word + bits.trailing_zeros()
           sets.remove(edit uncovered, call)
-          if cliques > @nodes[0].spared {
-            @branches.push(Branch { call: u32(call), node: 0, leads_clique })
+          if cliques > @nodes[node].spared {
+            @branches.push(Branch { call: u32(call), node, leads_clique })
           }
 
           leads_clique = false
@@ -130,11 +151,12 @@ inline fn Batch.gather(self, edit rows: [Nodes; 64], word_of: fn(Size) -> u64) {
   sets.transpose(edit rows)
 }
 
-simd fn Batch.divide_all(edit self, clashes: Clashes) {
+// Gives up, and returns false, once it has compared calls more than `patience` times.
+simd fn Batch.divide_all(edit self, clashes: Clashes, patience: Int) -> Bool {
   require @nodes.size <= max_nodes
 
   // Each node counts down its spared cliques, with a row for each binary digit.
-  var counters = [no_bits; 64], past_spared = no_bits, digits = 0
+  var counters = [no_bits; 64], past_spared = no_bits, digits = 0, compared = 0
   @gather(edit counters, node => u64(@nodes[node].spared))
   for digit in 0..32 {
     if not sets.is_empty(counters[digit]) { digits = digit + 1 }
@@ -157,6 +179,9 @@ simd fn Batch.divide_all(edit self, clashes: Clashes) {
       size =
         grow(clashes, leading, edit members[..near_count], edit joined, edit owners, edit uncovered)
 
+      compared += near_count * size / 2
+      if compared > patience { return false }
+
       branching = sets.both(leading, past_spared)
       if sets.is_empty(branching) { continue }
       add_branches(edit @branches, branching, u32(leader), true)
@@ -165,6 +190,8 @@ simd fn Batch.divide_all(edit self, clashes: Clashes) {
       }
     }
   }
+
+  true
 }
 
 // Takes one from the counters of these nodes, and returns the nodes whose counters were at zero.

@@ -58,7 +58,11 @@ fn Search.new(product: Product, record: Size) -> Search {
   clashes = Clashes.of(product)
   root = Entry { call: 0, depth: 0, bound: u32.max_value(), candidates: u32(product.size()) }
   var batches = List.filled(batch_count(clashes), Batch {})
-  batches[0] = Batch { nodes: [Node { entry: 0, spared: u32(record) }], candidates: clashes.all() }
+  batches[0] = Batch {
+    nodes: [Node { entry: 0, candidates: root.candidates, spared: u32(record) }],
+    candidates: clashes.all(),
+  }
+
   Search {
     forks: Forks.new(clashes.words),
     clashes,
@@ -190,7 +194,7 @@ simd fn Search.fill_batch(edit self, number: Size, size: Size, record: Size) {
       edit batch.candidates[start..start + words],
     )
     @ledger.at(gap) = Entry { call, depth, bound, candidates }
-    batch.nodes.push(Node { entry: gap, spared: u32(max(record - depth, 0)) })
+    batch.nodes.push(Node { entry: gap, candidates, spared: u32(max(record - depth, 0)) })
     if @forks.is_top_spent() {
       @forks.pop()
     } else {
@@ -218,7 +222,8 @@ simd fn unshelve(
     }
   }
 
-  batch.nodes = [Node { entry: 0, spared: u32(max(record - depth, 0)) }]
+  candidates = u32(batch.candidates.sum(word => word.count_ones()))
+  batch.nodes = [Node { entry: 0, candidates, spared: u32(max(record - depth, 0)) }]
   batch.divide(clashes)
   taken = batch.branches.pop() else panic("a fork has lost its branches")
   sets.remove(edit batch.candidates, taken.call)

@@ -1,3 +1,4 @@
+import random
 import ./graph { Graph }
 import ./model { Call, Sketch }
 import ./plain_exact
@@ -92,4 +93,16 @@ test "the search matches the plain one on singles, and from a record that it can
   singles = List.filled_by(7, at => Size(2 * at))
   combined = Product.new(Graph.ring(15), Graph.ring(15)).combine(singles, singles)
   expect_plain(Graph.ring(15), Graph.ring(15), 30_000_000, combined)
+}
+
+test "the search matches the plain one on a product that's too dense for batches" {
+  set_time_limit(120s)
+  var dense = Graph.new(36), rng = random.new(1)
+  for a in 0..36 {
+    for b in 0..a {
+      if rng.below(100) < 85 { dense.confuse(a, b) }
+    }
+  }
+
+  expect_plain(dense, dense, 30_000_000)
 }
