@@ -38,6 +38,9 @@ pub inline fn move_price(confusable_count: Size) -> Steps {
 // their numbers joined by xor, so when there's only one, it says which.
 data Blockers { count: u32, mix: u32 }
 
+// This is added to a chosen call's own count, so that one comparison is enough to refuse a try.
+const chosen_mark: u32 = 1 << 31
+
 const bits_per_blockers = 64
 
 type Walk {
@@ -107,7 +110,7 @@ fn Walk.wander(
 ) {
   // A sprint can't take over the freed calls of a move that the last stage cut short.
   while not @freed.is_empty() {
-    if not @try_once(product, chill, edit best, edit budget) { return }
+    if not @move(product, chill, edit best, edit budget) { return }
   }
 
   // A short one isn't worth laying out a grid for.
@@ -121,25 +124,20 @@ fn Walk.wander(
     for call in calls { @choose(product, call) }
   }
 
-  while @try_once(product, chill, edit best, edit budget) {}
+  while @move(product, chill, edit best, edit budget) {}
 }
 
-// Returns false if the stage is over.
-inline fn Walk.try_once(
+// Makes the next move. Returns false if the stage is over.
+inline fn Walk.move(
   edit self,
   product: Product,
   chill: Chill,
   edit best: Best,
   edit budget: Budget,
 ) -> Bool {
-  if best.is_largest() or not budget.spend(steps_per_try) { return false }
+  if best.is_largest() { return false }
 
-  // The high bits pick the call, and the low ones say whether a bad move is lucky.
-  bits = @dice.roll()
-  call = Int(bits.mul_high(u64(@blockers.size)))
-  is_lucky = (bits & ((u64(1) << chill) - 1)) == 0
-  if @blockers[call].count > 1 + Int(is_lucky) or @has(call) { return true }
-
+  call = @next_call(chill, edit budget) else return false
   if not @force(product, call, edit budget) { return false }
   while @freed.pop() is some(free) {
     if @blockers[free].count == 0 and not @force(product, free, edit budget) { return false }
@@ -149,9 +147,25 @@ inline fn Walk.try_once(
   true
 }
 
-inline fn Walk.has(self, call: Size) -> Bool {
-  @blockers[call].count == 1 and @blockers[call].mix == call
+// Tries calls until one may be forced in. Returns none if the budget runs out first.
+inline fn Walk.next_call(edit self, chill: Chill, edit budget: Budget) -> Size? {
+  luck_mask = (u64(1) << chill) - 1
+  var dice = @dice, left = budget, found: Size? = none
+  while left.spend(steps_per_try) {
+    // The high bits pick the call, and the low ones say whether a bad move is lucky.
+    bits = dice.roll()
+    call = Int(bits.mul_high(u64(@blockers.size)))
+    if @blockers[call].count <= 1 + Int((bits & luck_mask) == 0) {
+      found = call
+      break
+    }
+  }
+
+  (@dice, budget) = (dice, left)
+  found
 }
+
+inline fn Walk.has(self, call: Size) -> Bool { @blockers[call].count >= chosen_mark }
 
 fn Walk.chosen(self) -> List<Size> {
   var calls = List<Size>()
@@ -165,7 +179,7 @@ fn Walk.chosen(self) -> List<Size> {
 // Chooses a call that has at most two blockers, and evicts them. Returns false, with nothing
 // changed, if the budget is too small.
 fn Walk.force(edit self, product: Product, call: Size, edit budget: Budget) -> Bool {
-  require @blockers[call].count <= 2, not @has(call)
+  require @blockers[call].count <= 2
 
   if not budget.spend(move_price(product.confusable_count(call))) { return false }
 
@@ -191,10 +205,12 @@ inline fn Walk.choose(edit self, product: Product, call: Size) {
     blockers.mix ^= id
   })
 
+  @blockers[call].count += chosen_mark
   @size += 1
 }
 
 inline fn Walk.evict(edit self, product: Product, call: Size) {
+  @blockers[call].count -= chosen_mark
   id = u32(call)
   product.each_confusable(call, other => {
     edit blockers = @blockers[other]

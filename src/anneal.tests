@@ -19,7 +19,8 @@ test "after any moves, the chosen calls are safe and their counts are right" (
     chosen = walk.chosen().map(each => copy all[each])
     expect sketch.is_safe(chosen) and chosen.size == walk.size
     for at, blockers in walk.blockers {
-      expect blockers.count == chosen.count(each => sketch.can_mix_up(each, all[at]))
+      mark = if chosen.has(all[at]) { chosen_mark } else { 0 }
+      expect blockers.count == mark + chosen.count(each => sketch.can_mix_up(each, all[at]))
     }
   }
 }
