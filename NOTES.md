@@ -22,8 +22,11 @@
   uses the first spelling.
 - The same input and options give the same report on any machine.
 - The singles may use half of the budget, and the pairs get all that's left.
-- The budget covers the searches, and the memory that they set up at a step for each bit. It doesn't
-  cover reading, simplifying, the first greedy answer, the final check or printing. So a budget of 0
-  still gives safe calls, and a graph of thousands of syllables takes longer than its budget suggests.
+- The budget covers the searches and setting them up, at fixed prices that don't depend on how fast
+  the code is. Branch and bound may explore some nodes ahead of those it has paid for, but it never
+  uses one that it can't pay for.
+- The budget doesn't cover reading, simplifying, the first greedy answer, the final check or
+  printing. So a budget of 0 still gives safe calls, and a graph of thousands of syllables takes
+  longer than its budget suggests.
 - There's no limit on the syllables in a file, but the report is built in memory, and can have the
   square of their number of calls.

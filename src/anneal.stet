@@ -86,8 +86,7 @@ fn walk_from(
   (best, steps - budget.left)
 }
 
-// As in branch and bound, memory costs a step for each bit. Returns none if the budget is too
-// small.
+// Memory costs a step for each bit. Returns none if the budget is too small.
 fn Walk.new(product: Product, calls: [Size], seed: Int, edit budget: Budget) -> Walk? {
   if not budget.spend(bits_per_blockers * product.size()) { return none }
 

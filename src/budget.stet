@@ -1,5 +1,6 @@
 // How much searching is left. Work is counted in steps and not in time, so a run gives the same
-// calls on any machine. A step is about one operation on a word of memory.
+// calls on any machine. A step is about one operation on a word of memory in the plain searches
+// that the tests keep. The tuned ones pay the same prices.
 
 pub type Steps = Int where it >= 0
 
@@ -7,7 +8,7 @@ pub type Budget { pub readonly left: Steps }
 
 pub fn Budget.new(steps: Steps) -> Budget { Budget { left: steps } }
 
-// Work is paid for before it's done. Returns false if there's too little left for it.
+// Work is paid for before it's used. Returns false if there's too little left for it.
 pub inline fn Budget.spend(edit self, steps: Steps) -> Bool {
   claim result == (steps <= old @left)
   claim @left == if result { old @left - steps } else { old @left }

@@ -76,7 +76,7 @@ pub inline fn Forks.is_top_spent(self) -> Bool {
   @branches.size == @stack[@stack.size - 1].first_branch
 }
 
-// Only the top fork may be unshelved so far.
+// All the forks below it have to be shelved already.
 pub fn Forks.shelve_top(edit self) {
   require @stack.size <= @shelved + 1
 
