@@ -48,7 +48,7 @@ The exit code is 2 for a bad command line or bad input, and 3 if the report coul
 | coin.stet | Runs those, and shares the budget between them |
 | vocabulary.stet | Checks the result against the original graph |
 
-`PROGRAM=tmp/calls test/load.py` times a batch of 37 graphs. It takes about 6 seconds, and no run
+`PROGRAM=tmp/calls test/load.py` times a batch of 37 graphs. It takes 6 to 9 seconds, and no run
 needs more than about 7 MB.
 
 ## What's proved, and what's tested
