@@ -4,22 +4,59 @@ import bitset { BitSet }
 // Row a holds the syllables that can be taken for a. It holds a itself too, since matching and
 // sounding alike do the same harm to a call.
 pub type Graph { rows: List<BitSet> }
+  claim every a in 0..@rows.size { @rows[a].has(a) }
+  claim every a in 0..@rows.size {
+    every b: Int {
+      if @rows[a].has(b) { 0 <= b < @rows.size and @rows[b].has(a) }
+    }
+  }
 
 // Makes a graph in which nothing sounds alike yet.
 pub fn Graph.new(size: Size) -> Graph {
+  claim result.size() == size
+  claim every a in 0..size {
+    every b in 0..size { result.is_confusable(a, b) == (a == b) }
+  }
+
   Graph { rows: List.filled_by(size, syllable => BitSet.of([syllable])) }
 }
 
 // Makes a graph in which each syllable sounds like the next, and the last like the first.
 pub fn Graph.ring(size: Size) -> Graph {
+  claim result.size() == size
+  claim every a in 0..size {
+    every b in 0..size {
+      result.is_confusable(a, b) == (a == b or b == (a + 1) % size or a == (b + 1) % size)
+    }
+  }
+
   var graph = Graph.new(size)
-  for syllable in 0..size { graph.confuse(syllable, (syllable + 1) % size) }
+  for syllable in 0..size {
+    invariant graph.size() == size
+    invariant every a in 0..size {
+      every b in 0..size {
+        graph.is_confusable(a, b)
+          == (a == b
+            or (a < syllable and b == (a + 1) % size)
+            or (b < syllable and a == (b + 1) % size))
+      }
+    }
+
+    graph.confuse(syllable, (syllable + 1) % size)
+  }
+
   graph
 }
 
 pub fn Graph.size(self) -> Size { @rows.size }
 
 pub fn Graph.add_syllable(edit self) -> Size {
+  // The new syllable sounds like no other, and nothing else changes.
+  claim result == (old self).size() and @size() == result + 1
+  claim every a in 0..@size() {
+    every b in 0..@size() { @is_confusable(a, b) == (old self).is_confusable(a, b) }
+  }
+
   syllable = @rows.size
   @rows.push(BitSet.of([syllable]))
   syllable
@@ -51,9 +88,33 @@ pub fn Graph.neighborhood(self, syllable: Size) -> read BitSet { @rows[syllable]
 
 // Returns the graph of just these syllables, numbered by their places in the list.
 pub fn Graph.restricted_to(self, syllables: [Size]) -> Graph {
+  claim result.size() == syllables.size
+  claim every a in 0..syllables.size {
+    every b in 0..syllables.size {
+      result.is_confusable(a, b) == @is_confusable(syllables[a], syllables[b])
+    }
+  }
+
   var graph = Graph.new(syllables.size)
   for a, syllable in syllables {
+    invariant graph.size() == syllables.size
+    invariant every x in 0..syllables.size {
+      every y in 0..syllables.size {
+        graph.is_confusable(x, y)
+          == (x == y or (x < a and y < a and @is_confusable(syllables[x], syllables[y])))
+      }
+    }
+
     for b, other in syllables[..a] {
+      invariant graph.size() == syllables.size
+      invariant every x in 0..syllables.size {
+        every y in 0..syllables.size {
+          is_done = (x < a and y < a) or (x == a and y < b) or (y == a and x < b)
+          graph.is_confusable(x, y)
+            == (x == y or (is_done and @is_confusable(syllables[x], syllables[y])))
+        }
+      }
+
       if @is_confusable(syllable, other) { graph.confuse(a, b) }
     }
   }
