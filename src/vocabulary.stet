@@ -1,5 +1,6 @@
 // The only way to a printed call. Whatever a search proposes is checked here against the graph that
 // the user gave, so a mistake in a search can't put two confusable calls in a report.
+import ./ceiling { are_safe_singles }
 import ./graph { Graph }
 
 // pairs[first] lists the syllables that may follow first.
@@ -9,18 +10,10 @@ pub type Vocabulary {
   pub readonly pairs: List<List<Size>>,
 }
   claim are_safe_singles(@graph, @singles)
-  claim are_safe_pairs(@graph, @pairs)
-
-// No two of the singles match or sound alike.
-spec fn are_safe_singles(graph: Graph, singles: [Size]) -> Bool {
-  every i in 0..singles.size {
-    singles[i] < graph.size()
-      and every j in 0..singles.size { i == j or not graph.is_confusable(singles[i], singles[j]) }
-  }
-}
+  claim are_safe_rows(@graph, @pairs)
 
 // No two of the pairs match or sound alike in both their first and their second syllables.
-spec fn are_safe_pairs(graph: Graph, pairs: [List<Size>]) -> Bool {
+spec fn are_safe_rows(graph: Graph, pairs: [List<Size>]) -> Bool {
   pairs.size == graph.size() and every a in 0..pairs.size {
     every i in 0..pairs[a].size {
       pairs[a][i] < graph.size() and every b in 0..pairs.size {
@@ -40,7 +33,7 @@ pub fn Vocabulary.checked(
   take pairs: List<List<Size>>,
 ) -> Vocabulary? {
   claim (result is not none)
-    == (are_safe_singles(old graph, old singles) and are_safe_pairs(old graph, old pairs))
+    == (are_safe_singles(old graph, old singles) and are_safe_rows(old graph, old pairs))
   claim if result is some(made) {
     identical(made.graph, old graph) and made.singles == old singles and made.pairs == old pairs
   }
@@ -67,7 +60,7 @@ fn check_singles(graph: Graph, singles: [Size]) -> Bool {
 // Only rows whose first syllables are confusable are compared, which is far less than every two
 // calls.
 fn check_pairs(graph: Graph, pairs: [List<Size>]) -> Bool {
-  claim result == are_safe_pairs(graph, pairs)
+  claim result == are_safe_rows(graph, pairs)
 
   if pairs.size != graph.size() { return false }
   for a, seconds in pairs {

@@ -1,0 +1,104 @@
+// What a ceiling means: no safe vocabulary has more calls than it. These are the spec's words for
+// the proofs, and nothing here runs.
+import ./graph { Graph }
+
+pub data Pair { first: Size, second: Size }
+
+// No two of the singles match or sound alike.
+pub spec fn are_safe_singles(graph: Graph, singles: [Size]) -> Bool {
+  every i in 0..singles.size {
+    singles[i] < graph.size()
+      and every j in 0..singles.size { i == j or not graph.is_confusable(singles[i], singles[j]) }
+  }
+}
+
+// No two of the pairs match or sound alike in both their first and their second syllables. Those
+// may come from different graphs.
+pub spec fn are_safe_pairs(firsts: Graph, seconds: Graph, pairs: [Pair]) -> Bool {
+  every i in 0..pairs.size {
+    pairs[i].first < firsts.size()
+      and pairs[i].second < seconds.size()
+      and every j in 0..pairs.size {
+        i == j or not can_mix_up(firsts, seconds, pairs[i], pairs[j])
+      }
+  }
+}
+
+pub spec fn can_mix_up(firsts: Graph, seconds: Graph, one: Pair, other: Pair) -> Bool {
+  firsts.is_confusable(one.first, other.first) and seconds.is_confusable(one.second, other.second)
+}
+
+// Any list of calls, however long.
+pub spec data Singles { calls: List<Size> }
+pub spec data Pairs { calls: List<Pair> }
+
+pub spec fn limits_singles(graph: Graph, ceiling: Int) -> Bool {
+  opaque
+  every rival: Singles {
+    if are_safe_singles(graph, rival.calls) { rival.calls.size <= ceiling }
+  }
+}
+
+pub spec fn limits_pairs(firsts: Graph, seconds: Graph, ceiling: Int) -> Bool {
+  opaque
+  every rival: Pairs {
+    if are_safe_pairs(firsts, seconds, rival.calls) { rival.calls.size <= ceiling }
+  }
+}
+
+pub proof fn singles_are_within(graph: Graph, rival: Singles, ceiling: Int) {
+  require limits_singles(graph, ceiling), are_safe_singles(graph, rival.calls)
+  claim rival.calls.size <= ceiling
+}
+
+pub proof fn pairs_are_within(firsts: Graph, seconds: Graph, rival: Pairs, ceiling: Int) {
+  require limits_pairs(firsts, seconds, ceiling), are_safe_pairs(firsts, seconds, rival.calls)
+  claim rival.calls.size <= ceiling
+}
+
+// Pairs whose first syllables all sound alike have to be told apart by their second ones.
+pub proof fn limited_by_seconds(firsts: Graph, seconds: Graph, pairs: [Pair], ceiling: Int) {
+  require are_safe_pairs(firsts, seconds, pairs), limits_singles(seconds, ceiling)
+  require every one in pairs {
+    every other in pairs { firsts.is_confusable(one.first, other.first) }
+  }
+
+  claim pairs.size <= ceiling
+
+  singles_are_within(seconds, Singles { calls: pairs.map(pair => pair.second) }, ceiling)
+}
+
+// Leaving out some pairs keeps the rest safe.
+pub proof fn some_pairs_are_safe(
+  firsts: Graph,
+  seconds: Graph,
+  pairs: [Pair],
+  keep: fn(Pair) -> Bool,
+) {
+  require are_safe_pairs(firsts, seconds, pairs)
+  claim are_safe_pairs(firsts, seconds, pairs.filter(keep))
+}
+
+// If each item is in at least `times` groups, the groups' sizes add up to that many times the
+// items.
+pub proof fn counted_by_groups<T: Exact, G: Exact>(
+  items: [T],
+  groups: [G],
+  is_in: fn(T, G) -> Bool,
+  limit: fn(G) -> Int,
+  times: Int,
+) {
+  require every item in items { groups.count(group => is_in(item, group)) >= times }
+  require every group in groups { items.count(item => is_in(item, group)) <= limit(group) }
+  claim times * items.size <= groups.sum(limit)
+
+  sum_by_rows_or_columns(
+    items,
+    groups,
+    (item, group) => Int(is_in(item, group)),
+    item => groups.count(group => is_in(item, group)),
+    group => items.count(item => is_in(item, group)),
+  )
+  sum_bounds(items, item => groups.count(group => is_in(item, group)), times, groups.size)
+  sum_le(groups, group => items.count(item => is_in(item, group)), limit)
+}
