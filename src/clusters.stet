@@ -1,20 +1,72 @@
 // Shrinks a graph before it's searched, without changing the size of its largest vocabularies.
 import bitset { BitSet }
+import ./ceiling {
+  Pair, Pairs, Singles, are_safe_pairs, are_safe_singles, limits_pairs, limits_singles,
+}
 import ./graph { Graph }
 
 // Syllables that are linked by confusion. The graph's syllable i is syllables[i] in the whole one.
 pub data Cluster { syllables: List<Size>, graph: Graph } where syllables.size == graph.size()
 
+// `homes` says which syllable of which cluster can stand in for each one of the whole graph.
+pub data Split { clusters: List<Cluster>, homes: ProofOnly<List<Home>> }
+
+pub data Home { cluster: Size, place: Size }
+
+// Every syllable has a stand-in, and those that could be told apart have stand-ins that can be too.
+pub spec fn loses_nothing(graph: Graph, clusters: [Cluster], homes: [Home]) -> Bool {
+  homes.size == graph.size()
+    and (every home in homes {
+      home.cluster < clusters.size and home.place < clusters[home.cluster].graph.size()
+    })
+    and every a in 0..homes.size {
+      every b in 0..homes.size {
+        if homes[a].cluster == homes[b].cluster
+            and clusters[homes[a].cluster].graph.is_confusable(homes[a].place, homes[b].place) {
+          graph.is_confusable(a, b)
+        }
+      }
+    }
+}
+
 // Drops the syllables that are never needed, and divides the rest so that no syllable sounds like
 // one in another cluster. Calls can then only be confused if they draw on the same clusters in the
 // same order, so each cluster, and each pair of them, can be searched alone.
-pub fn split(graph: Graph) -> List<Cluster> {
-  var clusters = List<Cluster>(), unplaced = needed_syllables(graph)
+pub fn split(graph: Graph) -> Split {
+  claim loses_nothing(graph, result.clusters, result.homes)
+
+  (needed, stand_ins) = needed_syllables(graph)
+  var clusters = List<Cluster>(), unplaced = copy needed
+  spec var placed = range_list(0, graph.size()).map(_ => Home { cluster: 0, place: 0 })
   while unplaced.first_from(0) is some(start) {
+    invariant placed.size == graph.size()
+    invariant every each: Int {
+      if unplaced.has(each) { needed.has(each) }
+    }
+
+    invariant every cluster in clusters { is_part_of(graph, cluster) }
+    invariant every each in 0..graph.size() {
+      if needed.has(each) and not unplaced.has(each) { lives_at(clusters, placed[each], each) }
+    }
+
     // Going depth first numbers a ring in order.
     var syllables = List<Size>(), to_visit: List<Size> = [start]
     while to_visit.pop() is some(syllable) {
+      invariant placed.size == graph.size()
+      invariant every each: Int {
+        if unplaced.has(each) { needed.has(each) }
+      }
+
+      invariant every each in 0..graph.size() {
+        if needed.has(each) and not unplaced.has(each) {
+          lives_at(clusters, placed[each], each)
+            or (placed[each].cluster == clusters.size and syllables.get(placed[each].place) == each)
+        }
+      }
+
       if not unplaced.remove(syllable) { continue }
+      spec placed =
+        placed.with_item_at(syllable, Home { cluster: clusters.size, place: syllables.size })
       syllables.push(syllable)
       to_visit.extend(graph.neighborhood(syllable).list().filter(other => unplaced.has(other)))
     }
@@ -22,25 +74,115 @@ pub fn split(graph: Graph) -> List<Cluster> {
     clusters.push(Cluster { graph: graph.restricted_to(syllables), syllables })
   }
 
-  clusters
+  spec homes = stand_ins.map(stand_in => placed[stand_in])
+  prove every each in 0..graph.size() { lives_at(clusters, homes[each], stand_ins[each]) }
+  Split { clusters, homes: proof_only(homes) }
+}
+
+spec fn is_part_of(graph: Graph, cluster: Cluster) -> Bool {
+  every a in 0..cluster.syllables.size {
+    every b in 0..cluster.syllables.size {
+      cluster.graph.is_confusable(a, b)
+        == graph.is_confusable(cluster.syllables[a], cluster.syllables[b])
+    }
+  }
+}
+
+spec fn lives_at(clusters: [Cluster], home: Home, syllable: Int) -> Bool {
+  home.cluster < clusters.size
+    and home.place < clusters[home.cluster].syllables.size
+    and clusters[home.cluster].syllables[home.place] == syllable
 }
 
 // If all that can be taken for "pa" can also be taken for "ba", then writing "pa" for "ba" in any
 // call keeps a vocabulary safe and just as large. So "ba" isn't needed, and dropping it may leave
 // others unneeded too.
-fn needed_syllables(graph: Graph) -> BitSet {
+fn needed_syllables(graph: Graph) -> (BitSet, ProofOnly<List<Size>>) {
+  claim can_stand_in(graph, result.0, result.1)
+
   var needed = BitSet.new().complement(graph.size())
+  spec var stand_ins = range_list(0, graph.size()).map(syllable => Size(syllable))
   loop {
+    invariant can_stand_in(graph, needed, stand_ins)
+
     count_before = needed.count()
     for clearer in 0..graph.size() {
+      invariant can_stand_in(graph, needed, stand_ins)
+
       if not needed.has(clearer) { continue }
       var risks = copy graph.neighborhood(clearer)
       risks.retain_all(needed)
       for other in risks.iter() {
-        if other != clearer and graph.neighborhood(other).has_all(risks) { needed.remove(other) }
+        invariant can_stand_in(graph, needed, stand_ins) and needed.has(clearer)
+        invariant every each: Size {
+          if needed.has(each) and graph.is_confusable(clearer, each) { risks.has(each) }
+        }
+
+        if other != clearer and graph.neighborhood(other).has_all(risks) {
+          needed.remove(other)
+          spec stand_ins = stand_ins.map(each => if each == other { Size(clearer) } else { each })
+        }
       }
     }
 
-    if needed.count() == count_before { return needed }
+    if needed.count() == count_before { return (needed, proof_only(stand_ins)) }
   }
+}
+
+spec fn can_stand_in(graph: Graph, needed: BitSet, stand_ins: [Size]) -> Bool {
+  stand_ins.size == graph.size()
+    and (every each: Int {
+      if needed.has(each) { 0 <= each < graph.size() }
+    })
+    and (every stand_in in stand_ins { needed.has(stand_in) })
+    and every a in 0..graph.size() {
+      every b in 0..graph.size() {
+        if graph.is_confusable(stand_ins[a], stand_ins[b]) { graph.is_confusable(a, b) }
+      }
+    }
+}
+
+// The singles that live in one cluster are within its ceiling.
+pub proof fn singles_at_home(
+  graph: Graph,
+  clusters: [Cluster],
+  homes: [Home],
+  singles: [Size],
+  at: Size,
+  most: Int,
+) {
+  require loses_nothing(graph, clusters, homes), are_safe_singles(graph, singles)
+  require at < clusters.size, limits_singles(clusters[at].graph, most)
+  claim singles.count(single => homes[single].cluster == at) <= most
+
+  inside = singles.filter(single => homes[single].cluster == at)
+  prove are_safe_singles(graph, inside)
+  ceiling.singles_are_within(
+    clusters[at].graph,
+    Singles { calls: inside.map(single => homes[single].place) },
+    most,
+  )
+}
+
+pub proof fn pairs_at_home(
+  graph: Graph,
+  clusters: [Cluster],
+  homes: [Home],
+  pairs: [Pair],
+  a: Size,
+  b: Size,
+  most: Int,
+) {
+  require loses_nothing(graph, clusters, homes), are_safe_pairs(graph, graph, pairs)
+  require a < clusters.size,
+    b < clusters.size,
+    limits_pairs(clusters[a].graph, clusters[b].graph, most)
+  claim pairs.count(pair => homes[pair.first].cluster == a and homes[pair.second].cluster == b)
+    <= most
+
+  inside = pairs.filter(pair => homes[pair.first].cluster == a and homes[pair.second].cluster == b)
+  prove are_safe_pairs(graph, graph, inside)
+  moved =
+    inside.map(pair => Pair { first: homes[pair.first].place, second: homes[pair.second].place })
+  ceiling.pairs_are_within(clusters[a].graph, clusters[b].graph, Pairs { calls: moved }, most)
 }

@@ -1,7 +1,7 @@
 import ./model { Sketch }
 
 fn members(sketch: Sketch) -> List<List<Size>> {
-  split(sketch.graph()).map(cluster => copy cluster.syllables)
+  split(sketch.graph()).clusters.map(cluster => copy cluster.syllables)
 }
 
 test "one of a group that all sound alike is enough" {
@@ -16,7 +16,7 @@ test "a chain falls apart into single syllables" {
 test "a ring stays whole, and is numbered in order" {
   star = Sketch { size: 6, edges: [(0, 2), (2, 4), (4, 1), (1, 3), (3, 0)] }
   expect members(star) == [[0, 3, 1, 4, 2], [5]]
-  expect split(star.graph())[0].graph.neighborhood(0).list() == [0, 1, 4]
+  expect split(star.graph()).clusters[0].graph.neighborhood(0).list() == [0, 1, 4]
 }
 
 test "the clusters hold as many safe singles as the whole graph" (size: u8, seed: u64) {

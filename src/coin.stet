@@ -33,7 +33,10 @@ pub fn coin(graph: Graph, steps: Steps) -> Coinage {
 
   // The singles may take half of the budget, though they seldom need much of it.
   var budget = Budget.new(steps), parts = List<Part>()
-  budget.share(2, (edit half) => { parts = coin_singles(clusters.split(graph), edit half) })
+  budget.share(2, (edit half) => {
+    parts = coin_singles(clusters.split(graph).clusters, edit half)
+  })
+
   singles = parts.flat_map(part => part.singles.calls.map(call => part.cluster.syllables[call]))
 
   (pairs, pairs_ceiling) = coin_pairs(graph.size(), parts, edit budget)
