@@ -5,7 +5,7 @@
 // so a batch does that for all of them in one pass over the calls, with a bit for each node.
 import ./clashes { Clashes }
 import ./patchwork { Patchwork }
-import ./sets { Chunk, chunk_bits, chunk_words, no_bits }
+import ./sets { Bits, Chunk, chunk_bits, chunk_words, no_bits }
 
 pub const max_nodes = chunk_bits
 
@@ -199,7 +199,7 @@ inline fn count_down(edit digits: [Nodes], nodes: Nodes) -> Nodes {
   var borrowing = nodes
   for edit digit in digits {
     before = copy digit
-    digit = sets.combine(before, borrowing, (a, b) => a ^ b)
+    digit = sets.just_one(before, borrowing)
     borrowing = sets.without(borrowing, before)
   }
 
@@ -240,7 +240,9 @@ inline fn grow(
 }
 
 inline fn add_branches(edit branches: List<Branch>, nodes: Nodes, call: u32, leads_clique: Bool) {
-  sets.each_bit(nodes, (word, place) => {
+  var bits = Bits.of(nodes)
+  while not bits.is_empty() {
+    (word, place) = bits.take_first()
     branches.push(Branch { call, node: u16(place * chunk_words + word), leads_clique })
-  })
+  }
 }

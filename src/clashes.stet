@@ -3,7 +3,7 @@
 // Here a call is known by its position in that order. Two calls clash if both their syllables do,
 // so there's a set of calls for each syllable, and a call's clashes are what two of those share.
 import ./product { Product }
-import ./sets { Chunk, chunk_bits, chunk_words }
+import ./sets { Bits, Chunk, chunk_bits, chunk_words }
 
 // Where the sets for a call's two syllables start in `by_syllable`.
 data Sides { first: u32, second: u32 }
@@ -142,10 +142,12 @@ pub inline fn Clashes.among(self, call: Size, set: [u64], edit found: [u32]) -> 
   } else {
     row = @row(call)
     for start in call / chunk_bits * chunk_words..@words by chunk_words {
-      sets.each_bit(sets.both(row.chunk(start), sets.load(set, start)), (word, place) => {
+      var bits = Bits.of(sets.both(row.chunk(start), sets.load(set, start)))
+      while not bits.is_empty() {
+        (word, place) = bits.take_first()
         found[count] = u32(64 * (start + word) + place)
         count += 1
-      })
+      }
     }
   }
 
