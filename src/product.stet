@@ -1,10 +1,23 @@
 // The strong product of two graphs, which is what the searches work on. Its vertices are calls,
 // with a first syllable from one graph and a second from the other. Its edges aren't stored, since
 // there can be as many as the fourth power of the number of syllables.
+import ./ceiling { Pair, can_mix_up }
 import ./graph { Graph }
 
 // Each list has a syllable's neighborhood, which includes the syllable itself.
-pub type Product { pub readonly firsts: List<List<u32>>, pub readonly seconds: List<List<u32>> }
+pub type Product {
+  pub readonly firsts: List<List<u32>>,
+  pub readonly seconds: List<List<u32>>,
+  pub readonly first_graph: ProofOnly<Graph>,
+  pub readonly second_graph: ProofOnly<Graph>,
+}
+  claim are_neighbors(@first_graph, @firsts) and are_neighbors(@second_graph, @seconds)
+
+spec fn are_neighbors(graph: Graph, lists: [List<u32>]) -> Bool {
+  lists.size == graph.size() and every a in 0..lists.size {
+    every b in lists[a] { b < lists.size and graph.is_confusable(a, b) }
+  }
+}
 
 // What's known about the largest safe vocabulary in a product: it's at least as large as `calls`,
 // and has at most `ceiling` calls. Only a proof may lower the ceiling.
@@ -13,13 +26,22 @@ pub data Best { calls: List<Size>, ceiling: Size }
 pub fn Best.is_largest(self) -> Bool { @calls.size == @ceiling }
 
 pub fn Product.new(first: Graph, second: Graph) -> Product {
-  Product { firsts: neighborhoods(first), seconds: neighborhoods(second) }
+  claim identical(result.first_graph, first) and identical(result.second_graph, second)
+
+  Product {
+    firsts: neighborhoods(first),
+    seconds: neighborhoods(second),
+    first_graph: proof_only(first),
+    second_graph: proof_only(second),
+  }
 }
 
 // Singles are pairs whose second syllable is always the same, and each has its syllable's number.
 pub fn Product.of_singles(graph: Graph) -> Product { Product.new(graph, Graph.new(1)) }
 
 fn neighborhoods(graph: Graph) -> List<List<u32>> {
+  claim are_neighbors(graph, result)
+
   List.filled_by(graph.size(), syllable => graph.neighborhood(syllable).list().map(it => u32(it)))
 }
 
@@ -28,12 +50,40 @@ pub fn Product.size(self) -> Size { @firsts.size * @seconds.size }
 pub fn Product.call(self, first: Size, second: Size) -> Size { first * @seconds.size + second }
 
 pub inline fn Product.syllables(self, call: Size) -> (Size, Size) {
+  claim result.0 == @pair(call).first and result.1 == @pair(call).second
+
   (call / @seconds.size, call % @seconds.size)
+}
+
+pub spec fn Product.pair(self, call: Size) -> Pair {
+  opaque
+  if @seconds.size == 0 { return Pair { first: 0, second: 0 } }
+  Pair { first: call / @seconds.size, second: call % @seconds.size }
+}
+
+pub spec fn Product.can_mix_up(self, one: Size, other: Size) -> Bool {
+  can_mix_up(@first_graph, @second_graph, @pair(one), @pair(other))
+}
+
+pub proof fn numbers_each_pair(product: Product, first: Size, second: Size) {
+  require first < product.firsts.size, second < product.seconds.size
+  require product.firsts.size * product.seconds.size <= 1 << 56
+  claim first * product.seconds.size + second < product.firsts.size * product.seconds.size
+  claim product.pair(first * product.seconds.size + second) == Pair { first, second }
 }
 
 // Returns each of the firsts followed by each of the seconds.
 pub fn Product.combine(self, firsts: [Size], seconds: [Size]) -> List<Size> {
-  firsts.flat_map(first => seconds.map(second => @call(first, second)))
+  claim result.size == firsts.size * seconds.size
+
+  var calls = List<Size>()
+  for done, first in firsts {
+    invariant calls.size == done * seconds.size
+
+    calls.append(seconds.map(second => @call(first, second)))
+  }
+
+  calls
 }
 
 // Returns how many calls can be taken for this one, counting itself.
