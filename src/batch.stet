@@ -28,6 +28,15 @@ pub data Node {
 
 pub data Branch { call: u32, node: u16, leads_clique: Bool }
 
+pub spec fn Branch.code(self) -> Int { 2 * @call + Int(@leads_clique) }
+
+// The codes of one node's branches.
+pub spec fn codes(branches: [Branch], node: Int) -> [Int] {
+  last = branches.last() else return []
+  earlier = codes(branches[..branches.size - 1], node)
+  if last.node == node { earlier + [last.code()] } else { earlier }
+}
+
 pub data Batch {
   nodes: List<Node> = [],
   candidates: List<u64> = [],   // A set for each node.
@@ -81,9 +90,7 @@ fn Batch.divide_together(edit self, clashes: Clashes) -> Bool {
 
 simd fn Batch.patch_one(edit self, clashes: Clashes) {
   @scratch.patchwork.update(clashes, @candidates[..clashes.words])
-  @scratch.patchwork.each_call(clashes, @nodes[0].spared, (call, leads_clique) => {
-    @branches.push(Branch { call, node: 0, leads_clique })
-  })
+  _ = @scratch.patchwork.add_branches(clashes, @nodes[0].spared, edit @branches)
 }
 
 simd fn Batch.divide_one(edit self, clashes: Clashes, node: u16) {

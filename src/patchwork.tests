@@ -33,8 +33,8 @@ test "after any calls come and go, the cliques are those of a fresh division" (s
     }
 
     patchwork.update(clashes, candidates)
-    var calls = List<(u32, Bool)>()
-    patchwork.each_call(clashes, 0, (call, leads) => calls.push((call, leads)))
-    expect calls == divided_afresh(clashes, candidates)
+    var branches = List<Branch>()
+    _ = patchwork.add_branches(clashes, 0, edit branches)
+    expect branches.map(it => (it.call, it.leads_clique)) == divided_afresh(clashes, candidates)
   }
 }
