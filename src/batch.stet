@@ -3,18 +3,18 @@
 // The first call that's uncovered leads a clique, and each later one joins if it clashes with all
 // the members so far. Nodes that are near each other in the search have much the same candidates,
 // so a batch does that for all of them in one pass over the calls, with a bit for each node.
-import ./clashes { Clashes }
+import ./clashes { Clashes, Row }
+import ./division { Cliques, are_cliques, branch_codes, codes_of, covers, is_clique }
 import ./patchwork { Patchwork }
 import ./sets { Bits, Chunk, chunk_bits, chunk_words, no_bits }
+
+part together
 
 pub const max_nodes = chunk_bits
 
 // In a very dense product, the nodes have too little in common, and one pass for them all is slower
 // than one for each. When that happens, it isn't tried again for this many batches.
 const rests_after_slow_pass = 15
-
-// A set of a batch's nodes. Node n is bit n / 8 of word n % 8, which is how `transpose` leaves it.
-type Nodes = Chunk
 
 // A node's first `spared` cliques can't beat the record by themselves, so a better vocabulary needs
 // a call from a later one. Those calls are its branches.
@@ -42,7 +42,26 @@ pub data Batch {
   candidates: List<u64> = [],   // A set for each node.
   branches: List<Branch> = [],  // Each node's are in order, but mixed in with the other nodes'.
   scratch: Scratch = Scratch {},
+  // The proofs follow one node, which may be any, and keep its cliques.
+  watched: ProofOnly<Size> = proof_only(0),
+  cliques: ProofOnly<Cliques> = proof_only([]),
 }
+
+pub spec fn Batch.has_candidate(self, words: Int, call: Int) -> Bool {
+  sets.has(@candidates, 64 * @watched * words + call)
+}
+
+// The watched node's candidates are all in cliques, and its branches are those that aren't spared.
+pub spec fn Batch.is_divided(self, clashes: Clashes) -> Bool {
+  @watched < @nodes.size
+    and are_cliques(clashes, @cliques)
+    and (every call in 0..clashes.order.size {
+      if @has_candidate(clashes.words, call) { covers(@cliques, call) }
+    })
+    and codes(@branches, @watched) == branch_codes(@cliques, @nodes[@watched].spared)
+}
+
+pub spec fn Scratch.is_ready(self, clashes: Clashes) -> Bool { @patchwork.is_whole(clashes) }
 
 pub type Scratch {
   rests: Size = 0,  // How many more batches are divided a node at a time.
@@ -55,23 +74,53 @@ pub type Scratch {
 }
 
 pub fn Batch.divide(edit self, clashes: Clashes) {
+  proved require @scratch.is_ready(clashes), @watched < max(@nodes.size, 1)
+  proved require every node in @nodes { node.cliques == 0 and node.branches == 0 }
+  claim @scratch.is_ready(clashes)
+  claim @nodes.is_empty() or @is_divided(clashes)
+  claim are_counted(old @nodes, @nodes, @branches)
+
   @branches.clear()
   @scratch.uncovered.grow_to(clashes.words, 0)
   if @nodes.size == 1 and clashes.has_lists() {
     @patch_one(clashes)
   } else if not @divide_together(clashes) {
-    for node in 0..@nodes.size { @divide_one(clashes, u16(node)) }
+    for node in 0..@nodes.size {
+      invariant if node > @watched {
+        @is_divided(clashes)
+      } else {
+        codes(@branches, @watched).is_empty()
+      }
+
+      @divide_one(clashes, u16(node))
+    }
   }
 
-  for branch in @branches {
+  for at, branch in @branches {
+    invariant are_counted(old @nodes, @nodes, @branches[..at])
+
     edit node = @nodes[branch.node]
     node.branches += 1
     node.cliques += u32(branch.leads_clique)
   }
 }
 
+// The nodes are as they were, but with their counts of these branches.
+pub spec fn are_counted(before: [Node], nodes: [Node], branches: [Branch]) -> Bool {
+  nodes.size == before.size
+    and (every branch in branches { branch.node < nodes.size })
+    and every at, node in nodes {
+      Node { ..node, cliques: 0, branches: 0 } == before[at]
+        and node.branches == codes(branches, at).size
+        and node.cliques == division.leader_count(codes(branches, at))
+    }
+}
+
 // Returns false, with no branches, if the nodes are better divided one at a time.
 fn Batch.divide_together(edit self, clashes: Clashes) -> Bool {
+  proved require @branches.is_empty(), @watched < max(@nodes.size, 1)
+  claim if result { @is_divided(clashes) } else { @branches.is_empty() }
+
   if @nodes.size <= 1 { return false }
   if @scratch.rests > 0 {
     @scratch.rests -= 1
@@ -89,167 +138,181 @@ fn Batch.divide_together(edit self, clashes: Clashes) -> Bool {
 }
 
 simd fn Batch.patch_one(edit self, clashes: Clashes) {
+  proved require @scratch.is_ready(clashes), @branches.is_empty(), @watched == 0
+  claim @scratch.is_ready(clashes) and @is_divided(clashes)
+
   @scratch.patchwork.update(clashes, @candidates[..clashes.words])
-  _ = @scratch.patchwork.add_branches(clashes, @nodes[0].spared, edit @branches)
+  @cliques = @scratch.patchwork.add_branches(clashes, @nodes[0].spared, edit @branches)
 }
 
 simd fn Batch.divide_one(edit self, clashes: Clashes, node: u16) {
+  proved require node < @nodes.size
+  claim if node != @watched {
+    @cliques == old @cliques and codes(@branches, @watched) == codes(old @branches, @watched)
+  } else if codes(old @branches, node).is_empty() {
+    @is_divided(clashes)
+  } else {
+    true
+  }
+
   words = clashes.words
+  spared = @nodes[node].spared
   @scratch.joinable.grow_to(words, 0)
   edit uncovered = @scratch.uncovered[..words]
   edit joinable = @scratch.joinable[..words]
   uncovered.copy_from(@candidates[node * words..node * words + words])
-  var cliques = 0
+  spec candidates = uncovered
+  spec before = codes(@branches, @watched)
+  var count = 0
+  spec var cliques = List<List<Size>>()
   for start in 0..words {
-    while uncovered[start] != 0 {
-      cliques += 1
-      var leads_clique = true
-      for at in start.round_down(chunk_words)..words by chunk_words {
-        sets.store(edit joinable, at, sets.load(uncovered, at))
+    invariant count == cliques.size and are_cliques(clashes, cliques)
+    invariant codes(@branches, @watched)
+      == if node == @watched { before + branch_codes(cliques, spared) } else { before }
+    invariant every call: Size {
+      if sets.has(candidates, call) {
+        covers(cliques, call) or (call >= 64 * start and sets.has(uncovered, call))
       }
+    }
 
-      for word in start..words {
-        var bits = joinable[word]
-        while bits != 0 {
-          call = 64 * word + bits.trailing_zeros()
-          sets.remove(edit uncovered, call)
-          if cliques > @nodes[node].spared {
-            @branches.push(Branch { call: u32(call), node, leads_clique })
-          }
-
-          leads_clique = false
-          row = clashes.row(call)
-          bits &= (bits - 1) & row.word(word)
-          for at in word.round_down(chunk_words)..words by chunk_words {
-            sets.store(edit joinable, at, sets.both(sets.load(joinable, at), row.chunk(at)))
-          }
+    while uncovered[start] != 0 {
+      invariant count == cliques.size and are_cliques(clashes, cliques)
+      invariant codes(@branches, @watched)
+        == if node == @watched { before + branch_codes(cliques, spared) } else { before }
+      invariant every call: Size {
+        if sets.has(candidates, call) {
+          covers(cliques, call) or (call >= 64 * start and sets.has(uncovered, call))
         }
       }
+
+      count += 1
+      spec earlier = @branches
+      clique = take_clique(
+        clashes,
+        start,
+        node,
+        count > spared,
+        edit uncovered,
+        edit joinable,
+        edit @branches,
+      )
+      spec cliques = cliques + [clique]
     }
   }
+
+  @cliques = proof_only(if node == @watched { cliques } else { @cliques })
 }
 
-// Turns the set of calls for each node into a set of nodes for each call.
-simd fn Batch.find_owners(edit self, clashes: Clashes) {
-  require @nodes.size <= max_nodes
+// Covers the first call of the word `start`, and each later one that clashes with all so far.
+inline fn take_clique(
+  clashes: Clashes,
+  start: Size,
+  node: u16,
+  has_branches: Bool,
+  edit uncovered: [u64],
+  edit joinable: [u64],
+  edit branches: List<Branch>,
+) -> ProofOnly<List<Size>> {
+  proved require uncovered.size == joinable.size == clashes.words,
+    start < clashes.words,
+    uncovered[start] != 0
+  claim result.size > 0 and is_clique(clashes, result)
+  claim every call: Size {
+    if sets.has(old uncovered, call) { sets.has(uncovered, call) or result.has(call) }
+  }
+
+  claim has_added(old branches, branches, node, has_branches, result)
 
   words = clashes.words
-  @scratch.owners.grow_to(clashes.order.size.round_up(64), no_bits)
-  var rows = [no_bits; 64]
-  for start in 0..words by chunk_words {
-    var owned = no_bits
-    for node in 0..@nodes.size {
-      owned = sets.either(owned, sets.load(@candidates, node * words + start))
-    }
+  for at in start.round_down(chunk_words)..words by chunk_words {
+    invariant at <= start or joinable[start] == uncovered[start]
 
-    sets.store(edit @scratch.uncovered, start, owned)
-    for word in start..start + chunk_words {
-      if @scratch.uncovered[word] == 0 { continue }
-      @gather(edit rows, node => @candidates[node * words + word])
-      @scratch.owners[64 * word..64 * word + 64].copy_from(rows)
-    }
-  }
-}
-
-// Takes a word from each node, and sets row k to the nodes whose word has bit k.
-inline fn Batch.gather(self, edit rows: [Nodes; 64], word_of: fn(Size) -> u64) {
-  for node in 0..@nodes.size { rows[node / chunk_words][node % chunk_words] = word_of(node) }
-  for node in @nodes.size..max_nodes { rows[node / chunk_words][node % chunk_words] = 0 }
-  sets.transpose(edit rows)
-}
-
-// Gives up, and returns false, once it has compared calls more than `patience` times.
-simd fn Batch.divide_all(edit self, clashes: Clashes, patience: Int) -> Bool {
-  require @nodes.size <= max_nodes
-
-  // Each node counts down its spared cliques, with a row for each binary digit.
-  var counters = [no_bits; 64], past_spared = no_bits, digits = 0, compared = 0
-  @gather(edit counters, node => u64(@nodes[node].spared))
-  for digit in 0..32 {
-    if not sets.is_empty(counters[digit]) { digits = digit + 1 }
+    sets.store(edit joinable, at, sets.load(uncovered, at))
   }
 
-  @scratch.members.grow_to(clashes.order.size + 1, 0)
-  edit uncovered = @scratch.uncovered[..clashes.words]
-  edit owners = @scratch.owners[..]
-  edit members = @scratch.members[..]
-  for word in 0..clashes.words {
-    while uncovered[word] != 0 {
-      leader = 64 * word + uncovered[word].trailing_zeros()
-      sets.remove(edit uncovered, leader)
-      leading = owners[leader]
-      past_spared = sets.either(past_spared, count_down(edit counters[..digits], leading))
+  var leads_clique = true
+  spec var clique = List<Size>()
+  for word in start..words {
+    invariant leads_clique == clique.is_empty() and is_clique(clashes, clique)
+    invariant if leads_clique { word == start and joinable[start] != 0 }
+    invariant every call in 64 * word..64 * words {
+      if sets.has(joinable, call) { can_join(clashes, clique, call) }
+    }
 
-      near_count = clashes.among(leader, uncovered, edit members)
-      @scratch.joined.grow_to(near_count, no_bits)
-      edit joined = @scratch.joined[..near_count]
-      size =
-        grow(clashes, leading, edit members[..near_count], edit joined, edit owners, edit uncovered)
+    invariant every call: Size {
+      if sets.has(old uncovered, call) { sets.has(uncovered, call) or clique.has(call) }
+    }
 
-      compared += near_count * size / 2
-      if compared > patience { return false }
+    invariant has_added(old branches, branches, node, has_branches, clique)
 
-      branching = sets.both(leading, past_spared)
-      if sets.is_empty(branching) { continue }
-      add_branches(edit @branches, branching, u32(leader), true)
-      for at in 0..size {
-        add_branches(edit @branches, sets.both(joined[at], past_spared), members[at], false)
+    var bits = joinable[word]
+    while bits != 0 {
+      invariant leads_clique == clique.is_empty() and is_clique(clashes, clique)
+      invariant if leads_clique { bits != 0 }
+      invariant every place in 0..64 {
+        if has_bit(bits, place) { can_join(clashes, clique, 64 * word + place) }
       }
+
+      invariant every call in 64 * word..64 * words {
+        if sets.has(joinable, call) { can_join(clashes, clique, call) }
+      }
+
+      invariant every call: Size {
+        if sets.has(old uncovered, call) { sets.has(uncovered, call) or clique.has(call) }
+      }
+
+      invariant has_added(old branches, branches, node, has_branches, clique)
+
+      call = 64 * word + sets.take_first(edit bits)
+      sets.remove(edit uncovered, call)
+      if has_branches {
+        branches.push(Branch { call: u32(call), node, leads_clique })
+      }
+
+      leads_clique = false
+      spec clique = clique + [Size(call)]
+      row = clashes.row(call)
+      bits &= row.word(word)
+      narrow(edit joinable, row, word)
     }
   }
 
-  true
+  proof_only(clique)
 }
 
-// Takes one from the counters of these nodes, and returns the nodes whose counters were at zero.
-inline fn count_down(edit digits: [Nodes], nodes: Nodes) -> Nodes {
-  var borrowing = nodes
-  for edit digit in digits {
-    before = copy digit
-    digit = sets.just_one(before, borrowing)
-    borrowing = sets.without(borrowing, before)
+spec fn can_join(clashes: Clashes, clique: [Size], call: Int) -> Bool {
+  every member in clique { clashes.clash(member, call) }
+}
+
+spec fn has_added(
+  before: [Branch],
+  now: [Branch],
+  node: Int,
+  has_branches: Bool,
+  clique: [Size],
+) -> Bool {
+  every each: Size {
+    codes(now, each)
+      == if each == node and has_branches {
+        codes(before, each) + codes_of(clique)
+      } else {
+        codes(before, each)
+      }
+  }
+}
+
+// From this word on, keeps only the calls that are in the row.
+inline fn narrow(edit set: [u64], row: Row, word: Size) {
+  proved require set.size % chunk_words == 0
+  claim every call in 64 * word..64 * set.size {
+    sets.has(set, call) == (sets.has(old set, call) and row.has(call))
   }
 
-  borrowing
-}
-
-// Grows a clique in each leading node, from the calls that clash with its leader. Moves those that
-// joined in some node to the front, and returns how many they are.
-inline fn grow(
-  clashes: Clashes,
-  leading: Nodes,
-  edit calls: [u32],
-  edit joined: [Nodes],
-  edit owners: [Nodes],
-  edit uncovered: [u64],
-) -> Size {
-  require joined.size == calls.size
-
-  var size: Size = 0
-  for at in 0..calls.size {
-    call = calls[at]
-    row = clashes.row(call)
-    var joining = sets.both(owners[call], leading)
-    for member in 0..size {
-      if_apart = u64.max_value() * (1 - row.bit(calls[member]))
-      for k in 0..chunk_words { joining[k] &= ~(joined[member][k] & if_apart) }
+  for at in word.round_down(chunk_words)..set.size by chunk_words {
+    invariant every call in 64 * word..64 * set.size {
+      sets.has(set, call) == (sets.has(old set, call) and (call >= 64 * at or row.has(call)))
     }
 
-    left = sets.without(owners[call], joining)
-    owners[call] = left
-    uncovered[call / 64] ^= u64(sets.is_empty(left)) << (call % 64)
-    joined[size] = joining
-    calls[size] = call
-    size += Int(not sets.is_empty(joining))
-  }
-
-  size
-}
-
-inline fn add_branches(edit branches: List<Branch>, nodes: Nodes, call: u32, leads_clique: Bool) {
-  var bits = Bits.of(nodes)
-  while not bits.is_empty() {
-    (word, place) = bits.take_first()
-    branches.push(Branch { call, node: u16(place * chunk_words + word), leads_clique })
+    sets.store(edit set, at, sets.both(sets.load(set, at), row.chunk(at)))
   }
 }

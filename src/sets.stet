@@ -33,7 +33,15 @@ pub inline fn remove(edit set: [u64], number: Size) {
   set[number / 64] &= ~(u64(1) << (number % 64))
 }
 
-// Does the same with a whole chunk. Loading a chunk soon after a store to one of its words would
+pub inline fn toggle_if(edit set: [u64], number: Size, is_due: Bool) {
+  claim every other: Int {
+    has(set, other) == (has(old set, other) != (is_due and other == number))
+  }
+
+  set[number / 64] ^= u64(is_due) << (number % 64)
+}
+
+// Removes a number with a whole chunk. Loading a chunk soon after a store to one of its words would
 // stall.
 pub inline fn remove_by_chunk(edit set: [u64], number: Size) {
   claim every other: Int { has(set, other) == (has(old set, other) and other != number) }
@@ -89,6 +97,17 @@ pub inline fn without(one: Chunk, other: Chunk) -> Chunk {
   claim every at: Int { has(result, at) == (has(one, at) and not has(other, at)) }
 
   combine(one, other, (a, b) => a & ~b)
+}
+
+// Returns `one` whole if the bit is 1. It has no branch, since either is as likely.
+pub inline fn without_unless(one: Chunk, other: Chunk, bit: u64) -> Chunk {
+  proved require bit <= 1
+  claim every at: Int {
+    has(result, at) == (has(one, at) and (bit == 1 or not has(other, at)))
+  }
+
+  mask = u64.max_value() * (1 - bit)
+  combine(one, other, (a, b) => a & ~(b & mask))
 }
 
 pub inline fn just_one(one: Chunk, other: Chunk) -> Chunk {
