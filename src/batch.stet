@@ -22,8 +22,10 @@ pub data Node {
   entry: u32,
   candidates: u32,
   spared: u32,
-  cliques: u32 = 0,   // How many later cliques there are.
-  branches: u32 = 0,  // How many calls are in them.
+  depth: u32 = 0,
+  limit: u32 = u32.max_value(),  // The least bound of the branches that led here.
+  cliques: u32 = 0,              // How many later cliques there are.
+  branches: u32 = 0,             // How many calls are in them.
 }
 
 pub data Branch { call: u32, node: u16, leads_clique: Bool }
@@ -114,6 +116,20 @@ pub spec fn are_counted(before: [Node], nodes: [Node], branches: [Branch]) -> Bo
         and node.branches == codes(branches, at).size
         and node.cliques == division.leader_count(codes(branches, at))
     }
+}
+
+pub spec fn Batch.is_counted(self) -> Bool {
+  are_counted(@nodes.map(node => Node { ..node, cliques: 0, branches: 0 }), @nodes, @branches)
+}
+
+pub proof fn has_a_code(branches: [Branch], branch: Branch) {
+  require branches.has(branch)
+  claim codes(branches, branch.node).size > 0
+}
+
+pub proof fn has_no_more_codes(branches: [Branch], count: Int, node: Int) {
+  require 0 <= count <= branches.size
+  claim codes(branches[..count], node).size <= codes(branches, node).size
 }
 
 // Returns false, with no branches, if the nodes are better divided one at a time.

@@ -2,6 +2,7 @@
 //
 // Here a call is known by its position in that order. Two calls clash if both their syllables do,
 // so there's a set of calls for each syllable, and a call's clashes are what two of those share.
+import ./ceiling { Pair }
 import ./product { Product }
 import ./sets { Bits, Chunk, chunk_bits, chunk_words }
 
@@ -55,6 +56,24 @@ spec fn is_later_clash(product: Product, order: [u32], a: Int, b: Int) -> Bool {
 pub spec fn Clashes.clash(self, a: Int, b: Int) -> Bool {
   opaque
   not (0 <= a < @order.size and 0 <= b < @order.size) or @product.can_mix_up(@order[a], @order[b])
+}
+
+pub spec fn Clashes.pair(self, at: Size) -> Pair {
+  require at < @order.size
+
+  @product.pair(@order[at])
+}
+
+// Every pair of the product has a position.
+pub spec fn Clashes.position(self, pair: Pair) -> Size {
+  opaque
+
+  require pair.first < @product.first_graph.size(), pair.second < @product.second_graph.size()
+  claim result < @order.size and @pair(result) == pair by {
+    product.numbers_each_pair(@product, pair.first, pair.second)
+  }
+
+  @order.find_where(call => call == pair.first * @product.seconds.size + pair.second) else 0
 }
 
 pub proof fn clashing_is_mutual(clashes: Clashes, a: Int, b: Int) {
