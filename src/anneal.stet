@@ -52,6 +52,8 @@ type Walk {
 
 // Looks for a larger vocabulary, starting from the best one. It never changes the ceiling.
 pub fn improve(product: Product, edit best: Best, edit budget: Budget) {
+  claim best.calls.size >= old best.calls.size and best.ceiling == old best.ceiling
+
   if best.is_largest() { return }
 
   steps = budget.left / schedules.size
@@ -59,7 +61,7 @@ pub fn improve(product: Product, edit best: Best, edit budget: Budget) {
   outcomes = parallel.map(schedules, schedule => walk_from(best, product, format, schedule, steps))
   for (found, spent) in outcomes {
     if not budget.spend(spent) { panic("the walks took more than their shares") }
-    if found.calls.size > best.calls.size { best = found }
+    if found.calls.size > best.calls.size { best.calls = found.calls }
   }
 }
 

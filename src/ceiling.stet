@@ -68,6 +68,47 @@ pub proof fn limited_by_seconds(firsts: Graph, seconds: Graph, pairs: [Pair], ce
   singles_are_within(seconds, Singles { calls: pairs.map(pair => pair.second) }, ceiling)
 }
 
+// A ceiling holds for the same pairs, backward.
+pub proof fn limits_backward(firsts: Graph, seconds: Graph, ceiling: Int) {
+  require limits_pairs(firsts, seconds, ceiling)
+  claim limits_pairs(seconds, firsts, ceiling)
+
+  prove every rival: Pairs {
+    if are_safe_pairs(seconds, firsts, rival.calls) { rival.calls.size <= ceiling }
+  } by {
+    backward = rival.calls.map(pair => Pair { first: pair.second, second: pair.first })
+    pairs_are_within(firsts, seconds, Pairs { calls: backward }, ceiling)
+  }
+}
+
+// Singles are pairs whose second syllable is always the same.
+pub proof fn limits_as_singles(graph: Graph, one_syllable: Graph, ceiling: Int) {
+  require one_syllable.size() == 1, limits_pairs(graph, one_syllable, ceiling)
+  claim limits_singles(graph, ceiling)
+
+  prove every rival: Singles {
+    if are_safe_singles(graph, rival.calls) { rival.calls.size <= ceiling }
+  } by {
+    pairs_are_within(
+      graph,
+      one_syllable,
+      Pairs { calls: rival.calls.map(first => Pair { first, second: 0 }) },
+      ceiling,
+    )
+  }
+}
+
+pub proof fn one_syllable_is_one_single(graph: Graph) {
+  require graph.size() == 1
+  claim limits_singles(graph, 1)
+
+  prove every rival: Singles {
+    if are_safe_singles(graph, rival.calls) { rival.calls.size <= 1 }
+  } by {
+    prove if rival.calls.size > 1 { rival.calls[0] == rival.calls[1] }
+  }
+}
+
 // Leaving out some pairs keeps the rest safe.
 pub proof fn some_pairs_are_safe(
   firsts: Graph,

@@ -5,6 +5,8 @@ import ./ceiling {
 }
 import ./graph { Graph }
 
+part adding_up
+
 // Syllables that are linked by confusion. The graph's syllable i is syllables[i] in the whole one.
 pub data Cluster { syllables: List<Size>, graph: Graph } where syllables.size == graph.size()
 
@@ -12,6 +14,13 @@ pub data Cluster { syllables: List<Size>, graph: Graph } where syllables.size ==
 pub data Split { clusters: List<Cluster>, homes: ProofOnly<List<Home>> }
 
 pub data Home { cluster: Size, place: Size }
+
+// Two clusters that pairs draw on, with the lower number first. They stand for both orders.
+pub data Source { a: Size, b: Size }
+
+pub fn Source.orders(self) -> Int {
+  if @a == @b { 1 } else { 2 }
+}
 
 // Every syllable has a stand-in, and those that could be told apart have stand-ins that can be too.
 pub spec fn loses_nothing(graph: Graph, clusters: [Cluster], homes: [Home]) -> Bool {
@@ -140,49 +149,4 @@ spec fn can_stand_in(graph: Graph, needed: BitSet, stand_ins: [Size]) -> Bool {
         if graph.is_confusable(stand_ins[a], stand_ins[b]) { graph.is_confusable(a, b) }
       }
     }
-}
-
-// The singles that live in one cluster are within its ceiling.
-pub proof fn singles_at_home(
-  graph: Graph,
-  clusters: [Cluster],
-  homes: [Home],
-  singles: [Size],
-  at: Size,
-  most: Int,
-) {
-  require loses_nothing(graph, clusters, homes), are_safe_singles(graph, singles)
-  require at < clusters.size, limits_singles(clusters[at].graph, most)
-  claim singles.count(single => homes[single].cluster == at) <= most
-
-  inside = singles.filter(single => homes[single].cluster == at)
-  prove are_safe_singles(graph, inside)
-  ceiling.singles_are_within(
-    clusters[at].graph,
-    Singles { calls: inside.map(single => homes[single].place) },
-    most,
-  )
-}
-
-pub proof fn pairs_at_home(
-  graph: Graph,
-  clusters: [Cluster],
-  homes: [Home],
-  pairs: [Pair],
-  a: Size,
-  b: Size,
-  most: Int,
-) {
-  require loses_nothing(graph, clusters, homes), are_safe_pairs(graph, graph, pairs)
-  require a < clusters.size,
-    b < clusters.size,
-    limits_pairs(clusters[a].graph, clusters[b].graph, most)
-  claim pairs.count(pair => homes[pair.first].cluster == a and homes[pair.second].cluster == b)
-    <= most
-
-  inside = pairs.filter(pair => homes[pair.first].cluster == a and homes[pair.second].cluster == b)
-  prove are_safe_pairs(graph, graph, inside)
-  moved =
-    inside.map(pair => Pair { first: homes[pair.first].place, second: homes[pair.second].place })
-  ceiling.pairs_are_within(clusters[a].graph, clusters[b].graph, Pairs { calls: moved }, most)
 }

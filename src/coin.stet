@@ -1,7 +1,8 @@
 // Finds the singles and then the pairs, and shares the budget between them.
 import ./anneal
 import ./budget { Budget, Steps }
-import ./clusters { Cluster }
+import ./ceiling { limits_pairs, limits_singles }
+import ./clusters { Cluster, Source, in_both_orders, lists_each_source }
 import ./cover { Cover }
 import ./exact
 import ./graph { Graph }
@@ -11,8 +12,14 @@ import ./vocabulary { Vocabulary }
 
 const warm_up_steps_per_call = 20_000
 
-// No safe vocabulary has more singles or pairs than its ceiling.
-pub data Coinage { vocabulary: Vocabulary, singles_ceiling: Size, pairs_ceiling: Size }
+pub type Coinage {
+  pub readonly vocabulary: Vocabulary,
+  pub readonly singles_ceiling: Size,
+  pub readonly pairs_ceiling: Size,
+}
+  // No safe vocabulary has more singles or pairs than its ceiling.
+  claim limits_singles(@vocabulary.graph, @singles_ceiling)
+  claim limits_pairs(@vocabulary.graph, @vocabulary.graph, @pairs_ceiling)
 
 pub fn Coinage.single_bounds(self) -> Bounds {
   Bounds { found: @vocabulary.singles.size, ceiling: @singles_ceiling }
@@ -24,31 +31,54 @@ pub fn Coinage.pair_bounds(self) -> Bounds {
 
 // A product that can be searched alone, and what's known of it so far.
 type Job { product: Product, best: Best }
+  claim limits_pairs(@product.first_graph, @product.second_graph, @best.ceiling)
 
 // A cluster, with its best singles.
 type Part { cluster: Cluster, cover: Cover, singles: Best }
+  claim identical(@cover.graph, @cluster.graph) and limits_singles(@cluster.graph, @singles.ceiling)
 
 pub fn coin(graph: Graph, steps: Steps) -> Coinage {
   claim identical(result.vocabulary.graph, graph)
 
   // The singles may take half of the budget, though they seldom need much of it.
+  split = clusters.split(graph)
   var budget = Budget.new(steps), parts = List<Part>()
-  budget.share(2, (edit half) => {
-    parts = coin_singles(clusters.split(graph).clusters, edit half)
-  })
-
+  budget.share(2, (edit half) => { parts = coin_singles(split.clusters, edit half) })
   singles = parts.flat_map(part => part.singles.calls.map(call => part.cluster.syllables[call]))
+  ceilings = parts.map(part => part.singles.ceiling)
+  proof clusters.singles_add_up(graph, split.clusters, split.homes, ceilings)
 
-  (pairs, pairs_ceiling) = coin_pairs(graph.size(), parts, edit budget)
+  sources = all_sources(parts)
+  jobs = coin_pairs(parts, sources, edit budget)
+  proof clusters.pairs_add_up(
+    graph,
+    split.clusters,
+    split.homes,
+    sources,
+    jobs.map(job => job.best.ceiling),
+  )
+
+  pairs = gather_pairs(graph.size(), parts, sources, jobs)
   vocabulary = Vocabulary.checked(graph, singles.sorted(), pairs)
     else panic("the search chose calls that can be mixed up")
-  Coinage { vocabulary, singles_ceiling: parts.sum(part => part.singles.ceiling), pairs_ceiling }
+  Coinage {
+    vocabulary,
+    singles_ceiling: ceilings.sum(),
+    pairs_ceiling: pairs_ceiling(sources, jobs),
+  }
 }
 
 fn coin_singles(all: [Cluster], edit budget: Budget) -> List<Part> {
+  claim result.size == all.size
+    and every at in 0..all.size { identical(result[at].cluster, all[at]) }
+
   covers = all.map(cluster => Cover.of(cluster.graph))
   var jobs = List.filled_by(all.size, at => singles_job(all[at].graph, covers[at]))
   run_jobs(edit jobs, edit budget)
+  prove every at in 0..all.size { limits_singles(all[at].graph, jobs[at].best.ceiling) } by {
+    ceiling.limits_as_singles(all[at].graph, jobs[at].product.second_graph, jobs[at].best.ceiling)
+  }
+
   List.filled_by(all.size, at => Part {
     cluster: all[at],
     cover: covers[at],
@@ -56,25 +86,51 @@ fn coin_singles(all: [Cluster], edit budget: Budget) -> List<Part> {
   })
 }
 
-// Returns the syllables that may follow each syllable, and the ceiling on the number of pairs.
-fn coin_pairs(
-  syllable_count: Size,
-  parts: [Part],
-  edit budget: Budget,
-) -> (List<List<Size>>, Size) {
-  // Two clusters are searched in one order only. The other order has the same calls, backward.
-  var sources = List<(Size, Size)>()
+// Two clusters are searched in one order only. The other order has the same calls, backward.
+fn all_sources(parts: [Part]) -> List<Source> {
+  claim lists_each_source(result, parts.size)
+
+  var sources = List<Source>()
   for a in 0..parts.size {
-    for b in a..parts.size { sources.push((a, b)) }
+    invariant has_sources_before(sources, parts.size, a, a)
+
+    for b in a..parts.size {
+      invariant has_sources_before(sources, parts.size, a, b)
+
+      sources.push(Source { a, b })
+    }
   }
 
-  var jobs = sources.map(((a, b)) => pairs_job(parts[a], parts[b]))
-  run_jobs(edit jobs, edit budget)
+  sources
+}
 
-  var pairs = List.filled(syllable_count, List<Size>()), ceiling = 0
+spec fn has_sources_before(sources: [Source], count: Int, a: Int, b: Int) -> Bool {
+  every source: Source {
+    sources.has(source)
+      == (source.a <= source.b < count and (source.a < a or (source.a == a and source.b < b)))
+  }
+}
+
+fn coin_pairs(parts: [Part], sources: [Source], edit budget: Budget) -> List<Job> {
+  proved require lists_each_source(sources, parts.size)
+  claim result.size == sources.size
+  claim every at, source in sources { is_for_pairs(result[at], parts[source.a], parts[source.b]) }
+
+  var jobs = sources.map(source => pairs_job(parts[source.a], parts[source.b]))
+  run_jobs(edit jobs, edit budget)
+  jobs
+}
+
+// Returns the syllables that may follow each syllable.
+fn gather_pairs(
+  syllable_count: Size,
+  parts: [Part],
+  sources: [Source],
+  jobs: [Job],
+) -> List<List<Size>> {
+  var pairs = List.filled(syllable_count, List<Size>())
   for at, job in jobs {
-    (a, b) = sources[at]
-    ceiling += job.best.ceiling * if a == b { 1 } else { 2 }
+    Source { a, b } = sources[at]
     for call in job.best.calls {
       (in_a, in_b) = job.product.syllables(call)
       first = parts[a].cluster.syllables[in_a]
@@ -85,39 +141,77 @@ fn coin_pairs(
   }
 
   for edit seconds in pairs { seconds.sort() }
-  (pairs, ceiling)
+  pairs
+}
+
+fn pairs_ceiling(sources: [Source], jobs: [Job]) -> Size {
+  proved require jobs.size == sources.size
+  spec ceilings = jobs.map(job => job.best.ceiling)
+  claim result == in_both_orders(sources, ceilings)
+
+  var total = 0
+  for at, job in jobs {
+    invariant total == in_both_orders(sources[..at], ceilings[..at])
+
+    total += sources[at].orders() * job.best.ceiling
+  }
+
+  total
 }
 
 fn singles_job(graph: Graph, cover: Cover) -> Job {
-  best = Best { calls: greedy_singles(graph), ceiling: cover.ceiling(1) }
-  Job { product: Product.of_singles(graph), best }
+  proved require identical(cover.graph, graph)
+  claim identical(result.product.first_graph, graph) and result.product.second_graph.size() == 1
+
+  product = Product.of_singles(graph)
+  proof ceiling.one_syllable_is_one_single(product.second_graph)
+  Job { product, best: Best { calls: greedy_singles(graph), ceiling: cover.ceiling(1) } }
 }
 
 // The search starts from the combined singles, so it never gives fewer calls than they do.
 fn pairs_job(first: Part, second: Part) -> Job {
+  claim is_for_pairs(result, first, second)
+
   product = Product.new(first.cluster.graph, second.cluster.graph)
   calls = product.combine(first.singles.calls, second.singles.calls)
 
   // These take the singles' ceilings, since the singles that were found may not be the largest.
   by_first = first.cover.ceiling(second.singles.ceiling)
   by_second = second.cover.ceiling(first.singles.ceiling)
+  proof ceiling.limits_backward(second.cluster.graph, first.cluster.graph, by_second)
   Job { product, best: Best { calls, ceiling: min(by_first, by_second) } }
+}
+
+spec fn is_for_pairs(job: Job, first: Part, second: Part) -> Bool {
+  identical(job.product.first_graph, first.cluster.graph)
+    and identical(job.product.second_graph, second.cluster.graph)
+    and job.best.calls.size >= first.singles.calls.size * second.singles.calls.size
 }
 
 // The smallest jobs go first, so that the larger ones inherit the steps that they don't need.
 fn run_jobs(edit jobs: [Job], edit budget: Budget) {
+  claim every at in 0..jobs.size { jobs[at].improves_on((old jobs)[at]) }
+
   open = List
     .filled_by(jobs.size, at => at)
     .filter(at => not jobs[at].best.is_largest())
     .sorted_by(at => jobs[at].product.size())
   for done, at in open {
+    invariant every each in 0..jobs.size { jobs[each].improves_on((old jobs)[each]) }
+
     budget.share(open.size - done, (edit share) => jobs[at].run(edit share))
   }
+}
+
+spec fn Job.improves_on(self, before: Job) -> Bool {
+  identical(@product, before.product) and @best.calls.size >= before.best.calls.size
 }
 
 // A short walk gives branch and bound a good record to prune with. If that can't finish in half of
 // what's left, more walking is the better use of the rest.
 fn Job.run(edit self, edit budget: Budget) {
+  claim @improves_on(old self)
+
   warm_up = min(warm_up_steps_per_call * @product.size(), budget.left / 8)
   budget.lend(warm_up, (edit share) => anneal.improve(@product, edit @best, edit share))
   budget.share(2, (edit half) => exact.improve(@product, edit @best, edit half))

@@ -37,7 +37,11 @@ pub fn Product.new(first: Graph, second: Graph) -> Product {
 }
 
 // Singles are pairs whose second syllable is always the same, and each has its syllable's number.
-pub fn Product.of_singles(graph: Graph) -> Product { Product.new(graph, Graph.new(1)) }
+pub fn Product.of_singles(graph: Graph) -> Product {
+  claim identical(result.first_graph, graph) and result.second_graph.size() == 1
+
+  Product.new(graph, Graph.new(1))
+}
 
 fn neighborhoods(graph: Graph) -> List<List<u32>> {
   claim are_neighbors(graph, result)
