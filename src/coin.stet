@@ -20,12 +20,18 @@ pub type Coinage {
   // No safe vocabulary has more singles or pairs than its ceiling.
   claim limits_singles(@vocabulary.graph, @singles_ceiling)
   claim limits_pairs(@vocabulary.graph, @vocabulary.graph, @pairs_ceiling)
+  // There are at least as many pairs as combining the singles would give.
+  claim @vocabulary.listed_pairs().size >= @vocabulary.singles.size * @vocabulary.singles.size
 
 pub fn Coinage.single_bounds(self) -> Bounds {
+  claim result.found == @vocabulary.singles.size and result.ceiling == @singles_ceiling
+
   Bounds { found: @vocabulary.singles.size, ceiling: @singles_ceiling }
 }
 
 pub fn Coinage.pair_bounds(self) -> Bounds {
+  claim result.found == @vocabulary.listed_pairs().size and result.ceiling == @pairs_ceiling
+
   Bounds { found: @vocabulary.pair_count(), ceiling: @pairs_ceiling }
 }
 
@@ -44,7 +50,7 @@ pub fn coin(graph: Graph, steps: Steps) -> Coinage {
   split = clusters.split(graph)
   var budget = Budget.new(steps), parts = List<Part>()
   budget.share(2, (edit half) => { parts = coin_singles(split.clusters, edit half) })
-  singles = parts.flat_map(part => part.singles.calls.map(call => part.cluster.syllables[call]))
+  singles = gather_singles(parts)
   ceilings = parts.map(part => part.singles.ceiling)
   proof clusters.singles_add_up(graph, split.clusters, split.homes, ceilings)
 
@@ -86,16 +92,59 @@ fn coin_singles(all: [Cluster], edit budget: Budget) -> List<Part> {
   })
 }
 
+fn gather_singles(parts: [Part]) -> List<Size> {
+  claim result.size == singles_from(parts, 0)
+
+  var singles = List<Size>()
+  for done, part in parts {
+    invariant singles.size + singles_from(parts, done) == singles_from(parts, 0)
+
+    singles.append(part.singles.calls.map(call => part.cluster.syllables[call]))
+  }
+
+  singles
+}
+
+// How many singles this part and the later ones have.
+spec fn singles_from(parts: [Part], at: Size) -> Int {
+  decreases parts.size - at
+
+  if at >= parts.size { 0 } else { parts[at].singles.calls.size + singles_from(parts, at + 1) }
+}
+
+// How many pairs the sources' singles give when they're combined.
+spec fn combined(parts: [Part], sources: [Source]) -> Int {
+  last = sources.last() else return 0
+  combined(parts, sources[..sources.size - 1])
+    + last.orders() * singles_in(parts, last.a) * singles_in(parts, last.b)
+}
+
+spec fn singles_in(parts: [Part], at: Size) -> Int {
+  if at < parts.size { parts[at].singles.calls.size } else { 0 }
+}
+
 // Two clusters are searched in one order only. The other order has the same calls, backward.
 fn all_sources(parts: [Part]) -> List<Source> {
+  spec all = singles_from(parts, 0)
   claim lists_each_source(result, parts.size)
+  claim combined(parts, result) == all * all
 
   var sources = List<Source>()
   for a in 0..parts.size {
+    spec left = singles_from(parts, a)
+
     invariant has_sources_before(sources, parts.size, a, a)
+    invariant combined(parts, sources) == all * all - left * left
 
     for b in a..parts.size {
+      spec own = singles_in(parts, a)
+
       invariant has_sources_before(sources, parts.size, a, b)
+      invariant combined(parts, sources)
+        == all * all
+          - left * left
+          + 2 * own * (left - singles_from(parts, b))
+          - if b > a { own * own } else { 0 }
 
       sources.push(Source { a, b })
     }
@@ -128,10 +177,22 @@ fn gather_pairs(
   sources: [Source],
   jobs: [Job],
 ) -> List<List<Size>> {
+  proved require jobs.size == sources.size, lists_each_source(sources, parts.size)
+  proved require every at, source in sources {
+    is_for_pairs(jobs[at], parts[source.a], parts[source.b])
+  }
+
+  claim result.sum(seconds => seconds.size) >= combined(parts, sources)
+
   var pairs = List.filled(syllable_count, List<Size>())
   for at, job in jobs {
+    invariant pairs.sum(seconds => seconds.size) >= combined(parts, sources[..at])
+
     Source { a, b } = sources[at]
-    for call in job.best.calls {
+    spec before = pairs.sum(seconds => seconds.size)
+    for done, call in job.best.calls {
+      invariant pairs.sum(seconds => seconds.size) == before + if a == b { done } else { 2 * done }
+
       (in_a, in_b) = job.product.syllables(call)
       first = parts[a].cluster.syllables[in_a]
       second = parts[b].cluster.syllables[in_b]

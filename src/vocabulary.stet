@@ -1,6 +1,6 @@
 // The only way to a printed call. Whatever a search proposes is checked here against the graph that
 // the user gave, so a mistake in a search can't put two confusable calls in a report.
-import ./ceiling { are_safe_singles }
+import ./ceiling { Pair, are_safe_pairs, are_safe_singles }
 import ./graph { Graph }
 
 // pairs[first] lists the syllables that may follow first.
@@ -42,7 +42,37 @@ pub fn Vocabulary.checked(
   Vocabulary { graph, singles, pairs }
 }
 
-pub fn Vocabulary.pair_count(self) -> Int { @pairs.sum(seconds => seconds.size) }
+// The pairs in the order that they're printed. They're safe in the sense that the ceilings use.
+pub spec fn Vocabulary.listed_pairs(self) -> List<Pair> {
+  claim result.size == @pairs.sum(seconds => seconds.size)
+  claim are_safe_pairs(@graph, @graph, result) by {
+    safe_rows_are_safe_pairs(@graph, @pairs, @pairs.size)
+  }
+
+  flattened(@pairs)
+}
+
+pub spec fn flattened(rows: [List<Size>]) -> List<Pair> {
+  require rows.size <= Size.max_items()
+  claim result.size == rows.sum(seconds => seconds.size)
+  claim every pair in result { pair.first < rows.size and rows[pair.first].has(pair.second) }
+
+  last = rows.last() else return []
+  flattened(rows[..rows.size - 1]) + last.map(second => Pair { first: rows.size - 1, second })
+}
+
+proof fn safe_rows_are_safe_pairs(graph: Graph, rows: [List<Size>], count: Size) {
+  require are_safe_rows(graph, rows), count <= rows.size <= Size.max_items()
+  claim are_safe_pairs(graph, graph, flattened(rows[..count]))
+
+  if count > 0 { safe_rows_are_safe_pairs(graph, rows, count - 1) }
+}
+
+pub fn Vocabulary.pair_count(self) -> Int {
+  claim result == @listed_pairs().size
+
+  @pairs.sum(seconds => seconds.size)
+}
 
 fn check_singles(graph: Graph, singles: [Size]) -> Bool {
   claim result == are_safe_singles(graph, singles)
