@@ -79,6 +79,28 @@ pub fn Graph.confuse(edit self, a: Size, b: Size) {
   @rows[b].add(a)
 }
 
+// Records that a syllable sounds like each of the others.
+pub fn Graph.confuse_all(edit self, syllable: Size, others: [Size]) {
+  claim @has_confused(old self, syllable, others)
+
+  for done, other in others {
+    invariant @has_confused(old self, syllable, others[..done])
+
+    @confuse(syllable, other)
+  }
+}
+
+pub spec fn Graph.has_confused(self, before: Graph, syllable: Size, others: [Size]) -> Bool {
+  @size() == before.size() and every a in 0..@size() {
+    every b in 0..@size() {
+      @is_confusable(a, b)
+        == (before.is_confusable(a, b)
+          or (a == syllable and others.has(b))
+          or (b == syllable and others.has(a)))
+    }
+  }
+}
+
 pub fn Graph.is_confusable(self, a: Size, b: Size) -> Bool {
   a == b or (@rows.get(a) is some(row) and row.has(b))
 }

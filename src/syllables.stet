@@ -11,29 +11,156 @@ const separators = ascii_set(" \t")
 
 // Each line lists syllables that all sound like one another, and # starts a comment.
 pub fn Syllables.parse(text: Str) -> Syllables {
-  var names = List<Text>(), graph = Graph.new(0), by_key = Map<Text, Size>()
-  for index, line in text.trim_prefix("\u{feff}").lines() {
-    (content, _) = line.cut('#')
-    var group = List<Size>()
-    for word in content.split_in(separators) {
-      if word.is_empty() { continue }
-      for character in word.chars {
-        if not can_spell(character) { fail ParseError.bad_character(index + 1, character) }
+  spec lines = lines_of(text)
+  claim if succeeds { result.are_those_of(lines) }
+  claim fails
+    == (lines.all(line => words_in(line).is_empty())
+      or not lines.all(line => words_in(line).all(word => is_syllable(word))))
+
+  var reading = Reading { names: [], graph: Graph.new(0), by_key: Map() }
+  for index, line in lines_of(text) {
+    invariant has_read(reading.names, reading.graph, lines[..index])
+    invariant lines[..index].all(line => words_in(line).all(word => is_syllable(word)))
+
+    words = words_on(line)
+    prove words == words_in(line)
+    for word in words {
+      if first_misfit(word) is some(character) {
+        fail ParseError.bad_character(index + 1, character)
       }
+    }
 
-      // "Bé" and "bé" are cried the same way, however the accent was typed.
-      syllable = by_key.get_or_insert_by(unicode.name_key(word), () => {
-        names.push(word)
-        graph.add_syllable()
-      })
+    spec before = reading
+    reading.add_line(words)
+    proof reads_one_more(before, reading, lines[..index], line)
+  }
 
-      for other in group { graph.confuse(syllable, other) }
-      group.push_unique(syllable)
+  if reading.names.is_empty() { fail ParseError.no_syllables }
+  Syllables { names: reading.names, graph: reading.graph }
+}
+
+fn lines_of(text: Str) -> List<Str> { text.trim_prefix("\u{feff}").lines() }
+
+fn words_on(line: Str) -> List<Str> {
+  (content, _) = line.cut('#')
+  content.split_in(separators).filter(word => not word.is_empty())
+}
+
+// To a proof, these are none if the call runs out of memory.
+fn words_of(line: Str) -> List<Str>? { words_on(line) }
+
+fn key_of(word: Str) -> Text? { unicode.name_key(word) }
+
+spec fn words_in(line: Str) -> List<Str> { words_of(line) else [] }
+
+pub spec fn Syllables.are_those_of(self, lines: [Str]) -> Bool { has_read(@names, @graph, lines) }
+
+// Each word has just one name, which is spelled as some word is. Two syllables sound alike if they
+// share a line, and not otherwise.
+spec fn has_read(names: [Text], graph: Graph, lines: [Str]) -> Bool {
+  names.size == graph.size()
+    and names.all_distinct(name => key_of(name))
+    and (every line in lines {
+      every word in words_in(line) {
+        any name in names { key_of(name) == key_of(word) }
+      }
+    })
+    and (every name in names {
+      any line in lines {
+        any word in words_in(line) { word == name }
+      }
+    })
+    and every a in 0..names.size {
+      every b in 0..names.size {
+        graph.is_confusable(a, b) == any line in lines {
+          says(words_in(line), names[a]) and says(words_in(line), names[b])
+        }
+      }
+    }
+}
+
+spec fn says(words: [Str], name: Str) -> Bool {
+  any word in words { key_of(word) == key_of(name) }
+}
+
+type Reading { names: List<Text>, graph: Graph, by_key: Map<Text, Size> }
+  claim @names.size == @graph.size()
+  claim every at, name in @names { key_of(name) is some(key) and @by_key.get(key) == at }
+  claim every key, at in @by_key { at < @names.size and key_of(@names[at]) == key }
+
+fn Reading.add_line(edit self, words: [Str]) {
+  claim @has_added(old self, words)
+
+  var group = List<Size>()
+  for done, word in words {
+    invariant @has_added(old self, words[..done])
+    invariant every at: Size {
+      group.has(at) == (at < @names.size and says(words[..done], @names[at]))
+    }
+
+    syllable = @number(word)
+    @graph.confuse_all(syllable, group)
+    group.push_unique(syllable)
+  }
+}
+
+spec fn Reading.has_added(self, before: Reading, words: [Str]) -> Bool {
+  before.names.is_prefix_of(@names)
+    and (every word in words {
+      any name in @names { key_of(name) == key_of(word) }
+    })
+    and (every at in before.names.size..@names.size {
+      any word in words { word == @names[at] }
+    })
+    and every a in 0..@names.size {
+      every b in 0..@names.size {
+        @graph.is_confusable(a, b)
+          == ((a < before.names.size and b < before.names.size and before.graph.is_confusable(a, b))
+            or (says(words, @names[a]) and says(words, @names[b])))
+      }
+    }
+}
+
+proof fn reads_one_more(before: Reading, now: Reading, lines: [Str], line: Str) {
+  require has_read(before.names, before.graph, lines), now.has_added(before, words_in(line))
+  claim has_read(now.names, now.graph, lines + [line])
+}
+
+// Adds the word's syllable if it's new.
+fn Reading.number(edit self, word: Str) -> Size {
+  claim result < @names.size and key_of(@names[result]) == key_of(word)
+  claim @names
+    == if (old @names).any(name => key_of(name) == key_of(word)) {
+      old @names
+    } else {
+      old @names + [word]
+    }
+
+  claim every a in 0..@names.size {
+    every b in 0..@names.size {
+      @graph.is_confusable(a, b)
+        == (a == b
+          or (a < old @names.size and b < old @names.size and (old @graph).is_confusable(a, b)))
     }
   }
 
-  if names.is_empty() { fail ParseError.no_syllables }
-  Syllables { names, graph }
+  // "Bé" and "bé" are cried the same way, however the accent was typed.
+  key = unicode.name_key(word)
+  if @by_key.get(key) is some(known) { return known }
+
+  @by_key[key] = @names.size
+  @names.push(word)
+  @graph.add_syllable()
+}
+
+fn is_syllable(word: Str) -> Bool { first_misfit(word) is none }
+
+fn first_misfit(word: Str) -> Char? {
+  for character in word.chars {
+    if not can_spell(character) { return character }
+  }
+
+  none
 }
 
 // Punctuation is refused, because "ba, pa" would otherwise make "ba," a syllable that's safe to use
