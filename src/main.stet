@@ -35,6 +35,12 @@ Chances is cli.Cli { alike as "-a --alike PERCENT", seed as "-s --seed" }
 Options is cli.Cli { budget as "-b --budget MILLIONS", source as "COMMAND" }
 
 fn load(source: Source) -> Syllables {
+  claim if succeeds and source is :read(_) {
+    any io.Reader.read_all(_) returned bytes {
+      any Syllables.parse(text) returned parsed { text == bytes and identical(parsed, result) }
+    }
+  }
+
   match source {
     :read(file) => {
       bytes = io.reader_or_stdin(file?.path()).read_all()
@@ -56,6 +62,18 @@ fn complain(exit_code: u8, message: Str) -> u8 {
 }
 
 fn main() -> u8 {
+  // Unless it only prints its help, a run that succeeds prints a true report on what it loaded.
+  claim load.calls.size <= 1
+  claim if result == 0 {
+    not load called or any load(_) returned loaded {
+      any coin.coin(_, _) returned coinage {
+        identical(coinage.vocabulary.graph, loaded.graph)
+          and io.printed() is some(printed)
+          and report.reports(printed, loaded.names, coinage)
+      }
+    }
+  }
+
   options = cli.read<Options>("calls") catch e { return cli.report(e) }
   syllables = load(options.source) catch e { return complain(2, "{e}") }
   coinage = coin.coin(syllables.graph, options.budget * million)
