@@ -26,8 +26,8 @@ const schedules: List<Schedule> = [
 ]
 
 pub const steps_per_try = 2
-const steps_per_move = 40
-const steps_per_neighbor = 2
+pub const steps_per_move = 40
+pub const steps_per_neighbor = 2
 
 // A call's own eviction is paid for when it's chosen.
 pub inline fn move_price(confusable_count: Size) -> Steps {
@@ -53,14 +53,17 @@ type Walk {
 // Looks for a larger vocabulary, starting from the best one. It never changes the ceiling.
 pub fn improve(product: Product, edit best: Best, edit budget: Budget) {
   claim best.calls.size >= old best.calls.size and best.ceiling == old best.ceiling
+  claim budget.left <= old budget.left
 
   if best.is_largest() { return }
 
   steps = budget.left / schedules.size
   format = Format.of(product, best.ceiling)
   outcomes = parallel.map(schedules, schedule => walk_from(best, product, format, schedule, steps))
-  for (found, spent) in outcomes {
-    if not budget.spend(spent) { panic("the walks took more than their shares") }
+  for done, (found, spent) in outcomes {
+    invariant old budget.left - done * steps <= budget.left <= old budget.left
+
+    budget.settle(spent)
     if found.calls.size > best.calls.size { best.calls = found.calls }
   }
 }
@@ -73,6 +76,10 @@ fn walk_from(
   schedule: Schedule,
   steps: Steps,
 ) -> (Best, Steps) {
+  // Every pass of a walk's loops is paid for, so it stops.
+  claim result.1 <= steps
+  claim terminates
+
   var best = copy start, budget = Budget.new(steps)
   if Walk.new(product, start.calls, schedule.from, edit budget) is some(fresh) {
     var walk = fresh
@@ -109,8 +116,13 @@ fn Walk.wander(
   edit best: Best,
   edit budget: Budget,
 ) {
+  claim budget.left <= old budget.left
+  claim never uses Budget.new
+
   // A sprint can't take over the freed calls of a move that the last stage cut short.
   while not @freed.is_empty() {
+    decreases budget.left
+
     if not @move(product, chill, edit best, edit budget) { return }
   }
 
@@ -125,7 +137,11 @@ fn Walk.wander(
     for call in calls { @choose(product, call) }
   }
 
-  while @move(product, chill, edit best, edit budget) {}
+  loop {
+    decreases budget.left
+
+    if not @move(product, chill, edit best, edit budget) { return }
+  }
 }
 
 // Makes the next move. Returns false if the stage is over.
@@ -136,11 +152,15 @@ inline fn Walk.move(
   edit best: Best,
   edit budget: Budget,
 ) -> Bool {
+  claim budget.left <= old budget.left - Int(result)
+
   if best.is_largest() { return false }
 
   call = @next_call(chill, edit budget) else return false
   if not @force(product, call, edit budget) { return false }
   while @freed.pop() is some(free) {
+    decreases (budget.left, @freed.size)
+
     if @blockers[free].count == 0 and not @force(product, free, edit budget) { return false }
   }
 
@@ -150,6 +170,8 @@ inline fn Walk.move(
 
 // Tries calls until one may be forced in. Returns none if the budget runs out first.
 inline fn Walk.next_call(edit self, chill: Chill, edit budget: Budget) -> Size? {
+  claim budget.left <= old budget.left - if result is none { 0 } else { steps_per_try }
+
   luck_mask = (u64(1) << chill) - 1
   var dice = @dice, left = budget, found: Size? = none
   while left.spend(steps_per_try) {
@@ -181,6 +203,7 @@ fn Walk.chosen(self) -> List<Size> {
 // changed, if the budget is too small.
 fn Walk.force(edit self, product: Product, call: Size, edit budget: Budget) -> Bool {
   require @blockers[call].count <= 2
+  claim budget.left <= old budget.left - if result { steps_per_move } else { 0 }
 
   if not budget.spend(move_price(product.confusable_count(call))) { return false }
 

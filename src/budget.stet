@@ -18,13 +18,22 @@ pub inline fn Budget.spend(edit self, steps: Steps) -> Bool {
   true
 }
 
+// Pays for work that was proved to fit in what's left.
+pub fn Budget.settle(edit self, steps: Steps) {
+  proved require steps <= @left
+  claim @left == old @left - steps
+
+  @left -= steps
+}
+
 // Gives the work a budget of its own out of this one, and takes back what it doesn't spend.
 pub fn Budget.lend(edit self, steps: Steps, work: fn(edit Budget)) {
   require steps <= @left
+  claim old @left - steps <= @left <= old @left
 
   var loan = Budget.new(steps)
   work(edit loan)
-  @left -= steps - loan.left
+  @settle(steps - loan.left)
 }
 
 // Lends one of `ways` equal shares of what's left.

@@ -253,6 +253,9 @@ spec fn is_for_pairs(job: Job, first: Part, second: Part) -> Bool {
 fn run_jobs(edit jobs: [Job], edit budget: Budget) {
   claim every at in 0..jobs.size { jobs[at].improves_on((old jobs)[at]) }
 
+  // Every step comes out of this budget, which the walks borrow from and settle with.
+  claim never uses Budget.new except [Budget.lend, anneal.walk_from]
+
   open = List
     .filled_by(jobs.size, at => at)
     .filter(at => not jobs[at].best.is_largest())

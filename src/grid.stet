@@ -8,7 +8,7 @@
 // overflow guard covers all three. A move always takes one trio, and two if `trios` is more than 1,
 // since a loop of varying length would cost a mispredicted branch. If `trios` is 3, others follow.
 import masks
-import ./product { Product }
+import ./product { Product, longest }
 
 pub const part_size = 64
 pub const rows = 128
@@ -90,6 +90,8 @@ fn most_cliques(neighborhoods: [List<u32>]) -> Int {
 
 // Makes a grid that has no calls until it's laid out. That's done in place, since it's large.
 pub inline fn Grid.blank<parts, trios>() -> Grid<parts, trios> {
+  claim result.reaches_at_most(0, 0)
+
   unused = Trio<parts> { from: [0; 3], to: [0; 3] }
   Grid {
     cells: [filler; rows * part_size * parts],
@@ -101,7 +103,17 @@ pub inline fn Grid.blank<parts, trios>() -> Grid<parts, trios> {
   }
 }
 
+// No call blocks more rows or columns than these.
+pub spec fn Grid.reaches_at_most<parts, trios>(self, most_rows: Int, most_columns: Int) -> Bool {
+  every line in 0..rows {
+    @reaches[line].size <= most_rows and @shape_sizes[line] <= most_columns
+  }
+}
+
 pub fn Grid.lay_out<parts, trios>(edit self, product: Product) {
+  proved require @reaches_at_most(0, 0)
+  claim @reaches_at_most(longest(product.firsts), longest(product.seconds))
+
   width = part_size * parts
   idle = Trio<parts> { from: [u16(idle_row * width); 3], to: [u16(waste_row * width); 3] }
   for row, others in product.firsts {
@@ -136,6 +148,12 @@ pub inline fn Grid.spot<parts, trios>(self, place: Place<parts>) -> Spot {
 pub inline fn Grid.blockers<parts, trios>(self, place: Place<parts>) -> u8 { @cells[place] }
 
 pub inline fn Grid.confusable_count<parts, trios>(self, spot: Spot) -> Int {
+  claim every most_rows: Size {
+    every most_columns: Size {
+      if @reaches_at_most(most_rows, most_columns) { result <= most_rows * most_columns }
+    }
+  }
+
   Int(@reaches[spot.row].size) * Int(@shape_sizes[spot.column])
 }
 

@@ -99,7 +99,11 @@ pub inline fn Product.confusable_count(self, call: Size) -> Size {
 // Returns the most calls that can be taken for any one call, counting itself.
 pub fn Product.most_confusable(self) -> Size { longest(@firsts) * longest(@seconds) }
 
-fn longest(lists: [List<u32>]) -> Size { lists.max_by(list => list.size)?.size else 0 }
+pub fn longest(lists: [List<u32>]) -> Size {
+  claim every list in lists { list.size <= result }
+
+  lists.max_by(list => list.size)?.size else 0
+}
 
 // Visits each call that can be taken for this one, including itself.
 pub inline fn Product.each_confusable(self, call: Size, visit: fn(Size)) {

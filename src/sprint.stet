@@ -5,15 +5,20 @@ import ./anneal { Chill, move_price, steps_per_try }
 import ./budget { Budget, Steps }
 import ./dice { Block, Dice, lanes, stretch }
 import ./grid { Format, Grid, Line, Place, Spot, part_size, rows }
-import ./product { Best, Product }
+import ./product { Best, Product, longest }
 
 // What a sprint may spend after it last saw that there were steps to spare: a stretch of tries, a
 // move, every call that the move sets free, and a copy of the vocabulary.
 pub fn margin(product: Product, ceiling: Size) -> Steps {
-  most_freed = min(2 * product.most_confusable(), ceiling)
   steps_per_try * stretch
-    + (1 + most_freed) * move_price(product.most_confusable())
+    + (1 + most_freed(product, ceiling)) * move_price(product.most_confusable())
     + product.size()
+}
+
+// The calls that a move sets free are near the two that it evicted, and are safe together. A move
+// takes no more than this in any case, so that the margin doesn't depend on the grid being right.
+fn most_freed(product: Product, ceiling: Size) -> Size {
+  min(2 * product.most_confusable(), ceiling)
 }
 
 // Walks on from `calls`, until the best is the largest or no more than the margin is left.
@@ -27,6 +32,7 @@ pub fn run(
   edit budget: Budget,
 ) {
   require budget.left >= margin(product, best.ceiling)
+  claim budget.left <= old budget.left
 
   spare = budget.left - margin(product, best.ceiling)
   spent = match (format.parts, format.trios) {
@@ -38,7 +44,7 @@ pub fn run(
     (_, _) => run_on<2, 3>(product, chill, spare, edit calls, edit dice, edit best)
   }
 
-  if not budget.spend(spent) { panic("a sprint took more than its margin") }
+  budget.settle(spent)
 }
 
 const block_size = lanes * stretch
@@ -59,6 +65,10 @@ simd fn run_on<parts, trios>(
   edit dice: Dice,
   edit best: Best,
 ) -> Steps {
+  claim if margin(product, old best.ceiling) returns most { result <= steps + most }
+
+  frees = most_freed(product, best.ceiling)
+  spec widest = Most { rows: longest(product.firsts), columns: longest(product.seconds) }
   var grid = Grid<parts, trios>.blank()
   grid.lay_out(product)
   for call in calls {
@@ -74,6 +84,9 @@ simd fn run_on<parts, trios>(
   var block = Block.starting_at(dice), spare: Int = steps, lead: Int = calls.size - best.calls.size
   var next_block = block, lane: Size = lanes - 1
   loop {
+    invariant spare >= 0 and grid.reaches_at_most(widest.rows, widest.columns)
+    decreases spare
+
     // A `for` over the lanes would be unrolled, with a copy of the move for each.
     lane = (lane + 1) % lanes
     if lane == 0 {
@@ -82,11 +95,17 @@ simd fn run_on<parts, trios>(
     }
 
     var at: Size = lane
+    spec before = spare
     while spare >= 0 {
+      invariant -(1 + frees) * widest.price() - product.size() <= spare <= before
+      invariant grid.reaches_at_most(widest.rows, widest.columns)
+        and (at >= lanes or spare == before)
+      decreases max(block_size - at, 0)
+
       place = tries.next_move(grid, edit at)
       if at >= block_size { break }
       at += lanes
-      move(edit grid, place, edit lead, edit spare)
+      move(edit grid, place, frees, edit lead, edit spare, proof_only(widest))
       if lead > 0 {
         spare -= product.size()
         best.calls = grid.chosen_calls(product)
@@ -103,6 +122,13 @@ simd fn run_on<parts, trios>(
       return steps - spare
     }
   }
+}
+
+// The most rows and columns that a call blocks.
+spec data Most { rows: Size, columns: Size }
+
+spec fn Most.price(self) -> Int {
+  anneal.steps_per_move + anneal.steps_per_neighbor * @rows * @columns
 }
 
 // Advances to the next try that's made, or beyond the block if there's none, and returns its place.
@@ -135,9 +161,15 @@ inline fn Tries.next_move<parts, trios>(
 inline fn move<parts, trios>(
   edit grid: Grid<parts, trios>,
   place: Place<parts>,
+  frees: Size,
   edit lead: Int,
   edit spare: Int,
+  most: ProofOnly<Most>,
 ) {
+  proved require grid.reaches_at_most(most.rows, most.columns)
+  claim grid.reaches_at_most(most.rows, most.columns)
+  claim old spare - (1 + frees) * most.price() <= spare <= old spare
+
   spot = grid.spot(place)
   blockers = grid.blockers(place)
   spare -= move_price(grid.confusable_count(spot))
@@ -145,13 +177,13 @@ inline fn move<parts, trios>(
   if blockers == 1 {
     blocker = grid.first_blocker(columns)
     if not grid.evict(blocker) { return }
-    while take_free(
-      edit grid,
-      grid.last_free_row(blocker),
-      blocker.column,
-      edit lead,
-      edit spare,
-    ) {}
+    for taken in 0..frees {
+      invariant grid.reaches_at_most(most.rows, most.columns)
+      invariant old spare - (1 + taken) * most.price() <= spare <= old spare
+
+      start = grid.last_free_row(blocker)
+      if not take_free(edit grid, start, blocker.column, edit lead, edit spare, most) { return }
+    }
   } else if blockers == 2 {
     one = grid.first_blocker(columns)
     one_frees = grid.evict(one)
@@ -162,13 +194,16 @@ inline fn move<parts, trios>(
 
     // The calls around the earlier of the two are taken first.
     is_one_earlier = one.row * rows + one.column < other.row * rows + other.column
-    loop {
+    for taken in 0..frees {
+      invariant grid.reaches_at_most(most.rows, most.columns)
+      invariant old spare - (1 + taken) * most.price() <= spare <= old spare
+
       near_one = grid.last_free_row(one)
       near_other = grid.last_free_row(other)
       is_near_one = (near_other < 0) | (is_one_earlier & (near_one >= 0))
       start = if is_near_one { near_one } else { near_other }
       column = if is_near_one { one.column } else { other.column }
-      if not take_free(edit grid, start, column, edit lead, edit spare) { return }
+      if not take_free(edit grid, start, column, edit lead, edit spare, most) { return }
     }
   } else {
     lead += 1
@@ -181,7 +216,12 @@ inline fn take_free<parts, trios>(
   column: Line,
   edit lead: Int,
   edit spare: Int,
+  most: ProofOnly<Most>,
 ) -> Bool {
+  proved require grid.reaches_at_most(most.rows, most.columns)
+  claim grid.reaches_at_most(most.rows, most.columns)
+    and old spare - most.price() <= spare <= old spare
+
   if start < 0 { return false }
 
   spot = grid.last_free(u16(start), column)
