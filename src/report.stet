@@ -201,30 +201,35 @@ fn add_columns(
     and out == old out + spaced(as_bytes(cells), result.before) + "\n"
 
   per_line = max((page_width - indent + 2) / (cell_width + 2), 1)
-  var gap = spaces(indent - used)
+  var padding = indent - used
   spec var gaps = List<List<u8>>()
   for at, cell in cells {
-    invariant is_gap(gap) and Gaps { before: gaps }.are_for(as_bytes(cells)[..at])
+    invariant padding > 0 and Gaps { before: gaps }.are_for(as_bytes(cells)[..at])
     invariant out == old out + spaced(as_bytes(cells)[..at], gaps)
 
-    out.add(gap)
+    wraps = at > 0 and at % per_line == 0
+    gap = add_gap(edit out, wraps, if wraps { indent } else { padding })
+    spec gaps = gaps + [gap]
     out.add(cell)
-    spec gaps = gaps + [gap.bytes]
-    gap = if (at + 1) % per_line == 0 {
-      "\n" + spaces(indent)
-    } else {
-      spaces(max(cell_width - unicode.display_width(cell), 0) + 2)
-    }
+    padding = max(cell_width - unicode.display_width(cell), 0) + 2
   }
 
   out.add("\n")
   proof_only(Gaps { before: gaps })
 }
 
-fn spaces(count: Int) -> Text {
-  claim result.size >= count and every byte in result.bytes { byte == ' ' }
+fn add_gap(edit out: Text, wraps: Bool, spaces: Int) -> ProofOnly<List<u8>> {
+  claim out == old out + result and if wraps or spaces > 0 { is_gap(result) }
 
-  " ".repeat(count)
+  if wraps { out.push('\n') }
+  for done in 0..spaces {
+    invariant out.starts_with(old out) and out.size == old out.size + Int(wraps) + done
+    invariant every at in old out.size..out.size { out[at] == ' ' or out[at] == '\n' }
+
+    out.push(' ')
+  }
+
+  proof_only(out.bytes[old out.size..])
 }
 
 fn widest(names: [Text]) -> Int { names.map(name => unicode.display_width(name)).max() else 0 }
