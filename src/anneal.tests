@@ -81,3 +81,15 @@ test "the walks match the plain ones when a call has as many blockers as a grid 
   set_time_limit(120s)
   expect_plain(Sketch.star(10).graph(), Sketch.star(15).graph(), 12_000_000)
 }
+
+// The generated products above all fit in one vector.
+test "the walks match the plain ones on generated wide products" (
+  seed: u64,
+  sizes: [u8; 2],
+  most_alike: u8,
+) {
+  set_time_limit(120s)
+  first = Sketch.sparse(2 + sizes[0] % 10, 1 + most_alike % 9, seed)
+  second = Sketch.sparse(60 + sizes[1] % 65, 1 + most_alike / 32, seed / 2)
+  expect_plain(first.graph(), second.graph(), 2_500_000)
+}

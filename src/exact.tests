@@ -106,3 +106,30 @@ test "the search matches the plain one on a product that's too dense for batches
 
   expect_plain(dense, dense, 30_000_000)
 }
+
+// Only a search that finishes has its ledger checked against its ceiling, and only one that comes
+// back up its dive works out every shelved fork again.
+test "a search that finishes, after its record has risen often, matches the plain one" (
+  seed: u64,
+  is_sparse: Bool,
+  is_singles: Bool,
+) {
+  set_time_limit(120s)
+  size = if is_singles { 60 } else { 8 }
+  graph =
+    (if is_sparse { Sketch.sparse(size, 3, seed) } else { Sketch.of_seed(size, seed) }).graph()
+  second = if is_singles { Graph.new(1) } else { Sketch.of_seed(9, seed / 2).graph() }
+  expect solve(Product.new(graph, second), plenty).is_largest()
+  expect_plain(graph, second, plenty)
+}
+
+// It can be a round of batches ahead at each depth, so a short search may pay for far less.
+test "a long search pays for at least two thirds of what it explores" {
+  set_time_limit(120s)
+  graph = each(Sketch.ring(15), Sketch.of_seed(33, 2), Sketch.sparse(32, 4, 1)).graph()
+  product = Product.new(graph, graph)
+  var best = Best { calls: [], ceiling: product.size() }, budget = Budget.new(plenty)
+  var search = Search.new(product, 0)
+  expect not search.run(edit best, edit budget)
+  expect 2 * search.dead_ends <= 3 * plain_exact.count_dead_ends(product, plenty)
+}

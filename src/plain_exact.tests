@@ -20,6 +20,7 @@ type Search {
   branches: List<Branch>,
   uncovered: List<u64>,  // This and the next are scratch space for push_branches.
   joinable: List<u64>,
+  dead_ends: Size = 0,
 }
 
 // Looks for a larger vocabulary. If the search ends within the budget, it lowers the ceiling to
@@ -33,6 +34,14 @@ pub fn improve(product: Product, edit best: Best, edit budget: Budget) {
 
   var search = Search.new(product)
   if search.run(edit best, edit budget) { best.ceiling = best.calls.size }
+}
+
+// Returns how many nodes with no branches these steps pay for, starting from no calls.
+pub fn count_dead_ends(product: Product, steps: Size) -> Size {
+  var best = Best { calls: [], ceiling: product.size() }, budget = Budget.new(steps)
+  var search = Search.new(product)
+  _ = search.run(edit best, edit budget)
+  search.dead_ends
 }
 
 fn Search.new(product: Product) -> Search {
@@ -84,7 +93,9 @@ fn Search.run(edit self, edit best: Best, edit budget: Budget) -> Bool {
   var candidate_count: Int = @order.size
   while not best.is_largest() {
     if not budget.spend((candidate_count + 1) * (@words + steps_per_candidate)) { return false }
+    waiting = @branches.size
     @push_branches(best.calls.size)
+    @dead_ends += Int(@branches.size == waiting)
     branch = @next_branch(best.calls.size) else return true
     candidate_count = @choose(branch)
     if candidate_count == 0 and @chosen.size > best.calls.size {

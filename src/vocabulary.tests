@@ -15,6 +15,10 @@ test "singles that match, sound alike or don't exist are refused" {
   expect not is_accepted([5], five_pairs)
 }
 
+test "pairs need a row for each syllable" {
+  expect not is_accepted([0], five_pairs[..4]) and not is_accepted([0], five_pairs + [[]])
+}
+
 test "no sixth pair fits beside the five" {
   var pairs = copy five_pairs
   pairs[each(0..5)].push(each(0..6))
