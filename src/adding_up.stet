@@ -140,7 +140,6 @@ proof fn singles_at_home(
   claim singles.count(single => homes[single].cluster == at) <= most
 
   inside = singles.filter(single => homes[single].cluster == at)
-  prove are_safe_singles(graph, inside)
   ceiling.singles_are_within(
     clusters[at].graph,
     Singles { calls: inside.map(single => homes[single].place) },

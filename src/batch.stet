@@ -192,9 +192,6 @@ simd fn Batch.divide_one(edit self, clashes: Clashes, node: u16) {
     }
 
     while uncovered[start] != 0 {
-      invariant count == cliques.size and are_cliques(clashes, cliques)
-      invariant codes(@branches, @watched)
-        == if node == @watched { before + branch_codes(cliques, spared) } else { before }
       invariant every call: Size {
         if sets.has(candidates, call) {
           covers(cliques, call) or (call >= 64 * start and sets.has(uncovered, call))
@@ -249,7 +246,6 @@ inline fn take_clique(
   var leads_clique = true
   spec var clique = List<Size>()
   for word in start..words {
-    invariant leads_clique == clique.is_empty() and is_clique(clashes, clique)
     invariant if leads_clique { word == start and joinable[start] != 0 }
     invariant every call in 64 * word..64 * words {
       if sets.has(joinable, call) { can_join(clashes, clique, call) }
@@ -269,15 +265,9 @@ inline fn take_clique(
         if has_bit(bits, place) { can_join(clashes, clique, 64 * word + place) }
       }
 
-      invariant every call in 64 * word..64 * words {
-        if sets.has(joinable, call) { can_join(clashes, clique, call) }
-      }
-
       invariant every call: Size {
         if sets.has(old uncovered, call) { sets.has(uncovered, call) or clique.has(call) }
       }
-
-      invariant has_added(old branches, branches, node, has_branches, clique)
 
       call = 64 * word + sets.take_first(edit bits)
       sets.remove(edit uncovered, call)

@@ -32,6 +32,7 @@ pub spec fn can_mix_up(firsts: Graph, seconds: Graph, one: Pair, other: Pair) ->
 pub spec data Singles { calls: List<Size> }
 pub spec data Pairs { calls: List<Pair> }
 
+// No safe vocabulary has more singles than the ceiling.
 pub spec fn limits_singles(graph: Graph, ceiling: Int) -> Bool {
   opaque
   every rival: Singles {
@@ -101,23 +102,6 @@ pub proof fn limits_as_singles(graph: Graph, one_syllable: Graph, ceiling: Int) 
 pub proof fn one_syllable_is_one_single(graph: Graph) {
   require graph.size() == 1
   claim limits_singles(graph, 1)
-
-  prove every rival: Singles {
-    if are_safe_singles(graph, rival.calls) { rival.calls.size <= 1 }
-  } by {
-    prove if rival.calls.size > 1 { rival.calls[0] == rival.calls[1] }
-  }
-}
-
-// Leaving out some pairs keeps the rest safe.
-pub proof fn some_pairs_are_safe(
-  firsts: Graph,
-  seconds: Graph,
-  pairs: [Pair],
-  keep: fn(Pair) -> Bool,
-) {
-  require are_safe_pairs(firsts, seconds, pairs)
-  claim are_safe_pairs(firsts, seconds, pairs.filter(keep))
 }
 
 // If each item is in at least `times` groups, the groups' sizes add up to that many times the
@@ -141,5 +125,4 @@ pub proof fn counted_by_groups<T: Exact, G: Exact>(
     group => items.count(item => is_in(item, group)),
   )
   sum_bounds(items, item => groups.count(group => is_in(item, group)), times, groups.size)
-  sum_le(groups, group => items.count(item => is_in(item, group)), limit)
 }

@@ -92,17 +92,9 @@ pub fn Clashes.of(product: Product) -> Clashes {
     invariant are_syllable_sets(product, order, words, by_syllable)
 
     (first, second) = product.syllables(call)
-    for other in product.firsts[first] {
-      invariant are_syllable_sets(product, order, words, by_syllable)
+    for other in product.firsts[first] { mark(edit by_syllable, words, other, position) }
 
-      mark(edit by_syllable, words, other, position)
-    }
-
-    for other in product.seconds[second] {
-      invariant are_syllable_sets(product, order, words, by_syllable)
-
-      mark(edit by_syllable, words, firsts + other, position)
-    }
+    for other in product.seconds[second] { mark(edit by_syllable, words, firsts + other, position) }
   }
 
   var sides = List<Sides>()
@@ -131,6 +123,7 @@ pub fn Clashes.of(product: Product) -> Clashes {
   Clashes { order, words, sides, by_syllable, lists, list_starts, product: proof_only(product) }
 }
 
+// A syllable's set only has calls that can be taken for it, in its place in the pair.
 spec fn are_syllable_sets(product: Product, order: [u32], words: Int, by_syllable: [u64]) -> Bool {
   every set: Size {
     every at in 0..order.size {
@@ -198,13 +191,6 @@ fn search_order(product: Product) -> List<u32> {
     top = next_top
   }
 
-  prove every call in 0..order.size {
-    any listed in order { listed == call }
-  } by {
-    prove numbered[call] == call
-    prove order.has(numbered[call])
-  }
-
   order
 }
 
@@ -229,12 +215,9 @@ fn later_lists(product: Product, order: [u32]) -> (List<u32>, List<u32>) {
   starts.push(0)
   for position, call in order {
     invariant starts.size == position + 1 and starts[position] == lists.size
-    invariant are_later_lists(product, order, lists, starts)
 
     start = lists.size
-    spec earlier = lists
     product.each_confusable(call, other => {
-      invariant earlier.is_prefix_of(lists)
       invariant every at in start..lists.size {
         is_later_clash(product, order, position, lists[at])
       }
@@ -256,11 +239,7 @@ pub fn Clashes.all(self) -> List<u64> {
 
   var set = List.filled(@words, u64(0))
   set[..@order.size / 64].fill(u64.max_value())
-  for call in @order.size.round_down(64)..@order.size {
-    invariant every earlier in 0..call { sets.has(set, earlier) }
-
-    sets.add(edit set, call)
-  }
+  for call in @order.size.round_down(64)..@order.size { sets.add(edit set, call) }
 
   set
 }
@@ -329,8 +308,6 @@ pub inline fn Clashes.among(self, call: Size, set: [u64], edit found: [u32]) -> 
   var count: Size = 0
   if @has_lists() {
     for other in @later(call) {
-      invariant count <= found.size and every at in 0..count { @clash(call, found[at]) }
-
       found[count] = other
       count += Int(sets.bit(set, other))
     }
@@ -341,7 +318,6 @@ pub inline fn Clashes.among(self, call: Size, set: [u64], edit found: [u32]) -> 
 
       var bits = Bits.of(sets.both(row.chunk(start), sets.load(set, start)))
       while not bits.is_empty() {
-        invariant count <= found.size and every at in 0..count { @clash(call, found[at]) }
         invariant every at in 0..chunk_bits {
           if sets.has(bits.left, at) { row.has(64 * start + at) }
         }

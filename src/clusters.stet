@@ -48,15 +48,11 @@ pub fn split(graph: Graph) -> Split {
   var clusters = List<Cluster>(), unplaced = copy needed
   spec var placed = range_list(0, graph.size()).map(_ => Home { cluster: 0, place: 0 })
   while unplaced.first_from(0) is some(start) {
-    invariant placed.size == graph.size()
     invariant every each: Int {
       if unplaced.has(each) { needed.has(each) }
     }
 
     invariant every cluster in clusters { is_part_of(graph, cluster) }
-    invariant every each in 0..graph.size() {
-      if needed.has(each) and not unplaced.has(each) { lives_at(clusters, placed[each], each) }
-    }
 
     // Going depth first numbers a ring in order.
     var syllables = List<Size>(), to_visit: List<Size> = [start]
@@ -105,15 +101,13 @@ spec fn lives_at(clusters: [Cluster], home: Home, syllable: Int) -> Bool {
 
 // If all that can be taken for "pa" can also be taken for "ba", then writing "pa" for "ba" in any
 // call keeps a vocabulary safe and just as large. So "ba" isn't needed, and dropping it may leave
-// others unneeded too.
+// others unneeded too. Returns those that are needed, and each syllable's stand-in among them.
 fn needed_syllables(graph: Graph) -> (BitSet, ProofOnly<List<Size>>) {
   claim can_stand_in(graph, result.0, result.1)
 
   var needed = BitSet.new().complement(graph.size())
   spec var stand_ins = range_list(0, graph.size()).map(syllable => Size(syllable))
   loop {
-    invariant can_stand_in(graph, needed, stand_ins)
-
     count_before = needed.count()
     for clearer in 0..graph.size() {
       invariant can_stand_in(graph, needed, stand_ins)

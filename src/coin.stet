@@ -96,9 +96,7 @@ fn gather_singles(parts: [Part]) -> List<Size> {
   claim result.size == singles_from(parts, 0)
 
   var singles = List<Size>()
-  for done, part in parts {
-    invariant singles.size + singles_from(parts, done) == singles_from(parts, 0)
-
+  for part in parts {
     singles.append(part.singles.calls.map(call => part.cluster.syllables[call]))
   }
 
@@ -133,7 +131,6 @@ fn all_sources(parts: [Part]) -> List<Source> {
   for a in 0..parts.size {
     spec left = singles_from(parts, a)
 
-    invariant has_sources_before(sources, parts.size, a, a)
     invariant combined(parts, sources) == all * all - left * left
 
     for b in a..parts.size {
@@ -211,11 +208,7 @@ fn pairs_ceiling(sources: [Source], jobs: [Job]) -> Size {
   claim result == in_both_orders(sources, ceilings)
 
   var total = 0
-  for at, job in jobs {
-    invariant total == in_both_orders(sources[..at], ceilings[..at])
-
-    total += sources[at].orders() * job.best.ceiling
-  }
+  for at, job in jobs { total += sources[at].orders() * job.best.ceiling }
 
   total
 }
@@ -261,8 +254,6 @@ fn run_jobs(edit jobs: [Job], edit budget: Budget) {
     .filter(at => not jobs[at].best.is_largest())
     .sorted_by(at => jobs[at].product.size())
   for done, at in open {
-    invariant every each in 0..jobs.size { jobs[each].improves_on((old jobs)[each]) }
-
     budget.share(open.size - done, (edit share) => jobs[at].run(edit share))
   }
 }

@@ -37,9 +37,6 @@ pub fn Cover.of(graph: Graph) -> Cover {
   claim identical(result.graph, graph)
 
   spec alone = range_list(0, graph.size()).map(syllable => [Size(syllable)])
-  prove every syllable in 0..graph.size() { count_cliques(alone, syllable) >= 1 } by {
-    prove alone[syllable].has(syllable)
-  }
 
   var best = Cover {
     cliques: graph.size(),
@@ -51,9 +48,7 @@ pub fn Cover.of(graph: Graph) -> Cover {
   var appearances = List.filled(graph.size(), 0), cliques = 0
   spec var members = List<List<Size>>()
   for times in 1..=rounds {
-    invariant identical(best.graph, graph)
     invariant is_tally(graph, members, cliques, appearances)
-    invariant every each in 0..graph.size() { appearances[each] >= times - 1 }
 
     for syllable in 0..graph.size() {
       invariant is_tally(graph, members, cliques, appearances)
@@ -63,7 +58,6 @@ pub fn Cover.of(graph: Graph) -> Cover {
       clique = grow_clique(graph, syllable, appearances)
       spec before = appearances
       for at, member in clique {
-        invariant appearances.size == graph.size()
         invariant every each in 0..graph.size() {
           appearances[each] == before[each] + Int(clique[..at].has(each))
         }
@@ -116,15 +110,12 @@ proof fn counts_each_pair(cover: Cover, seconds: Graph, most: Int, pairs: [Pair]
   claim cover.times * pairs.size <= cover.cliques * most
 
   prove every clique in cover.members { pairs.count(pair => clique.has(pair.first)) <= most } by {
-    ceiling.some_pairs_are_safe(cover.graph, seconds, pairs, pair => clique.has(pair.first))
     inside = pairs.filter(pair => clique.has(pair.first))
     ceiling.limited_by_seconds(cover.graph, seconds, inside, most)
   }
 
   prove every pair in pairs {
     cover.members.count(clique => clique.has(pair.first)) >= cover.times
-  } by {
-    prove count_cliques(cover.members, pair.first) >= cover.times
   }
 
   ceiling.counted_by_groups(
@@ -134,7 +125,6 @@ proof fn counts_each_pair(cover: Cover, seconds: Graph, most: Int, pairs: [Pair]
     _ => most,
     cover.times,
   )
-  sum_bounds(cover.members, _ => most, most, most)
 }
 
 // Prefers the syllables that have appeared least.

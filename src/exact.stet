@@ -7,6 +7,8 @@
 // Nodes are far cheaper to divide in batches, so the search explores ahead of its turn. But it pays
 // for them and takes their records strictly depth first, so it ends just where a search of one node
 // at a time would. Whatever it has explored beyond that point is thrown away.
+//
+// rival.stet has the idea of the proof that it skips no branch.
 import ./batch { Batch, Node, max_nodes }
 import ./budget { Budget }
 import ./ceiling { limits_pairs }
@@ -125,7 +127,8 @@ fn Search.new(product: Product, record: Size) -> Search {
   }
 }
 
-// Returns true if no larger vocabulary exists, and false if the budget ran out first.
+// Returns true if the best reached its ceiling or the ledger is all paid, and false if the budget
+// ran out first.
 fn Search.run(edit self, edit best: Best, edit budget: Budget) -> Bool {
   proved require @is_sound(1), @batches.size > 0 and is_filled(@batches[0])
   claim @is_sound(0)
@@ -133,19 +136,13 @@ fn Search.run(edit self, edit best: Best, edit budget: Budget) -> Bool {
 
   var filled = 1
   loop {
-    invariant best.calls.size >= old best.calls.size and budget.left <= old budget.left
+    // Each round moves the rival from a batch to a fork, and perhaps on to the next batches.
     invariant 0 <= filled <= @batches.size
       and @is_sound(filled)
       and every at in 0..filled { is_filled(@batches[at]) }
 
     @divide_batches(filled)
-    for at in reverse 0..filled {
-      invariant filled <= @batches.size
-        and @is_sound(at)
-        and every each in 0..at { is_explored(@batches[each], @clashes) }
-
-      @push_forks(at)
-    }
+    for at in reverse 0..filled { @push_forks(at) }
 
     if @pay(edit best, edit budget) is some(is_proved) { return is_proved }
 
@@ -186,6 +183,7 @@ fn Search.make_room(edit self) {
   @ledger.reserve(64 * max_nodes)
 }
 
+// Stacks the batch's nodes that have branches, each with a gap in the ledger.
 simd fn Search.push_forks(edit self, number: Size) {
   proved require number < @batches.size,
     @is_sound(number + 1),
@@ -203,7 +201,7 @@ simd fn Search.push_forks(edit self, number: Size) {
 }
 
 // Pays for the ledger's entries as far as its first gap. Returns none if the search has to go on,
-// and otherwise whether it proved the best vocabulary the largest.
+// and otherwise whether it finished.
 fn Search.pay(edit self, edit best: Best, edit budget: Budget) -> Bool? {
   proved require @is_sound(0)
   claim @is_sound(0)
@@ -211,9 +209,6 @@ fn Search.pay(edit self, edit best: Best, edit budget: Budget) -> Bool? {
 
   price = @clashes.order.size.ceil_div(64) + steps_per_candidate
   while @ledger.first() is some(entry) {
-    invariant @is_sound(0)
-    invariant best.calls.size >= old best.calls.size and budget.left <= old budget.left
-
     if @dropped_depth is some(dropped) and entry.depth > dropped {
       if entry.is_gap() { @drop_fork() }
     } else if entry.is_gap() {
@@ -261,8 +256,6 @@ simd fn Search.fill_batch(edit self, number: Size, size: Size, record: Size) {
   @batches[number].watched = proof_only(0)
   @batches[number].candidates.grow_to(size * @clashes.words, 0)
   while @batches[number].nodes.size < size and not @forks.is_empty() {
-    invariant @is_sound(number + 1) and @has_filled(old self, number)
-
     Fork { depth, bound, gap, .. } = @forks.top()
     if bound <= record {
       @ledger.at(gap) = Entry { call: 0, depth, bound, candidates: 0 }
@@ -389,18 +382,9 @@ inline fn apart_from(clashes: Clashes, calls: [u32]) -> List<u64> {
   }
 
   var set = clashes.all()
-  for done, call in calls {
-    invariant every other in 0..clashes.order.size {
-      sets.has(set, other) or any at in 0..done { clashes.clash(calls[at], other) }
-    }
-
+  for call in calls {
     row = clashes.row(call)
-    spec before = set
     for word in 0..clashes.words by chunk_words {
-      invariant every other: Size {
-        if sets.has(before, other) and not row.has(other) { sets.has(set, other) }
-      }
-
       sets.store(edit set, word, sets.without(sets.load(set, word), row.chunk(word)))
     }
   }

@@ -213,10 +213,8 @@ inline fn list_forking(batch: Batch, edit forking: [u16; max_nodes + 1]) -> Size
       and are_forking(batch, forking[..count], at)
     invariant slots_for(batch.branches, forking[..count]) == from_node(batch.branches, at)
 
-    spec before = forking[..count]
     forking[count] = u16(at)
     count += Int(batch.nodes[at].branches > 0)
-    prove forking[..count] == if batch.nodes[at].branches > 0 { before + [u16(at)] } else { before }
   }
 
   count
@@ -363,11 +361,7 @@ inline fn copy_set(edit to: [u64], start: Size, from: [u64], from_start: Size, w
 
   edit stored = to[start..start + words]
   source = from[from_start..from_start + words]
-  for word in 0..words by chunk_words {
-    invariant every at in 0..min(word, words) { stored[at] == source[at] }
-
-    sets.store(edit stored, word, sets.load(source, word))
-  }
+  for word in 0..words by chunk_words { sets.store(edit stored, word, sets.load(source, word)) }
 }
 
 pub inline fn Forks.pop(edit self) {

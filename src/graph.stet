@@ -32,7 +32,6 @@ pub fn Graph.ring(size: Size) -> Graph {
 
   var graph = Graph.new(size)
   for syllable in 0..size {
-    invariant graph.size() == size
     invariant every a in 0..size {
       every b in 0..size {
         graph.is_confusable(a, b)
@@ -119,16 +118,7 @@ pub fn Graph.restricted_to(self, syllables: [Size]) -> Graph {
 
   var graph = Graph.new(syllables.size)
   for a, syllable in syllables {
-    invariant graph.size() == syllables.size
-    invariant every x in 0..syllables.size {
-      every y in 0..syllables.size {
-        graph.is_confusable(x, y)
-          == (x == y or (x < a and y < a and @is_confusable(syllables[x], syllables[y])))
-      }
-    }
-
     for b, other in syllables[..a] {
-      invariant graph.size() == syllables.size
       invariant every x in 0..syllables.size {
         every y in 0..syllables.size {
           is_done = (x < a and y < a) or (x == a and y < b) or (y == a and x < b)

@@ -84,8 +84,6 @@ pub simd fn Patchwork.update(edit self, clashes: Clashes, candidates: [u64]) {
 
   // A clique only affects later ones, so those that are marked behind this point are left alone.
   for word in 0..clashes.words {
-    invariant @holds_candidates(clashes) and @has_cliques(clashes, none) and @will_claim(64 * word)
-
     var ahead = u64.max_value()
     spec var from = 0
     while (@stale[word] & ahead) != 0 {
@@ -99,8 +97,6 @@ pub simd fn Patchwork.update(edit self, clashes: Clashes, candidates: [u64]) {
       @regrow(clashes, 64 * word + place)
       spec from = place + 1
     }
-
-    prove every k in from..64 { not has_bit(@stale[word], k) }
   }
 }
 
@@ -132,6 +128,7 @@ inline fn Patchwork.change_word(edit self, clashes: Clashes, word: Size, now: u6
   }
 }
 
+// Every candidate has a leader or is unclaimed, apart from these new ones of one word.
 spec fn Patchwork.awaits_only(self, clashes: Clashes, word: Int, new: u64) -> Bool {
   every call in 0..clashes.order.size {
     if sets.has(@candidates, call) and not has_bit(new, call - 64 * word) {
@@ -240,6 +237,7 @@ pub inline fn Patchwork.add_branches(
 
     var left = leaders
     while left != 0 {
+      // The branches so far are those of the cliques so far, which have every leader that's done.
       invariant count == cliques.size and are_cliques(clashes, cliques)
       invariant codes(branches, 0) == branch_codes(cliques, spared)
       invariant every leader in 0..64 * word + 64 {
@@ -306,6 +304,7 @@ spec fn Patchwork.led_by(self, leader: Size, calls: [u32]) -> List<Size> {
   }
 }
 
+// The places of the bits that are set.
 spec fn places(bits: u64) -> [Int] {
   decreases bits
   claim result.size == bits.count_ones()

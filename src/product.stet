@@ -81,11 +81,7 @@ pub fn Product.combine(self, firsts: [Size], seconds: [Size]) -> List<Size> {
   claim result.size == firsts.size * seconds.size
 
   var calls = List<Size>()
-  for done, first in firsts {
-    invariant calls.size == done * seconds.size
-
-    calls.append(seconds.map(second => @call(first, second)))
-  }
+  for first in firsts { calls.append(seconds.map(second => @call(first, second))) }
 
   calls
 }

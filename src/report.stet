@@ -114,15 +114,7 @@ fn spell_pairs(names: [Text], rows: [List<Size>]) -> List<Text> {
   for first, seconds in rows {
     invariant are_spelled(pairs, names, flattened(rows[..first]))
 
-    for done, second in seconds {
-      invariant are_spelled(
-        pairs,
-        names,
-        flattened(rows[..first]) + seconds[..done].map(second => Pair { first, second }),
-      )
-
-      pairs.push("{names[first]}-{names[second]}")
-    }
+    for second in seconds { pairs.push("{names[first]}-{names[second]}") }
   }
 
   pairs
@@ -205,7 +197,6 @@ fn add_columns(
   spec var gaps = List<List<u8>>()
   for at, cell in cells {
     invariant padding > 0 and Gaps { before: gaps }.are_for(as_bytes(cells)[..at])
-    invariant out == old out + spaced(as_bytes(cells)[..at], gaps)
 
     wraps = at > 0 and at % per_line == 0
     gap = add_gap(edit out, wraps, if wraps { indent } else { padding })
@@ -224,7 +215,6 @@ fn add_gap(edit out: Text, wraps: Bool, spaces: Int) -> ProofOnly<List<u8>> {
   if wraps { out.push('\n') }
   for done in 0..spaces {
     invariant out.starts_with(old out) and out.size == old out.size + Int(wraps) + done
-    invariant every at in old out.size..out.size { out[at] == ' ' or out[at] == '\n' }
 
     out.push(' ')
   }

@@ -33,10 +33,6 @@ simd fn Batch.find_owners(edit self, clashes: Clashes) {
     for word in start..start + chunk_words {
       invariant @has_owners(words, 64 * word)
 
-      prove every call in 64 * word..64 * word + 64 {
-        if @has_candidate(words, call) { sets.has(@scratch.uncovered, call) }
-      }
-
       if @scratch.uncovered[word] == 0 { continue }
       @gather(edit rows, node => @candidates[node * words + word])
       @scratch.owners[64 * word..64 * word + 64].copy_from(rows)
@@ -108,16 +104,10 @@ simd fn Batch.divide_all(edit self, clashes: Clashes, patience: Int) -> Bool {
     invariant are_cliques(clashes, cliques)
       and codes(@branches, node) == branch_codes(cliques, spared)
     invariant has_counted(counters[..digits], past_spared, node, spared - cliques.size)
-    invariant every call in 0..clashes.order.size {
-      if start.has_candidate(clashes.words, call) {
-        covers(cliques, call) or (call >= 64 * word and is_waiting(owners, uncovered, node, call))
-      }
-    }
 
     while uncovered[word] != 0 {
       invariant are_cliques(clashes, cliques)
         and codes(@branches, node) == branch_codes(cliques, spared)
-      invariant has_counted(counters[..digits], past_spared, node, spared - cliques.size)
       invariant every call in 0..clashes.order.size {
         if start.has_candidate(clashes.words, call) {
           covers(cliques, call) or (call >= 64 * word and is_waiting(owners, uncovered, node, call))
@@ -153,7 +143,6 @@ simd fn Batch.divide_all(edit self, clashes: Clashes, patience: Int) -> Bool {
       if compared > patience { return false }
 
       spec clique = clique_in(node, leader, members[..size], joined[..size])
-      prove clique.has(leader)
       spec earlier = cliques
       spec cliques = if has_node(leading, node) { cliques + [clique] } else { cliques }
       prove every call: Size {
@@ -317,6 +306,7 @@ spec fn have_joined(
   }
 }
 
+// The leader, and the calls that joined it in this node.
 spec fn clique_in(node: Int, leader: Size, calls: [u32], joined: [Nodes]) -> List<Size> {
   require joined.size == calls.size
   claim result.size > 0

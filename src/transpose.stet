@@ -11,6 +11,7 @@ pub simd fn transpose(edit rows: [Chunk; 64]) {
     }
   }
 
+  // Each pass flips squares of half the size, down to single bits.
   swap_blocks<32>(edit rows, 0x0000_0000_ffff_ffff)
   proof flips_more(old rows, old rows, rows, 32)
   spec var before = rows
