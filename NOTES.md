@@ -12,6 +12,9 @@
 5. Five syllables confused in a ring give two singles and five pairs.
 6. A product of a few dozen calls is solved exactly in seconds. On one of a few thousand, the search
    stops within its budget, and I get the best that it found.
+7. No safe vocabulary is larger than a printed ceiling.
+8. The graph that's searched is the one in my text, and the report's names and counts are those of
+   the calls that were checked.
 
 ## Other rules
 - Sounding alike goes both ways, and isn't passed on: "ba pa" and "pa ta" don't confuse ba with ta.

@@ -41,28 +41,57 @@ The exit code is 2 for a bad command line or bad input, and 3 if the report coul
 | cover.stet | Sets a ceiling from cliques. A vocabulary that reaches it is the largest |
 | exact.stet | Branch and bound over bit sets, which proves its answer if it finishes |
 | forks.stet, ledger.stet | Let it explore ahead, and still pay for its nodes in depth-first order |
-| batch.stet, patchwork.stet | Find its cliques for 512 nodes at once, or by patching the last node's |
-| clashes.stet, sets.stet | Order its calls, and hold them in bit sets |
+| batch.stet, together.stet, patchwork.stet | Find its cliques for 512 nodes at once, or by patching the last node's |
+| clashes.stet, sets.stet, transpose.stet | Order its calls, and hold them in bit sets |
 | anneal.stet | Four random walks, for products that are too large to finish |
 | sprint.stet, grid.stet, dice.stet | Make the same moves with vectors, on up to 124 syllables |
 | coin.stet | Runs those, and shares the budget between them |
 | vocabulary.stet | Checks the result against the original graph |
+| ceiling.stet, adding_up.stet, division.stet, rival.stet | Say what a ceiling means, and prove why each shortcut keeps it. None of this runs |
 
 `PROGRAM=tmp/calls test/load.py` times a batch of 37 graphs. It takes 6 to 9 seconds, and no run
 needs more than about 7 MB.
 
 ## What's proved, and what's tested
-- **No two calls can be mixed up.** This is checked on every run against the whole original graph,
-  before anything is printed. The check is proved to accept exactly the safe vocabularies. Reading
-  the graph from text, and spelling out the calls, are only tested.
-- **A firm verdict is right,** and two finished searches always get one. That's proved, provided
-  that the ceilings are right. The ceilings, and the verdict's wording, are only tested.
-- **"Proved the largest"** means that the search ruled out anything larger. The search's own code is
-  only tested: against brute force on every graph of up to five syllables and on samples of up to
-  eight, against known results for rings and the Petersen graph, and with its budget cut short.
-- **The budget** is proved to refuse any payment that's more than it has left. That the searches pay
-  for every node and move that they use, and that pairs never number fewer than the combined
-  singles, are only tested.
-- **The fast searches give the plain ones' answers.** That's only tested. The tests keep the plain
-  searches, and compare the calls, the ceiling and the steps left, on chosen and generated products.
-  test/load.py compares whole reports with those that the plain searches led to.
+The proofs are about runs that print a report. They don't say that every run gets that far.
+
+**Proved**
+- **No safe vocabulary is larger than a printed ceiling,** or than one that's "proved the largest".
+  That covers the dropped syllables, the clusters, the ceilings from cliques, and branch and bound
+  as it runs, with its batches, patched cliques and shelved forks. It leans on the run-time checks
+  of the ledger and the dive, below.
+- **A firm verdict is right** for every safe vocabulary, and two finished searches always get one.
+- **There are never fewer pairs** than combining the printed singles would give.
+- **The graph is the one in the text.** Each word has one name, and two syllables sound alike just
+  if they share a line. Text is refused just if it has no words, or a character that isn't allowed.
+  The proof takes as given how text is cut into lines and words, which characters are allowed, and
+  which spellings are the same. Those are only tested.
+- **The report prints what was checked.** Its singles and pairs are the checked ones, by the names
+  that were read, with only white space between them. Its counts are the numbers of those calls.
+  Its list of what sounds like what, its columns, and which of the two "Undecided" lines it prints
+  are only tested.
+- **The walks stop, and never overspend,** even on a grid. The budget refuses any payment that's
+  more than it has left, and branch and bound never leaves it larger than it was.
+
+**Checked on every run.** If a check fails, the program panics and prints no calls.
+- **No two calls can be mixed up,** under the whole original graph. The check is proved to accept
+  exactly the safe vocabularies. That the searches always pass it is only tested.
+- **The ledger and the dive are in step with the search.** The search keeps its own ceiling on all
+  that it leaves behind, which is proved right. A finished search has to have no forks left, and a
+  vocabulary that reaches that ceiling. A shelved fork has to come back with the branch that the
+  dive took.
+
+**Only tested**
+- **That the searches don't panic.** A bug could still fail one of the checks above, or put an index
+  or a count out of range. test/shapes.py runs the built program on 150 graphs of many shapes and
+  budgets, and takes a count and a seed for a longer hunt.
+- **That small cases are settled,** and not left at "the best found". They're compared with brute
+  force on every graph of up to five syllables and on samples of up to eight, and with known results
+  for rings, including the ring of five, and for the Petersen graph.
+- **That the searches pay the right price for every node and move that they use,** that branch and
+  bound stops, how far it explores ahead, and how long a run takes.
+- **That the fast searches give the plain ones' answers.** The tests keep the plain searches, and
+  compare the calls, the ceiling and the steps left, on chosen and generated products. test/load.py
+  compares whole reports with those that the plain searches led to. A difference could cost calls,
+  but couldn't make a report false.
+- **The command line,** invented graphs and names, and that one core gives the same report as four.
