@@ -21,7 +21,8 @@ def circle(size, steps):
 
 def any_graph(rng):
     """Returns a size and edges. Some sizes are at the edges of a word, a chunk or a grid."""
-    size = rng.choice([rng.randint(5, 24), rng.randint(5, 70), rng.choice([22, 23, 63, 64, 65, 124, 125])])
+    edge_sizes = [22, 23, 63, 64, 65, 124, 125]
+    size = rng.choice([rng.randint(5, 24), rng.randint(5, 70), rng.choice(edge_sizes)])
     shape = rng.choice(["scatter", "sparse", "dense", "circle", "against", "hubs", "apart"])
     if shape == "scatter":
         return size, scatter(size, rng.uniform(0.1, 0.7), rng)
@@ -37,7 +38,8 @@ def any_graph(rng):
         hubs = [(hub, a) for hub in range(3) for a in range(size) if rng.random() < 0.4]
         return size, circle(size, [1]) + hubs
     other = rng.randint(5, 15)
-    return size + other, circle(size, [1, 3]) + [(size + a, size + b) for a, b in scatter(other, 0.4, rng)]
+    beside = [(size + a, size + b) for a, b in scatter(other, 0.4, rng)]
+    return size + other, circle(size, [1, 3]) + beside
 
 
 def run(text, budget, cores=None):
@@ -75,7 +77,8 @@ for number in range(count):
     for a, b in edges:
         alike[f"s{a}"].add(f"s{b}")
         alike[f"s{b}"].add(f"s{a}")
-    assert read_confusions(report) == {a: sorted(others - {a}) for a, others in alike.items()}, report
+    expected = {a: sorted(others - {a}) for a, others in alike.items()}
+    assert read_confusions(report) == expected, report
 
     # The number of cores doesn't change a report.
     if number % 5 == 0 and hasattr(os, "sched_setaffinity"):
