@@ -44,3 +44,8 @@ test "any text is read or refused, with no panic" (text: Text) {
   parsed = Syllables.parse(text) catch _ { return }
   expect parsed.names.all(name => not name.is_empty())
 }
+
+test "a comment can't hide the lines after a lone CR" {
+  expect Syllables.parse("ba\nda\n# lips\rba da\r") fails :bad_character(3, '\r')
+  expect Syllables.parse("ba pa # lips\rda ta\rba da\r") fails :bad_character(1, '\r')
+}
