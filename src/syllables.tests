@@ -49,3 +49,38 @@ test "a comment can't hide the lines after a lone CR" {
   expect Syllables.parse("ba\nda\n# lips\rba da\r") fails :bad_character(3, '\r')
   expect Syllables.parse("ba pa # lips\rda ta\rba da\r") fails :bad_character(1, '\r')
 }
+
+// These are all that Unicode counts as ending a line.
+table Ending          | text: Str {
+  lf                  | "\n"
+  cr_lf               | "\r\n"
+  cr                  | "\r"
+  vertical_tab        | "\u{b}"
+  form_feed           | "\u{c}"
+  next_line           | "\u{85}"
+  line_separator      | "\u{2028}"
+  paragraph_separator | "\u{2029}"
+}
+
+data Line { words: List<Name>, has_comment: Bool, ending: Ending }
+
+test "however its lines end, a text is read whole or refused" (lines: List<Line>) {
+  var text = "sho\n", plain = "sho\n"
+  for line in lines {
+    words = line.words.map(syllable => syllable.name).join(" ")
+    comment = if line.has_comment { "# not “ma”,\tor é" } else { "" }
+    text.add("{words}{comment}{line.ending.text}")
+    plain.add("{words}\n")
+  }
+
+  parsed = Syllables.parse(text) catch _ {
+    expect lines.any(line => line.ending is not :lf | :cr_lf)
+    return
+  }
+
+  expected = Syllables.parse(plain)
+  expect parsed.names == expected.names
+  for a in 0..parsed.names.size {
+    expect parsed.graph.neighborhood(a).list() == expected.graph.neighborhood(a).list()
+  }
+}
