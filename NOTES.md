@@ -21,6 +21,7 @@
 - Singles and pairs are separate vocabularies. A single is never compared with a pair.
 - A syllable is made of letters, accents, digits and the apostrophe ('). Any other character is
   refused, with its line number, and so is input that has no syllables.
+- A line ends with LF or CR LF. Any other line break, such as a lone CR, is refused even in a comment.
 - Spellings that differ only in case, or in how an accent was typed, are one syllable. The report
   uses the first spelling.
 - The same input and options give the same report on any machine.

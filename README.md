@@ -63,9 +63,9 @@ The proofs are about runs that print a report. They don't say that every run get
 - **A firm verdict is right** for every safe vocabulary, and two finished searches always get one.
 - **There are never fewer pairs** than combining the printed singles would give.
 - **The graph is the one in the text.** Each word has one name, and two syllables sound alike just
-  if they share a line. Text is refused just if it has no words, or a word with a character that
-  isn't allowed. The proof takes as given how text is cut into lines and words, which characters are
-  allowed, and which spellings are the same. Those are only tested.
+  if they share a line. Text is refused just if it has no words, or a character that isn't allowed
+  where it stands. The proof takes as given how text is cut into lines, comments and words, which
+  characters are allowed, and which spellings are the same. Those are only tested.
 - **The report prints what was checked.** Its singles and pairs are the checked ones, by the names
   that were read, with only white space between them. Its counts are the numbers of those calls.
   Its list of what sounds like what, its columns, and which of the two "Undecided" lines it prints

@@ -88,5 +88,7 @@ test "bad input is refused, with the reason" with scenarios {
     expect run_command("read", input: "# nothing\n") == refusal("the input has no syllables")
     expect run_command("read", input: "ba\nba, pa") == refusal("line 2: \",\" {advice}")
     expect run_command("read", input: "ba\u{1b}") == refusal("line 1: U+001B {advice}")
+    expect run_command("read", input: "ba # lips\rba pa")
+      == refusal("line 1: U+000D can't end a line. Use LF or CR LF")
   })
 }

@@ -14,13 +14,17 @@ pub fn Syllables.parse(text: Str) -> Syllables {
   spec lines = lines_of(text)
   claim if succeeds { result.are_those_of(lines) }
   claim fails
-    == (lines.all(line => words_in(line).is_empty())
-      or not lines.all(line => words_in(line).all(word => is_syllable(word))))
+    == (lines.all(line => words_in(line).is_empty()) or not lines.all(line => is_allowed(line)))
 
   var reading = Reading { names: [], graph: Graph.new(0), by_key: Map() }
   for index, line in lines_of(text) {
     invariant has_read(reading.names, reading.graph, lines[..index])
-    invariant lines[..index].all(line => words_in(line).all(word => is_syllable(word)))
+    invariant lines[..index].all(line => is_allowed(line))
+
+    // A comment would otherwise run on over what looks like the next line, and hide its confusions.
+    if first_line_break(line) is some(character) {
+      fail ParseError.bad_character(index + 1, character)
+    }
 
     words = words_on(line)
     prove words == words_in(line)
@@ -52,6 +56,10 @@ fn words_of(line: Str) -> List<Str>? { words_on(line) }
 fn key_of(word: Str) -> Text? { unicode.name_key(word) }
 
 spec fn words_in(line: Str) -> List<Str> { words_of(line) else [] }
+
+spec fn is_allowed(line: Str) -> Bool {
+  first_line_break(line) is none and words_in(line).all(word => is_syllable(word))
+}
 
 pub spec fn Syllables.are_those_of(self, lines: [Str]) -> Bool { has_read(@names, @graph, lines) }
 
@@ -163,6 +171,19 @@ fn first_misfit(word: Str) -> Char? {
   none
 }
 
+fn first_line_break(line: Str) -> Char? {
+  for character in line.chars {
+    if is_line_break(character) { return character }
+  }
+
+  none
+}
+
+// Unicode ends a line at any of these, and so do some editors.
+fn is_line_break(character: Char) -> Bool {
+  character is '\n'..='\r' | '\u{85}' | '\u{2028}' | '\u{2029}'
+}
+
 // Punctuation is refused, because "ba, pa" would otherwise make "ba," a syllable that's safe to use
 // beside "ba". An invisible character would do the same.
 fn can_spell(character: Char) -> Bool {
@@ -177,6 +198,9 @@ ParseError is Shown {
   fn text(self) -> Text {
     match self {
       :no_syllables => "the input has no syllables"
+      :bad_character(line_number, character) if is_line_break(character) => {
+        "line {line_number}: {code_point(character)} can't end a line. Use LF or CR LF"
+      }
       :bad_character(line_number, character) => {
         shown = if character is '!'..='~' { "\"{character}\"" } else { code_point(character) }
         "line {line_number}: {shown} can't be in a syllable. Use letters, digits and apostrophes, "
