@@ -30,7 +30,7 @@
   the code is. Branch and bound may explore some nodes ahead of those it has paid for, but it never
   uses one that it can't pay for.
 - The budget doesn't cover reading, simplifying, the first greedy answer, the final check or
-  printing. So a budget of 0 still gives safe calls, and a graph of thousands of syllables takes
-  longer than its budget suggests.
+  printing. So a budget of 0 still gives safe calls. On thousands of syllables that work takes
+  seconds, about in proportion to the text that's read and printed.
 - There's no limit on the syllables in a file, but the report is built in memory, and can have the
   square of their number of calls.

@@ -1,5 +1,6 @@
 // The only way to a printed call. Whatever a search proposes is checked here against the graph that
 // the user gave, so a mistake in a search can't put two confusable calls in a report.
+import bitset { BitSet }
 import ./ceiling { Pair, are_safe_pairs, are_safe_singles }
 import ./graph { Graph }
 
@@ -38,7 +39,7 @@ pub fn Vocabulary.checked(
     identical(made.graph, old graph) and made.singles == old singles and made.pairs == old pairs
   }
 
-  if not check_singles(graph, singles) or not check_pairs(graph, pairs) { return none }
+  if heard_as(graph, singles) is none or not check_pairs(graph, pairs) { return none }
   Vocabulary { graph, singles, pairs }
 }
 
@@ -74,37 +75,65 @@ pub fn Vocabulary.pair_count(self) -> Int {
   @pairs.sum(seconds => seconds.size)
 }
 
-fn check_singles(graph: Graph, singles: [Size]) -> Bool {
-  claim result == are_safe_singles(graph, singles)
+// Returns all that can be taken for one of the singles, or none if the singles aren't safe.
+fn heard_as(graph: Graph, singles: [Size]) -> BitSet? {
+  claim (result is not none) == are_safe_singles(graph, singles)
+  claim if result is some(heard) { are_heard_as(graph, singles, heard) }
 
-  for i, single in singles {
-    if single >= graph.size() { return false }
-    for j, other in singles {
-      if i != j and graph.is_confusable(single, other) { return false }
-    }
+  var heard = BitSet.new()
+  for done, single in singles {
+    invariant are_safe_singles(graph, singles[..done])
+      and are_heard_as(graph, singles[..done], heard)
+
+    if single >= graph.size() or heard.has(single) { return none }
+    heard.add_all(graph.neighborhood(single))
   }
 
-  true
+  heard
 }
 
-// Only rows whose first syllables are confusable are compared, which is far less than every two
-// calls.
+spec fn are_heard_as(graph: Graph, singles: [Size], heard: BitSet) -> Bool {
+  every other: Size {
+    heard.has(other) == any single in singles { graph.is_confusable(single, other) }
+  }
+}
+
+// Only rows whose first syllables are confusable are compared, and those a word at a time, since
+// there can be millions of calls.
 fn check_pairs(graph: Graph, pairs: [List<Size>]) -> Bool {
   claim result == are_safe_rows(graph, pairs)
 
   if pairs.size != graph.size() { return false }
+
+  var earlier = List<BitSet>()
   for a, seconds in pairs {
-    if not check_singles(graph, seconds) { return false }
-    for b, others in pairs {
-      if a != b and graph.is_confusable(a, b) and not are_apart(graph, seconds, others) {
-        return false
+    invariant earlier.size == a and every b in 0..a {
+      every each: Int {
+        earlier[b].has(each) == any second in pairs[b] { second == each }
       }
     }
+
+    invariant every b in 0..a {
+      are_safe_singles(graph, pairs[b]) and every c in 0..b {
+        if graph.is_confusable(b, c) { are_apart(graph, pairs[b], pairs[c]) }
+      }
+    }
+
+    heard = heard_as(graph, seconds) else return false
+    for b, others in earlier {
+      invariant every c in 0..b {
+        if graph.is_confusable(a, c) { are_apart(graph, seconds, pairs[c]) }
+      }
+
+      if graph.is_confusable(a, b) and heard.has_any(others) { return false }
+    }
+
+    earlier.push(BitSet.of(seconds))
   }
 
   true
 }
 
-fn are_apart(graph: Graph, these: [Size], those: [Size]) -> Bool {
+spec fn are_apart(graph: Graph, these: [Size], those: [Size]) -> Bool {
   these.all(this => those.all(that => not graph.is_confusable(this, that)))
 }
