@@ -1,6 +1,8 @@
 #!/usr/bin/env python3
-"""Measures the built program's peak memory. Run it by hand, since that depends on the machine."""
-import itertools
+"""Checks that the built program's peak memory grows no faster than the text it reads and prints.
+
+Run it by hand, since memory depends on the machine.
+"""
 import os
 import sys
 
@@ -8,6 +10,11 @@ sys.dont_write_bytecode = True
 sys.path.insert(0, os.path.join(os.path.dirname(__file__), "..", "test"))
 import thousands
 
-_, usage = thousands.run(itertools.chain(thousands.scatter(1000, 0.3), thousands.clear(2000)), None)
-peak = usage.ru_maxrss // 1000
-assert peak < 300, f"a tangle among clear ones took {peak} MB"
+too_large = []
+for name, lines, singles in thousands.shapes():
+    megabytes, usage = thousands.run(lines, singles)
+    peak = usage.ru_maxrss // 1000
+    print(f"{name}: {peak} MB for {megabytes:.0f} MB of text")
+    if peak > 50 + 10 * megabytes:
+        too_large.append(name)
+assert not too_large, f"too much memory: {too_large}"
