@@ -6,7 +6,7 @@ import ./clusters { Cluster, Source, in_both_orders, lists_each_source }
 import ./cover { Cover }
 import ./exact
 import ./graph { Graph }
-import ./product { Best, Product }
+import ./product { Best, Factor, Product }
 import ./verdict { Bounds }
 import ./vocabulary { Vocabulary }
 
@@ -40,7 +40,8 @@ type Job { product: Product, best: Best }
   claim limits_pairs(@product.first_graph, @product.second_graph, @best.ceiling)
 
 // A cluster, with its best singles.
-type Part { cluster: Cluster, cover: Cover, singles: Best }
+type Part { cluster: Cluster, cover: Cover, factor: Factor, singles: Best }
+  claim identical(@factor.graph, @cluster.graph)
   claim identical(@cover.graph, @cluster.graph) and limits_singles(@cluster.graph, @singles.ceiling)
 
 pub fn coin(graph: Graph, steps: Steps) -> Coinage {
@@ -88,6 +89,7 @@ fn coin_singles(all: [Cluster], edit budget: Budget) -> List<Part> {
   List.filled_by(all.size, at => Part {
     cluster: all[at],
     cover: covers[at],
+    factor: Factor.of(all[at].graph),
     singles: jobs[at].best,
   })
 }
@@ -226,7 +228,7 @@ fn singles_job(graph: Graph, cover: Cover) -> Job {
 fn pairs_job(first: Part, second: Part) -> Job {
   claim is_for_pairs(result, first, second)
 
-  product = Product.new(first.cluster.graph, second.cluster.graph)
+  product = Product.of(first.factor, second.factor)
   calls = product.combine(first.singles.calls, second.singles.calls)
 
   // These take the singles' ceilings, since the singles that were found may not be the largest.

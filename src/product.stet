@@ -4,10 +4,17 @@
 import ./ceiling { Pair, can_mix_up }
 import ./graph { Graph }
 
-// Each list has a syllable's neighborhood, which includes the syllable itself.
+// Each list has a syllable's neighborhood, which includes the syllable itself. They're shared,
+// since a cluster is in a product with every other one.
+type Neighborhoods = Frozen<List<List<u32>>>
+
+// A graph that's ready to be either side of any number of products.
+pub type Factor { neighborhoods: Neighborhoods, pub readonly graph: ProofOnly<Graph> }
+  claim are_neighbors(@graph, @neighborhoods)
+
 pub type Product {
-  pub readonly firsts: List<List<u32>>,
-  pub readonly seconds: List<List<u32>>,
+  pub readonly firsts: Neighborhoods,
+  pub readonly seconds: Neighborhoods,
   pub readonly first_graph: ProofOnly<Graph>,
   pub readonly second_graph: ProofOnly<Graph>,
 }
@@ -25,15 +32,27 @@ pub data Best { calls: List<Size>, ceiling: Size }
 
 pub fn Best.is_largest(self) -> Bool { @calls.size == @ceiling }
 
+pub fn Factor.of(graph: Graph) -> Factor {
+  claim identical(result.graph, graph)
+
+  Factor { neighborhoods: Frozen.of(neighborhoods(graph)), graph: proof_only(graph) }
+}
+
+pub fn Product.of(first: Factor, second: Factor) -> Product {
+  claim identical(result.first_graph, first.graph) and identical(result.second_graph, second.graph)
+
+  Product {
+    firsts: first.neighborhoods,
+    seconds: second.neighborhoods,
+    first_graph: first.graph,
+    second_graph: second.graph,
+  }
+}
+
 pub fn Product.new(first: Graph, second: Graph) -> Product {
   claim identical(result.first_graph, first) and identical(result.second_graph, second)
 
-  Product {
-    firsts: neighborhoods(first),
-    seconds: neighborhoods(second),
-    first_graph: proof_only(first),
-    second_graph: proof_only(second),
-  }
+  Product.of(Factor.of(first), Factor.of(second))
 }
 
 // Singles are pairs whose second syllable is always the same, and each has its syllable's number.
