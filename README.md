@@ -67,9 +67,9 @@ The proofs are about runs that print a report. They don't say that every run get
   where it stands. The proof takes as given how text is cut into lines, comments and words, which
   characters are allowed, and which spellings are the same. Those are only tested.
 - **The report prints what was checked.** Its singles and pairs are the checked ones, by the names
-  that were read, with only white space between them. Its counts are the numbers of those calls.
-  Its list of what sounds like what, its columns, and which of the two "Undecided" lines it prints
-  are only tested.
+  that were read, with only white space between them. Its counts are the numbers of those calls,
+  and it speaks of "the best singles" only if they're proved. An "Undecided" line names a search
+  that's unfinished. Its list of what sounds like what, and its columns, are only tested.
 - **The walks stop, and never overspend,** even on a grid. The budget refuses any payment that's
   more than it has left, and branch and bound never leaves it larger than it was.
 

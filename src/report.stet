@@ -45,9 +45,7 @@ spec fn Parts.are_right(self, names: [Text], coinage: Coinage) -> Bool {
   pairs = vocabulary.listed_pairs().map(pair => pair_spelling(names, pair))
   is_section(@singles, "Singles", coinage.singles_ceiling, singles)
     and is_section(@pairs, "Pairs", coinage.pairs_ceiling, pairs)
-    and @counts.ends_with(
-      " gives {singles.size} x {singles.size} = {singles.size * singles.size}, and pairs give {pairs.size}."
-    )
+    and are_counts(@counts, singles.size, coinage.singles_ceiling, pairs.size)
     and is_true(@finding, coinage)
 }
 
@@ -90,7 +88,14 @@ spec fn spaced(calls: [List<u8>], gaps: [List<u8>]) -> [u8] {
   spaced(calls[..calls.size - 1], gaps[..calls.size - 1]) + gaps[calls.size - 1] + last
 }
 
-// A firm finding holds for every safe vocabulary, and it's only open if a search is unfinished.
+// The singles are called the best only at their ceiling.
+spec fn are_counts(text: Str, singles: Size, ceiling: Size, pairs: Size) -> Bool {
+  sums = "gives {singles} x {singles} = {singles * singles}, and pairs give {pairs}."
+  text == "Combining these singles {sums}"
+    or (singles == ceiling and text == "Combining the best singles {sums}")
+}
+
+// A firm finding holds for every safe vocabulary, and an open one names an unfinished search.
 spec fn is_true(finding: Str, coinage: Coinage) -> Bool {
   graph = coinage.vocabulary.graph
   singles = coinage.vocabulary.singles.size
@@ -101,9 +106,12 @@ spec fn is_true(finding: Str, coinage: Coinage) -> Bool {
     }
   } else if finding == "Pairs can't beat singles." {
     limits_pairs(graph, graph, singles * singles)
+  } else if finding == "Undecided: a larger --budget might find better pairs." {
+    pairs <= singles * singles and pairs < coinage.pairs_ceiling
   } else {
-    finding.starts_with("Undecided: ")
-      and (singles < coinage.singles_ceiling or pairs < coinage.pairs_ceiling)
+    finding == "Undecided: pairs are ahead, but a larger --budget might find better singles."
+      and pairs > singles * singles
+      and singles < coinage.singles_ceiling
   }
 }
 
