@@ -3,6 +3,17 @@
 ## Open questions
 - Are calls of three or more syllables wanted? The spec defines confusion for any length, but only
   asks about singles and pairs, so those are what the program coins.
+- Should spellings that only look alike be one syllable? Today k'a and kʼa (U+02BC) are two, and so
+  are ga and the phonetic ɡa, or ba and the full-width ｂａ. If I spell one syllable both ways, I can
+  get both as calls. Merging or refusing them would stop that, but some alphabets tell them apart.
+- Is Turkish wanted? Case follows Unicode's default rules, so KIZ is the same syllable as kiz, and
+  not as kız. Pairing I with ı would need an option. Writing all in lower case avoids it.
+- Should `#` start a comment only after a space? Today "c# db" is the syllable c and a comment.
+- Should large odd rings get a firm verdict? Pairs are known to win on every odd ring from five up,
+  but the default budget finds that only up to 81, and says "Undecided" for most larger ones. A
+  formula for rings would settle them, but would help no other graph.
+- Should a graph be refused if its report would be huge? There's no limit today. 5,000 safe singles
+  give 25 million pairs, which take 1.5 GB to report, and far more can use up the machine's memory.
 
 ## Rules that must always hold
 1. No two calls in a printed vocabulary can be mixed up, under the graph that I gave.
@@ -21,9 +32,10 @@
 - Singles and pairs are separate vocabularies. A single is never compared with a pair.
 - A syllable is made of letters, accents, digits and the apostrophe ('). Any other character is
   refused, with its line number, and so is input that has no syllables.
-- A line ends with LF or CR LF. Any other line break, such as a lone CR, is refused even in a comment.
-- Spellings that differ only in case, or in how an accent was typed, are one syllable. The report
-  uses the first spelling.
+- A line ends with LF or CR LF. Any other line break, such as a lone CR, is refused, even in a
+  comment.
+- Spellings that differ only in case, by Unicode's default rules, or in how an accent was typed, are
+  one syllable. The report uses the first spelling.
 - The same input and options give the same report on any machine.
 - The singles may use half of the budget, and the pairs get all that's left.
 - The budget covers the searches and setting them up, at fixed prices that don't depend on how fast
@@ -32,5 +44,5 @@
 - The budget doesn't cover reading, simplifying, the first greedy answer, the final check or
   printing. So a budget of 0 still gives safe calls. On thousands of syllables that work takes
   seconds, about in proportion to the text that's read and printed.
-- There's no limit on the syllables in a file, but the report is built in memory, and can have the
-  square of their number of calls.
+- A larger budget starts its search afresh, so it can end with slightly fewer calls than a smaller
+  one did.

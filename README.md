@@ -32,7 +32,8 @@ few seconds if a cluster has more than 124 syllables. Products of up to 100 call
 settled in milliseconds. A ring of 61, whose product has 3,721 calls, gets 913 pairs of a possible
 915.
 
-The exit code is 2 for a bad command line or bad input, and 3 if the report couldn't be written.
+The exit code is 2 for a bad command line or bad input, and 3 if the report couldn't be written. A
+closed pipe, as with `| head`, ends it quietly with 141.
 
 ## How it searches
 | File in src/ | What it does |
@@ -50,7 +51,8 @@ The exit code is 2 for a bad command line or bad input, and 3 if the report coul
 | ceiling.stet, adding_up.stet, division.stet, rival.stet | Say what a ceiling means, and prove why each shortcut keeps it. None of this runs |
 
 `PROGRAM=tmp/calls test/load.py` times a batch of 37 graphs. It takes 6 to 9 seconds, and no run
-needs more than about 7 MB.
+needs more than about 7 MB. test/thousands.py times graphs of thousands of syllables, and
+slow/memory.py, which is run by hand in the same way, checks their memory.
 
 ## What's proved, and what's tested
 The proofs are about runs that print a report. They don't say that every run gets that far.
@@ -89,7 +91,7 @@ The proofs are about runs that print a report. They don't say that every run get
   force on every graph of up to five syllables and on samples of up to eight, and with known results
   for rings, including the ring of five, and for the Petersen graph.
 - **That the searches pay the right price for every node and move that they use,** that branch and
-  bound stops, how far it explores ahead, and how long a run takes.
+  bound stops, how far it explores ahead, and how much time and memory a run takes.
 - **That the fast searches give the plain ones' answers.** The tests keep the plain searches, and
   compare the calls, the ceiling and the steps left, on chosen and generated products. test/load.py
   compares whole reports with those that the plain searches led to. A difference could cost calls,
