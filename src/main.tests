@@ -78,9 +78,10 @@ test "a count or a chance that makes no sense is refused" with scenarios {
   })
 }
 
+const advice =
+  "can't be in a syllable. Use letters, digits and apostrophes, with spaces between syllables"
+
 test "bad input is refused, with the reason" with scenarios {
-  advice =
-    "can't be in a syllable. Use letters, digits and apostrophes, with spaces between syllables"
   with_tool(() => {
     write_file("latin1", [u8(0x62), 0xe9])
     expect run_command("read latin1") == refusal("the input isn't UTF-8")
@@ -90,5 +91,35 @@ test "bad input is refused, with the reason" with scenarios {
     expect run_command("read", input: "ba\u{1b}") == refusal("line 1: U+001B {advice}")
     expect run_command("read", input: "ba # lips\rba pa")
       == refusal("line 1: U+000D can't end a line. Use LF or CR LF")
+  })
+}
+
+test "a # that's stuck to a word is refused, and not read as a comment" with scenarios {
+  with_tool(() => {
+    expect run_command("read", input: "c# db\ndb\n") == refusal("line 1: \"#\" {advice}")
+    expect run_command("read", input: "ba\npa# not ma\n") == refusal("line 2: \"#\" {advice}")
+  })
+}
+
+test "a # starts a comment at the start of a line, or after a space or tab" with scenarios {
+  expected = """
+    Syllables: 2
+      ba is always heard right
+      da is always heard right
+
+    Singles: 2, proved the largest vocabulary
+      ba  da
+
+    Pairs: 4, proved the largest vocabulary
+      ba-ba  ba-da  da-ba  da-da
+
+    Combining the best singles gives 2 x 2 = 4, and pairs give 4.
+    Pairs can't beat singles.
+
+    """
+
+  with_tool(() => {
+    expect run_command("read", input: "#top\nba\t#c# pa\nda # ba\n")
+      == CommandResult { stdout: expected }
   })
 }
