@@ -46,6 +46,12 @@ pub fn Syllables.parse(text: Str) -> Syllables {
 fn lines_of(text: Str) -> List<Str> { text.trim_prefix("\u{feff}").lines() }
 
 fn words_on(line: Str) -> List<Str> {
+  // These are the line's whole words, up to the first that begins with #.
+  spec whole = line.words().remaining()
+  claim if first_line_break(line) is none {
+    result == whole[..whole.find_where(word => word.starts_with("#")) else whole.size]
+  }
+
   (content, _) = line.cut('#')
   content.split_in(separators).filter(word => not word.is_empty())
 }

@@ -84,3 +84,25 @@ test "however its lines end, a text is read whole or refused" (lines: List<Line>
     expect parsed.graph.neighborhood(a).list() == expected.graph.neighborhood(a).list()
   }
 }
+
+table Piece | text: Str {
+  letters   | "ba"
+  accented  | "é"
+  hash      | "#"
+  space     | " "
+  tab       | "\t"
+}
+
+test "a word is read whole or refused, wherever a # stands" (pieces: List<Piece>) {
+  line = pieces.map(piece => piece.text).join("")
+  words = unicode.words(line)
+  said = words[..words.find_where(word => word[0] == '#') else words.size]
+  text = "{each("", "\u{feff}")}{line}\nsho"
+  if said.any(word => word.has('#')) {
+    expect Syllables.parse(text) fails :bad_character(1, '#')
+  } else {
+    names = Syllables.parse(text).names
+    expect said.all(word => names.has(word))
+    expect names.all(name => name == "sho" or said.has(name))
+  }
+}
