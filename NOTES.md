@@ -8,7 +8,6 @@
   get both as calls. Merging or refusing them would stop that, but some alphabets tell them apart.
 - Is Turkish wanted? Case follows Unicode's default rules, so KIZ is the same syllable as kiz, and
   not as kız. Pairing I with ı would need an option. Writing all in lower case avoids it.
-- Should `#` start a comment only after a space? Today "c# db" is the syllable c and a comment.
 - Should large odd rings get a firm verdict? Pairs are known to win on every odd ring from five up,
   but the default budget finds that only up to 81, and says "Undecided" for most larger ones. A
   formula for rings would settle them, but would help no other graph.
@@ -26,6 +25,7 @@
 7. No safe vocabulary is larger than a printed ceiling.
 8. The graph that's searched is the one in my text, and the report's names and counts are those of
    the calls that were checked.
+9. No part of a word is ever dropped as a comment. I get the whole word as a syllable, or a refusal.
 
 ## Other rules
 - Sounding alike goes both ways, and isn't passed on: "ba pa" and "pa ta" don't confuse ba with ta.

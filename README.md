@@ -23,7 +23,8 @@ The last of those lists what sounds like what, and then prints:
     Pairs beat singles.
 
 Each line of the input lists syllables that all sound like one another, with spaces between them. A
-syllable that's never confused goes on a line by itself, and `#` starts a comment.
+syllable that's never confused goes on a line by itself. `#` starts a comment at the start of a line,
+or after a space or tab. One that's stuck to a word, as in `c#`, is refused.
 
 A vocabulary is either "proved the largest", or "the best found within the budget", with a ceiling
 that no vocabulary can pass. The verdict is "Undecided" if a longer search could change it. The

@@ -7,9 +7,8 @@ pub data Syllables { names: List<Text>, graph: Graph } where names.size == graph
 
 pub type ParseError = no_syllables | bad_character(line_number: Int, character: Char)
 
-const separators = ascii_set(" \t")
-
-// Each line lists syllables that all sound like one another, and # starts a comment.
+// Each line lists syllables that all sound like one another. A word that begins with # starts a
+// comment.
 pub fn Syllables.parse(text: Str) -> Syllables {
   spec lines = lines_of(text)
   claim if succeeds { result.are_those_of(lines) }
@@ -52,8 +51,16 @@ fn words_on(line: Str) -> List<Str> {
     result == whole[..whole.find_where(word => word.starts_with("#")) else whole.size]
   }
 
-  (content, _) = line.cut('#')
-  content.split_in(separators).filter(word => not word.is_empty())
+  var words = List<Str>()
+  for word in line.words() {
+    invariant words + _rest.remaining() == whole
+    invariant words.all(kept => not kept.starts_with("#"))
+
+    if word.starts_with("#") { break }
+    words.push(word)
+  }
+
+  words
 }
 
 // To a proof, these are none if the call runs out of memory.

@@ -23,7 +23,7 @@ fn number_of(parsed: Syllables, syllable: Name) -> Size {
 }
 
 test "comments, blank lines, tabs, CR LF and a byte-order mark are layout" {
-  parsed = Syllables.parse("\u{feff}# Lips, mostly\r\n\r\n ba\t pa# not ma\r\nk'a\r\n")
+  parsed = Syllables.parse("\u{feff}# Lips, mostly\r\n\r\n ba\t pa # not ma\r\nk'a\r\n")
   expect parsed.names == ["ba", "pa", "k'a"]
   expect parsed.graph.is_confusable(0, 1) and not parsed.graph.is_confusable(1, 2)
 }
@@ -68,7 +68,8 @@ test "however its lines end, a text is read whole or refused" (lines: List<Line>
   var text = "sho\n", plain = "sho\n"
   for line in lines {
     words = line.words.map(syllable => syllable.name).join(" ")
-    comment = if line.has_comment { "# not “ma”,\tor é" } else { "" }
+    gap = if words.is_empty() { "" } else { " " }
+    comment = if line.has_comment { "{gap}# not “ma”,\tor é" } else { "" }
     text.add("{words}{comment}{line.ending.text}")
     plain.add("{words}\n")
   }
