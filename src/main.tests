@@ -123,3 +123,73 @@ test "a # starts a comment at the start of a line, or after a space or tab" with
       == CommandResult { stdout: expected }
   })
 }
+
+test "a syllable is one call, whichever apostrophe it has" with scenarios {
+  expected = """
+    Syllables: 1
+      k'a is always heard right
+
+    Singles: 1, proved the largest vocabulary
+      k'a
+
+    Pairs: 1, proved the largest vocabulary
+      k'a-k'a
+
+    Combining the best singles gives 1 x 1 = 1, and pairs give 1.
+    Pairs can't beat singles.
+
+    """
+
+  with_tool(() => {
+    expect run_command("read", input: "k'a ta\nk\u{2bc}a\n").stdout.contains("Singles: 1, proved")
+    expect run_command("read", input: "k'a\nk\u{2bc}a\nK\u{2019}A\n")
+      == CommandResult { stdout: expected }
+  })
+}
+
+test "the report keeps the apostrophe that was typed first" with scenarios {
+  expected = """
+    Syllables: 3
+      k\u{2019}a sounds like ta   da
+      ta  sounds like k\u{2019}a
+      da  sounds like k\u{2019}a
+
+    Singles: 2, proved the largest vocabulary
+      ta  da
+
+    Pairs: 4, proved the largest vocabulary
+      ta-ta  ta-da  da-ta  da-da
+
+    Combining the best singles gives 2 x 2 = 4, and pairs give 4.
+    Pairs can't beat singles.
+
+    """
+
+  with_tool(() => {
+    expect run_command("read", input: "k\u{2019}a ta\nK\u{2bc}a da\n")
+      == CommandResult { stdout: expected }
+  })
+}
+
+test "U+02BB is a letter of its own, and U+2018 is refused" with scenarios {
+  expected = """
+    Syllables: 2
+      k'a is always heard right
+      k\u{2bb}a is always heard right
+
+    Singles: 2, proved the largest vocabulary
+      k'a  k\u{2bb}a
+
+    Pairs: 4, proved the largest vocabulary
+      k'a-k'a  k'a-k\u{2bb}a  k\u{2bb}a-k'a  k\u{2bb}a-k\u{2bb}a
+
+    Combining the best singles gives 2 x 2 = 4, and pairs give 4.
+    Pairs can't beat singles.
+
+    """
+
+  with_tool(() => {
+    expect run_command("read", input: "k'a\nk\u{2bb}a\n") == CommandResult { stdout: expected }
+    expect run_command("read", input: "ba pa\nk\u{2018}a\n") == refusal("line 2: U+2018 {advice}")
+  })
+}
