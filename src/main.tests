@@ -193,3 +193,40 @@ test "U+02BB is a letter of its own, and U+2018 is refused" with scenarios {
     expect run_command("read", input: "ba pa\nk\u{2018}a\n") == refusal("line 2: U+2018 {advice}")
   })
 }
+
+table Apostrophe | text: Str {
+  straight       | "'"
+  curly          | "\u{2019}"
+  modifier       | "\u{2bc}"
+}
+
+table Spelling | text: Str {
+  leading      | "'a"
+  inner        | "k'a"
+  capital      | "K'A"
+  trailing     | "ka'"
+  accented     | "t'é"
+  alone        | "'"
+  plain        | "ka"
+}
+
+test "the choice of apostrophes changes only how the report is spelled" (
+  lines: List<List<(Spelling, Apostrophe)>>,
+) with scenarios {
+  var typed = "sho\n"
+  for line in lines {
+    for (spelling, apostrophe) in line {
+      typed.add("{spelling.text.replace("'", apostrophe.text)} ")
+    }
+
+    typed.add("\n")
+  }
+
+  with_tool(() => {
+    report = run_command("read", input: typed).stdout
+    expect run_command("read", input: straightened(typed))
+      == CommandResult { stdout: straightened(report) }
+  })
+}
+
+fn straightened(text: Str) -> Text { text.replace("\u{2019}", "'").replace("\u{2bc}", "'") }

@@ -107,3 +107,40 @@ test "a word is read whole or refused, wherever a # stands" (pieces: List<Piece>
     expect names.all(name => name == "sho" or said.has(name))
   }
 }
+
+// Two spellings are cried the same way just if their glyphs' sounds add up to the same text.
+table Glyph       | text: Str  | sound: Str {
+  n               | "n"        | "n"
+  capital_n       | "N"        | "n"
+  e               | "e"        | "e"
+  e_acute         | "\u{e9}"   | "E"
+  capital_e_acute | "E\u{301}" | "E"
+  straight        | "'"        | "'"
+  curly           | "\u{2019}" | "'"
+  modifier        | "\u{2bc}"  | "'"
+  apostrophe_n    | "\u{149}"  | "'n"  // Its capital is U+02BC and N.
+  turned_comma    | "\u{2bb}"  | "`"
+  g               | "g"        | "g"
+  phonetic_g      | "\u{261}"  | "G"
+}
+
+test "spellings are one syllable just if they differ in apostrophes, case or an accent's typing" {
+  var words = List<List<Glyph>>()
+  for a in Glyph.all {
+    words.push([a])
+    for b in Glyph.all {
+      words.push([a, b])
+      for c in Glyph.all { words.push([a, b, c]) }
+    }
+  }
+
+  if each(false, true) { words.reverse() }
+  var text = "", sounds = Set<Text>(), first_spellings = List<Text>()
+  for word in words {
+    spelling = word.map(glyph => glyph.text).join("")
+    text.add("{spelling}\n")
+    if sounds.add(word.map(glyph => glyph.sound).join("")) { first_spellings.push(spelling) }
+  }
+
+  expect Syllables.parse(text).names == first_spellings
+}
