@@ -3,9 +3,6 @@
 ## Open questions
 - Are calls of three or more syllables wanted? The spec defines confusion for any length, but only
   asks about singles and pairs, so those are what the program coins.
-- Should spellings that only look alike be one syllable? Today k'a and kʼa (U+02BC) are two, and so
-  are ga and the phonetic ɡa, or ba and the full-width ｂａ. If I spell one syllable both ways, I can
-  get both as calls. Merging or refusing them would stop that, but some alphabets tell them apart.
 - Is Turkish wanted? Case follows Unicode's default rules, so KIZ is the same syllable as kiz, and
   not as kız. Pairing I with ı would need an option. Writing all in lower case avoids it.
 - Should large odd rings get a firm verdict? Pairs are known to win on every odd ring from five up,
@@ -26,16 +23,17 @@
 8. The graph that's searched is the one in my text, and the report's names and counts are those of
    the calls that were checked.
 9. No part of a word is ever dropped as a comment. I get the whole word as a syllable, or a refusal.
+10. Which of the three apostrophes I type never changes the calls that I get, only how they're
+    spelled.
 
 ## Other rules
 - Sounding alike goes both ways, and isn't passed on: "ba pa" and "pa ta" don't confuse ba with ta.
 - Singles and pairs are separate vocabularies. A single is never compared with a pair.
-- A syllable is made of letters, accents, digits and the apostrophe ('). Any other character is
+- A syllable is made of letters, accents, digits and the three apostrophes. Any other character is
   refused, with its line number, and so is input that has no syllables.
 - A line ends with LF or CR LF. Any other line break, such as a lone CR, is refused, even in a
   comment.
-- Spellings that differ only in case, by Unicode's default rules, or in how an accent was typed, are
-  one syllable. The report uses the first spelling.
+- The letter ŉ (U+0149) is the same as 'n, since its capital is an apostrophe and N.
 - The same input and options give the same report on any machine.
 - The singles may use half of the budget, and the pairs get all that's left.
 - The budget covers the searches and setting them up, at fixed prices that don't depend on how fast

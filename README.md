@@ -26,6 +26,14 @@ Each line of the input lists syllables that all sound like one another, with spa
 syllable that's never confused goes on a line by itself. `#` starts a comment at the start of a line,
 or after a space or tab. One that's stuck to a word, as in `c#`, is refused.
 
+Spellings are one syllable if they differ only in case, in how an accent was typed, or in which of the
+apostrophes ' (U+0027), ’ (U+2019) and ʼ (U+02BC) they use. The report keeps the first spelling. ka
+and k'a are two syllables, ʻ (U+02BB) is a letter of its own, and ‘ (U+2018) is refused. Case follows
+Unicode's default rules, so the Turkish KIZ is the same syllable as kiz, and not as kız.
+
+**Spell each syllable one way.** No other look-alikes are merged or refused, since some alphabets tell
+them apart. If you write both ga and the phonetic ɡa (U+0261), you can get both as calls.
+
 A vocabulary is either "proved the largest", or "the best found within the budget", with a ceiling
 that no vocabulary can pass. The verdict is "Undecided" if a longer search could change it. The
 default budget of 5,000 million steps takes about half a second on four cores with AVX-512, and a

@@ -63,10 +63,18 @@ fn words_on(line: Str) -> List<Str> {
   words
 }
 
+// "K'é" and "k’é" are cried the same way, however the apostrophe and the accent were typed.
+fn key_for(word: Str) -> Text {
+  // Case is folded first, since that turns ŉ into U+02BC and n.
+  key = unicode.name_key(word)
+  if not key.chars.any(character => character is '\u{2019}' | '\u{2bc}') { return key }
+  key.replace("\u{2019}", "'").replace("\u{2bc}", "'")
+}
+
 // To a proof, these are none if the call runs out of memory.
 fn words_of(line: Str) -> List<Str>? { words_on(line) }
 
-fn key_of(word: Str) -> Text? { unicode.name_key(word) }
+fn key_of(word: Str) -> Text? { key_for(word) }
 
 spec fn words_in(line: Str) -> List<Str> { words_of(line) else [] }
 
@@ -165,8 +173,7 @@ fn Reading.number(edit self, word: Str) -> Size {
     }
   }
 
-  // "Bé" and "bé" are cried the same way, however the accent was typed.
-  key = unicode.name_key(word)
+  key = key_for(word)
   if @by_key.get(key) is some(known) { return known }
 
   @by_key[key] = @names.size
@@ -204,7 +211,7 @@ fn can_spell(character: Char) -> Bool {
   unicode.is_letter(character)
     or unicode.is_digit(character)
     or unicode.category(character) is :nonspacing_mark | :spacing_mark
-    or character == '\''
+    or character is '\'' | '\u{2019}' | '\u{2bc}'
 }
 
 ParseError is Shown {
