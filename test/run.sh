@@ -30,3 +30,10 @@ expect_text out usage
 
 expect_exit 3 sh -c '"$PROGRAM" ring 5 > /dev/full'
 expect_text err 'the output is incomplete'
+
+# The smaller comes first, since without a limit the larger would use up the memory.
+for graph in 'random 6001' 'ring 66666666'; do
+  expect_exit 2 "$PROGRAM" $graph
+  expect_text err 6000
+  test ! -s out
+done
