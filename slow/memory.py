@@ -8,13 +8,21 @@ import sys
 
 sys.dont_write_bytecode = True
 sys.path.insert(0, os.path.join(os.path.dirname(__file__), "..", "test"))
+import limit
 import thousands
 
 too_large = []
-for name, lines, singles in thousands.shapes():
-    megabytes, usage = thousands.run(lines, singles)
+
+
+def check(name, megabytes, usage):
     peak = usage.ru_maxrss // 1000
     print(f"{name}: {peak} MB for {megabytes:.0f} MB of text")
     if peak > 50 + 10 * megabytes:
         too_large.append(name)
+
+
+for name, lines, singles in thousands.shapes():
+    check(name, *thousands.run(lines, singles))
+for name, pieces in limit.millions():
+    check(name, *limit.refuse(["read"], pieces))
 assert not too_large, f"too much memory: {too_large}"

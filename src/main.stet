@@ -74,6 +74,9 @@ fn main() -> u8 {
     }
   }
 
+  // Wherever a graph comes from, it isn't searched if it has too many syllables.
+  claim before coin.coin(graph, _) { graph.size() <= 6000 }
+
   options = cli.read<Options>("calls") catch e { return cli.report(e) }
   syllables = load(options.source) catch e { return complain(2, "{e}") }
   coinage = coin.coin(syllables.graph, options.budget * million)
