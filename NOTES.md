@@ -8,8 +8,6 @@
 - Should large odd rings get a firm verdict? Pairs are known to win on every odd ring from five up,
   but the default budget finds that only up to 81, and says "Undecided" for most larger ones. A
   formula for rings would settle them, but would help no other graph.
-- Should a graph be refused if its report would be huge? There's no limit today. 5,000 safe singles
-  give 25 million pairs, which take 1.5 GB to report, and far more can use up the machine's memory.
 
 ## Rules that must always hold
 1. No two calls in a printed vocabulary can be mixed up, under the graph that I gave.
@@ -25,6 +23,7 @@
 9. No part of a word is ever dropped as a comment. I get the whole word as a syllable, or a refusal.
 10. Which of the three apostrophes I type never changes the calls that I get, only how they're
     spelled.
+11. A graph is refused for its size just if it has more than 6000 syllables.
 
 ## Other rules
 - Sounding alike goes both ways, and isn't passed on: "ba pa" and "pa ta" don't confuse ba with ta.

@@ -34,6 +34,10 @@ Unicode's default rules, so the Turkish KIZ is the same syllable as kiz, and not
 **Spell each syllable one way.** No other look-alikes are merged or refused, since some alphabets tell
 them apart. If you write both ga and the phonetic ɡa (U+0261), you can get both as calls.
 
+A graph may have at most 6000 different syllables, whether it's read or invented, and a larger one is
+refused before any search. A run at the limit can be costly: 6000 syllables that are never confused
+give 36 million pairs, which take about 8 seconds and 2.2 GB, or more if their spellings are long.
+
 A vocabulary is either "proved the largest", or "the best found within the budget", with a ceiling
 that no vocabulary can pass. The verdict is "Undecided" if a longer search could change it. The
 default budget of 5,000 million steps takes about half a second on four cores with AVX-512, and a
@@ -61,7 +65,8 @@ closed pipe, as with `| head`, ends it quietly with 141.
 
 `PROGRAM=tmp/calls test/load.py` times a batch of 37 graphs. It takes 6 to 9 seconds, and no run
 needs more than about 7 MB. test/thousands.py times graphs of thousands of syllables, and
-slow/memory.py, which is run by hand in the same way, checks their memory.
+test/limit.py the refusals of larger ones. slow/memory.py, which is run by hand in the same way,
+checks the memory of both.
 
 ## What's proved, and what's tested
 The proofs are about runs that print a report. They don't say that every run gets that far.
@@ -74,9 +79,13 @@ The proofs are about runs that print a report. They don't say that every run get
 - **A firm verdict is right** for every safe vocabulary, and two finished searches always get one.
 - **There are never fewer pairs** than combining the printed singles would give.
 - **The graph is the one in the text.** Each word has one name, and two syllables sound alike just
-  if they share a line. Text is refused just if it has no words, or a character that isn't allowed
-  where it stands. The proof takes as given how text is cut into lines, comments and words, which
+  if they share a line. Text is refused just if it has no words, a character that isn't allowed
+  where it stands, or too many syllables. The proof takes as given how text is cut into lines, which
   characters are allowed, and which spellings are the same. Those are only tested.
+- **No part of a word is dropped as a comment.** A line is read as its whole words, up to the first
+  that begins with `#`.
+- **No graph of more than 6000 syllables is searched,** and a list is refused for its size only if it
+  has more. That rings and random graphs of up to 6000 are accepted is only tested.
 - **The report prints what was checked.** Its singles and pairs are the checked ones, by the names
   that were read, with only white space between them. Its counts are the numbers of those calls,
   and it speaks of "the best singles" only if they're proved. An "Undecided" line names a search
@@ -105,4 +114,5 @@ The proofs are about runs that print a report. They don't say that every run get
   compare the calls, the ceiling and the steps left, on chosen and generated products. test/load.py
   compares whole reports with those that the plain searches led to. A difference could cost calls,
   but couldn't make a report false.
+- **That the choice of apostrophe changes only the spelling** of a report, on generated lists.
 - **The command line,** invented graphs and names, and that one core gives the same report as four.

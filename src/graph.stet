@@ -78,8 +78,51 @@ pub fn Graph.confuse(edit self, a: Size, b: Size) {
   @rows[b].add(a)
 }
 
+// Records that the group's syllables all sound like one another.
+pub fn Graph.confuse_group(edit self, group: [Size]) {
+  require every syllable in group { syllable < @size() }
+  claim @has_grouped(old self, group)
+
+  // A few syllables are quickest a pair at a time, but thousands have millions of pairs.
+  if group.size > 8 {
+    @confuse_by_rows(group)
+    return
+  }
+
+  for done, syllable in group {
+    invariant @has_grouped(old self, group[..done])
+
+    @confuse_all(syllable, group[..done])
+  }
+}
+
+pub spec fn Graph.has_grouped(self, before: Graph, group: [Size]) -> Bool {
+  @size() == before.size() and every a in 0..@size() {
+    every b in 0..@size() {
+      @is_confusable(a, b) == (before.is_confusable(a, b) or (group.has(a) and group.has(b)))
+    }
+  }
+}
+
+fn Graph.confuse_by_rows(edit self, group: [Size]) {
+  require every syllable in group { syllable < @size() }
+  claim @has_grouped(old self, group)
+
+  members = BitSet.of(group)
+  for done, syllable in group {
+    invariant @rows.size == old @rows.size
+    invariant every a in 0..@rows.size {
+      every b: Int {
+        @rows[a].has(b) == ((old @rows)[a].has(b) or (group[..done].has(a) and members.has(b)))
+      }
+    }
+
+    @rows[syllable].add_all(members)
+  }
+}
+
 // Records that a syllable sounds like each of the others.
-pub fn Graph.confuse_all(edit self, syllable: Size, others: [Size]) {
+fn Graph.confuse_all(edit self, syllable: Size, others: [Size]) {
   claim @has_confused(old self, syllable, others)
 
   for done, other in others {
@@ -89,7 +132,7 @@ pub fn Graph.confuse_all(edit self, syllable: Size, others: [Size]) {
   }
 }
 
-pub spec fn Graph.has_confused(self, before: Graph, syllable: Size, others: [Size]) -> Bool {
+spec fn Graph.has_confused(self, before: Graph, syllable: Size, others: [Size]) -> Bool {
   @size() == before.size() and every a in 0..@size() {
     every b in 0..@size() {
       @is_confusable(a, b)
@@ -141,4 +184,17 @@ test "confusion goes both ways, and isn't passed on" {
   expect graph.is_confusable(1, 0) and graph.is_confusable(1, 2) and graph.is_confusable(2, 2)
   expect not graph.is_confusable(0, 2)
   expect graph.neighborhood(0).list() == [0, 1]
+}
+
+test "a group's syllables all sound alike, whether it's small or large" {
+  group: List<Size> = List.filled_by(each(0..14), at => at % 11 * 7)
+  var graph = Graph.ring(80)
+  graph.confuse_group(group)
+  ring = Graph.ring(80)
+  for a in 0..80 {
+    for b in 0..80 {
+      expect graph.is_confusable(a, b)
+        == (ring.is_confusable(a, b) or (group.has(a) and group.has(b)))
+    }
+  }
 }

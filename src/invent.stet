@@ -14,6 +14,8 @@ pub fn ring(count: Size) -> Syllables {
 
 // Any two of the syllables sound alike with the given chance.
 pub fn at_random(count: Size, chance: Percent, seed: Int) -> Syllables {
+  claim result.names.size == count
+
   var graph = Graph.new(count), rng = random.new(seed)
   for a in 0..count {
     for b in 0..a {

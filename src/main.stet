@@ -5,7 +5,7 @@ import system
 import ./coin
 import ./invent
 import ./report
-import ./syllables { Syllables }
+import ./syllables { Syllables, max_syllables }
 
 // Coins market calls that can't be mixed up, and shows when pairs of syllables beat singles.
 data Options {
@@ -28,8 +28,8 @@ data Chances {
   seed: Int = 1,               // the same seed gives the same graph
 }
 
-// The searches keep a syllable's number in a u32.
-type Count = u32 where it >= 1, "has to be at least 1"
+type Count = Int
+  where it >= 1, "has to be at least 1", it <= max_syllables, "has to be at most 6000"
 
 Chances is cli.Cli { alike as "-a --alike PERCENT", seed as "-s --seed" }
 Options is cli.Cli { budget as "-b --budget MILLIONS", source as "COMMAND" }
@@ -57,6 +57,12 @@ NotUtf8 is Shown {
   fn text(self) -> LogLine { "the input isn't UTF-8" }
 }
 
+// A count that's too long for an Int is refused before Count's rules can give the limit.
+fn with_limit(refusal: cli.Error) -> cli.Error {
+  if not "{refusal}".contains("COUNT is out of range") { return refusal }
+  cli.invalid("calls", "COUNT: has to be from 1 to {max_syllables}")
+}
+
 fn complain(exit_code: u8, message: Str) -> u8 {
   io.report(exit_code, "calls: {system.unquoted_line(message)}")
 }
@@ -77,7 +83,7 @@ fn main() -> u8 {
   // Wherever a graph comes from, it isn't searched if it has too many syllables.
   claim before coin.coin(graph, _) { graph.size() <= 6000 }
 
-  options = cli.read<Options>("calls") catch e { return cli.report(e) }
+  options = cli.read<Options>("calls") catch e { return cli.report(with_limit(e)) }
   syllables = load(options.source) catch e { return complain(2, "{e}") }
   coinage = coin.coin(syllables.graph, options.budget * million)
   io.with_stdout(print => print(report.text(syllables.names, coinage))) catch e {

@@ -230,3 +230,12 @@ test "the choice of apostrophes changes only how the report is spelled" (
 }
 
 fn straightened(text: Str) -> Text { text.replace("\u{2019}", "'").replace("\u{2bc}", "'") }
+
+test "a count of more than 6000 is refused, with the limit" with scenarios {
+  with_tool(() => {
+    expect run_command(each("ring 6001", "ring 66666666", "random 6001"))
+      == refusal("COUNT: has to be at most 6000 (see --help)")
+    expect run_command("ring {"6".repeat(30)}")
+      == refusal("COUNT: has to be from 1 to 6000 (see --help)")
+  })
+}

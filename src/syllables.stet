@@ -5,20 +5,33 @@ import ./graph { Graph }
 // names[i] is how the graph's syllable i is spelled.
 pub data Syllables { names: List<Text>, graph: Graph } where names.size == graph.size()
 
-pub type ParseError = no_syllables | bad_character(line_number: Int, character: Char)
+// The report can have a pair for every two syllables, so this limits the memory that a run takes.
+pub const max_syllables = 6000
+
+pub type ParseError =
+  | no_syllables
+  | too_many_syllables
+  | bad_character(line_number: Int, character: Char)
 
 // Each line lists syllables that all sound like one another. A word that begins with # starts a
 // comment.
 pub fn Syllables.parse(text: Str) -> Syllables {
   spec lines = lines_of(text)
-  claim if succeeds { result.are_those_of(lines) }
+  claim if succeeds {
+    result.are_those_of(lines) and result.names.size <= max_syllables
+  }
+
   claim fails
-    == (lines.all(line => words_in(line).is_empty()) or not lines.all(line => is_allowed(line)))
+    == (lines.all(line => words_in(line).is_empty())
+      or not lines.all(line => is_allowed(line))
+      or has_too_many(lines))
+  claim if fails :too_many_syllables { has_too_many(lines) }
 
   var reading = Reading { names: [], graph: Graph.new(0), by_key: Map() }
   for index, line in lines_of(text) {
     invariant has_read(reading.names, reading.graph, lines[..index])
     invariant lines[..index].all(line => is_allowed(line))
+    invariant reading.names.size <= max_syllables
 
     // A comment would otherwise run on over what looks like the next line, and hide its confusions.
     if first_line_break(line) is some(character) {
@@ -34,10 +47,12 @@ pub fn Syllables.parse(text: Str) -> Syllables {
     }
 
     spec before = reading
+    proof overflow_is_too_many(before, lines, index)
     reading.add_line(words)
     proof reads_one_more(before, reading, lines[..index], line)
   }
 
+  proof has_no_more(reading.names, reading.graph, lines)
   if reading.names.is_empty() { fail ParseError.no_syllables }
   Syllables { names: reading.names, graph: reading.graph }
 }
@@ -112,34 +127,89 @@ spec fn says(words: [Str], name: Str) -> Bool {
   any word in words { key_of(word) == key_of(name) }
 }
 
+// The lines have more than 6000 words, of which no two are the same syllable.
+spec fn has_too_many(lines: [Str]) -> Bool {
+  any sample: Sample { sample.is_from(lines) and sample.words.size > 6000 }
+}
+
+data Sample { words: List<Text> }
+
+spec fn Sample.is_from(self, lines: [Str]) -> Bool {
+  @words.all_distinct(word => key_of(word)) and every sampled in @words {
+    any line in lines {
+      any word in words_in(line) { word == sampled }
+    }
+  }
+}
+
+// If a line takes the names past the limit, those names are the sample that shows it.
+proof fn overflow_is_too_many(before: Reading, lines: [Str], index: Size) {
+  require index < lines.size, has_read(before.names, before.graph, lines[..index])
+  claim every now: Reading {
+    if now.has_named(before, words_in(lines[index])) and now.names.size > max_syllables {
+      has_too_many(lines)
+    }
+  } by {
+    prove Sample { words: now.names }.is_from(lines)
+  }
+}
+
+proof fn has_no_more(names: [Text], graph: Graph, lines: [Str]) {
+  require has_read(names, graph, lines), names.size <= max_syllables
+  claim not has_too_many(lines)
+
+  prove every sample: Sample {
+    if sample.is_from(lines) { sample.words.size <= names.size }
+  } by {
+    pigeonhole(sample.words, word => key_of(word), names.map(name => key_of(name)))
+  }
+}
+
 type Reading { names: List<Text>, graph: Graph, by_key: Map<Text, Size> }
   claim @names.size == @graph.size()
   claim every at, name in @names { key_of(name) is some(key) and @by_key.get(key) == at }
   claim every key, at in @by_key { at < @names.size and key_of(@names[at]) == key }
 
 fn Reading.add_line(edit self, words: [Str]) {
-  claim @has_added(old self, words)
+  proved require @names.size <= max_syllables
+  claim if succeeds { @has_added(old self, words) and @names.size <= max_syllables }
+  claim if fails { @has_named(old self, words) and @names.size > max_syllables }
 
   var group = List<Size>()
   for done, word in words {
-    invariant @has_added(old self, words[..done])
+    invariant @has_named(old self, words[..done]) and @names.size <= max_syllables
+    invariant every said in words[..done] {
+      any name in @names { key_of(name) == key_of(said) }
+    }
+
+    invariant every a in 0..@names.size {
+      every b in 0..@names.size {
+        @graph.is_confusable(a, b) == (old @graph).is_confusable(a, b)
+      }
+    }
+
     invariant every at: Size {
       group.has(at) == (at < @names.size and says(words[..done], @names[at]))
     }
 
-    syllable = @number(word)
-    @graph.confuse_all(syllable, group)
-    group.push_unique(syllable)
+    group.push(@number(word))
+    if @names.size > max_syllables { fail ParseError.too_many_syllables }
+  }
+
+  @graph.confuse_group(group)
+}
+
+// The earlier names are kept, and each new one is one of the words.
+spec fn Reading.has_named(self, before: Reading, words: [Str]) -> Bool {
+  before.names.is_prefix_of(@names) and every at in before.names.size..@names.size {
+    any word in words { word == @names[at] }
   }
 }
 
 spec fn Reading.has_added(self, before: Reading, words: [Str]) -> Bool {
-  before.names.is_prefix_of(@names)
+  @has_named(before, words)
     and (every word in words {
       any name in @names { key_of(name) == key_of(word) }
-    })
-    and (every at in before.names.size..@names.size {
-      any word in words { word == @names[at] }
     })
     and every a in 0..@names.size {
       every b in 0..@names.size {
@@ -218,6 +288,7 @@ ParseError is Shown {
   fn text(self) -> Text {
     match self {
       :no_syllables => "the input has no syllables"
+      :too_many_syllables => "the input has more than {max_syllables} different syllables"
       :bad_character(line_number, character) if is_line_break(character) => {
         "line {line_number}: {code_point(character)} can't end a line. Use LF or CR LF"
       }

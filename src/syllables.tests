@@ -144,3 +144,10 @@ test "spellings are one syllable just if they differ in apostrophes, case or an 
 
   expect Syllables.parse(text).names == first_spellings
 }
+
+test "the limit counts different syllables, and not words, spellings or comments" {
+  gap = each(" ", "\n")
+  text = List.filled_by(6000, at => "k'é{at} K\u{2019}E\u{301}{at}").join(gap)
+  expect Syllables.parse("{text} k\u{2bc}é0 # sho").names.size == 6000
+  expect Syllables.parse("{text}{gap}sho") fails :too_many_syllables
+}
