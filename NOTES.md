@@ -1,13 +1,7 @@
 # Notes
 
 ## Open questions
-- Are calls of three or more syllables wanted? The spec defines confusion for any length, but only
-  asks about singles and pairs, so those are what the program coins.
-- Is Turkish wanted? Case follows Unicode's default rules, so KIZ is the same syllable as kiz, and
-  not as kız. Pairing I with ı would need an option. Writing all in lower case avoids it.
-- Should large odd rings get a firm verdict? Pairs are known to win on every odd ring from five up,
-  but the default budget finds that only up to 81, and says "Undecided" for most larger ones. A
-  formula for rings would settle them, but would help no other graph.
+None.
 
 ## Rules that must always hold
 1. No two calls in a printed vocabulary can be mixed up, under the graph that I gave.
@@ -27,7 +21,9 @@
 
 ## Other rules
 - Sounding alike goes both ways, and isn't passed on: "ba pa" and "pa ta" don't confuse ba with ta.
-- Singles and pairs are separate vocabularies. A single is never compared with a pair.
+- Calls have one syllable or two. Singles and pairs are separate vocabularies, and a single is never
+  compared with a pair.
+- A ring is searched like any other graph, so a large odd one can end "Undecided".
 - A syllable is made of letters, accents, digits and the three apostrophes. Any other character is
   refused, with its line number, and so is input that has no syllables.
 - A line ends with LF or CR LF. Any other line break, such as a lone CR, is refused, even in a
