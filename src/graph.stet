@@ -89,11 +89,7 @@ pub fn Graph.confuse_group(edit self, group: [Size]) {
     return
   }
 
-  for done, syllable in group {
-    invariant @has_grouped(old self, group[..done])
-
-    @confuse_all(syllable, group[..done])
-  }
+  for done, syllable in group { @confuse_all(syllable, group[..done]) }
 }
 
 pub spec fn Graph.has_grouped(self, before: Graph, group: [Size]) -> Bool {
@@ -110,7 +106,6 @@ fn Graph.confuse_by_rows(edit self, group: [Size]) {
 
   members = BitSet.of(group)
   for done, syllable in group {
-    invariant @rows.size == old @rows.size
     invariant every a in 0..@rows.size {
       every b: Int {
         @rows[a].has(b) == ((old @rows)[a].has(b) or (group[..done].has(a) and members.has(b)))

@@ -69,7 +69,6 @@ fn words_on(line: Str) -> List<Str> {
   var words = List<Str>()
   for word in line.words() {
     invariant words + _rest.remaining() == whole
-    invariant words.all(kept => not kept.starts_with("#"))
 
     if word.starts_with("#") { break }
     words.push(word)
