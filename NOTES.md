@@ -18,6 +18,13 @@ None.
 10. Which of the three apostrophes I type never changes the calls that I get, only how they're
     spelled.
 11. A graph is refused for its size just if it has more than 6000 syllables.
+12. No two calls on a sheet, kept or new, can be mixed up.
+13. A kept call is never changed, dropped or moved to another good. A printed sheet, given back as
+    GOODS with the same list, is accepted and keeps every call.
+14. No safe vocabulary with my kept calls has more room than a printed bound, or than "proved the
+    most".
+15. At any budget, no good goes without while some call of the sheet's length could simply be added.
+16. With no call kept, a sheet's vocabulary is at least as large as `read` finds at the same budget.
 
 ## Other rules
 - Sounding alike goes both ways, and isn't passed on: "ba pa" and "pa ta" don't confuse ba with ta.
@@ -30,7 +37,8 @@ None.
   comment.
 - The letter ŉ (U+0149) is the same as 'n, since its capital is an apostrophe and N.
 - The same input and options give the same report on any machine.
-- The singles may use half of the budget, and the pairs get all that's left.
+- The singles may use half of the budget, and the pairs get all that's left. A sheet that keeps
+  singles gives them the whole budget.
 - The budget covers the searches and setting them up, at fixed prices that don't depend on how fast
   the code is. Branch and bound may explore some nodes ahead of those it has paid for, but it never
   uses one that it can't pay for.
@@ -39,3 +47,12 @@ None.
   seconds, about in proportion to the text that's read and printed.
 - A larger budget starts its search afresh, so it can end with slightly fewer calls than a smaller
   one did.
+- A refusal of GOODS names the file, and lists every fault in it, in the order of its lines. A kept
+  call that's refused for a clash still counts as an earlier one for the lines below it.
+- A clash is reported with the list's first spelling of each syllable.
+- A call has no spaces inside it, and nothing after it, so `cod - dab` and `cod # old` are malformed.
+- When two names are compared, any white space at their ends is ignored, even a no-break space.
+- If the first good's name begins with U+FEFF, the sheet starts with a space. That character would
+  otherwise be dropped as a byte-order mark when the sheet is given back.
+- A sheet that's given back is searched afresh. So unless its room was "proved the most", it can
+  come back with a little more or less.
