@@ -57,7 +57,7 @@ pub fn Syllables.parse(text: Str) -> Syllables {
   Syllables { names: reading.names, graph: reading.graph }
 }
 
-fn lines_of(text: Str) -> List<Str> { text.trim_prefix("\u{feff}").lines() }
+pub fn lines_of(text: Str) -> List<Str> { text.trim_prefix("\u{feff}").lines() }
 
 fn words_on(line: Str) -> List<Str> {
   // These are the line's whole words, up to the first that begins with #.
@@ -78,7 +78,7 @@ fn words_on(line: Str) -> List<Str> {
 }
 
 // "K'é" and "k’é" are cried the same way, however the apostrophe and the accent were typed.
-fn key_for(word: Str) -> Text {
+pub fn key_for(word: Str) -> Text {
   // Case is folded first, since that turns ŉ into U+02BC and n.
   key = unicode.name_key(word)
   if not key.chars.any(character => character is '\u{2019}' | '\u{2bc}') { return key }
@@ -250,7 +250,7 @@ fn Reading.number(edit self, word: Str) -> Size {
   @graph.add_syllable()
 }
 
-fn is_syllable(word: Str) -> Bool { first_misfit(word) is none }
+pub fn is_syllable(word: Str) -> Bool { first_misfit(word) is none }
 
 fn first_misfit(word: Str) -> Char? {
   for character in word.chars {
@@ -260,7 +260,7 @@ fn first_misfit(word: Str) -> Char? {
   none
 }
 
-fn first_line_break(line: Str) -> Char? {
+pub fn first_line_break(line: Str) -> Char? {
   for character in line.chars {
     if is_line_break(character) { return character }
   }

@@ -1,0 +1,81 @@
+// The first five are in a ring.
+const list = "ba da\nda ga\nga ka\nka pa\npa ba\nK'é\n"
+
+fn read(text: Str) -> Goods { Goods.parse(text, Syllables.parse(list)) }
+
+fn faults(text: Str) -> List<Text> {
+  _ = Goods.parse(text, Syllables.parse(list)) catch Refusal(refusal) { return refusal.faults }
+  []
+}
+
+fn good(name: Str, first: Size, second: Size) -> Good {
+  Good { name, call: Pair { first, second } }
+}
+
+test "a good has a call to keep, or needs one" {
+  expect read("cod\n\t smoked  eel\t=\tga-ba \ncrab =\n") == Goods {
+    list: [
+      Good { name: "cod", call: none },
+      good("smoked  eel", 2, 0),
+      Good { name: "crab", call: none },
+    ],
+    length: :pairs,
+  }
+
+  expect read("cod=ka") == Goods { list: [good("cod", 3, 0)], length: :singles }
+  expect read("cod").length is none
+}
+
+test "comments, blank lines, CR LF and a byte-order mark are layout, and any other # is text" {
+  goods = read("\u{feff}# Monday\r\n \t\r\n\t#eel = ba\r\n  Cod #2 \r\nc#")
+  expect goods.list.map(each => copy each.name) == ["Cod #2", "c#"]
+}
+
+test "a call may use any spelling of a syllable" {
+  expect read("cod = BA-k\u{2019}e\u{301}").list == [good("cod", 0, 5)]
+}
+
+test "there has to be a good" {
+  expect faults(each("", "# cod\n\n")) == ["there are no goods"]
+}
+
+test "a name can't be empty, or repeat one in any spelling" {
+  expect faults("cod\n{each("=", " \t= ba")}") == ["line 2: the good has no name"]
+  expect faults("\nPère's\ncod\npe\u{300}RE\u{2019}s = ba")
+    == ["line 4: \"pe\u{300}RE\u{2019}s\" repeats the name on line 2"]
+  expect faults("père\npere\nsea bass\nsea  bass").is_empty()
+}
+
+test "a malformed call is refused" {
+  call =
+    each("-", "ba-", "-ba", "ba--ga", "ba-ga-ka", "ba ga", "ba - ga", "ba # old", "=", "ba\u{a0}")
+  expect faults("cod = {call}")
+    == ["line 1: \"{call}\" isn't a call. Write one syllable, or two joined by -"]
+}
+
+test "an unlisted syllable is refused" {
+  expect faults("cod = {each("ho", "ho-ba", "ba-ho")}")
+    == ["line 1: \"ho\" isn't in the list of syllables"]
+}
+
+test "every call is as long as the first" {
+  expect faults("hake\ncod = ba\neel = ga-ga\ncrab = ka")
+    == ["line 3: \"ga-ga\" has two syllables, but the first kept call has one syllable"]
+  expect faults("cod = ba-ba\n\neel = ga")
+    == ["line 3: \"ga\" has one syllable, but the first kept call has two syllables"]
+}
+
+test "any other line break is refused, even in a comment" {
+  expect faults("cod\n{each("eel", "# old")}\rhake = ba\n")
+    == ["line 2: U+000D can't end a line. Use LF or CR LF"]
+  expect faults("cod\u{2028}eel") == ["line 1: U+2028 can't end a line. Use LF or CR LF"]
+  expect faults("cod\r") == ["line 1: U+000D can't end a line. Use LF or CR LF"]
+}
+
+test "every fault is reported, in order" {
+  expect faults("= ho\ncod\nCOD") == [
+    "line 1: the good has no name",
+    "line 1: \"ho\" isn't in the list of syllables",
+    "line 3: \"COD\" repeats the name on line 2",
+  ]
+}
