@@ -1,4 +1,5 @@
 // The crier's goods, and the text format that they're read from.
+import bitset { BitSet }
 import ./ceiling { Pair }
 import ./syllables { ParseError, Syllables, first_line_break, is_syllable, key_for, lines_of }
 
@@ -9,6 +10,13 @@ pub table Length | title: Str | noun: Str {
 
 // A single is held as a pair whose second syllable is 0, as it is in the searches.
 pub data Good { name: Text, call: Pair? }
+
+pub fn spelled(call: Pair, length: Length, names: [Text]) -> Text {
+  match length {
+    :singles => names[call.first]
+    :pairs => "{names[call.first]}-{names[call.second]}"
+  }
+}
 
 // `length` is that of the kept calls, if there are any.
 pub data Goods { list: List<Good>, length: Length? }
@@ -28,7 +36,13 @@ pub fn Goods.parse(text: Str, syllables: Syllables) -> Goods {
   reading.goods
 }
 
+// The kept calls that begin with one syllable, and the first good to have each, in order.
+data Row { seconds: BitSet, keepers: List<Keeper> }
+data Keeper { good: Size, call: Pair }
+
 type Reading {
+  syllables: read Syllables,
+  rows: List<Row>,
   numbers: Map<Text, Size>,  // The syllables, by their keys.
   goods: Goods = Goods { list: [], length: none },
   line_numbers: Map<Text, Int> = Map(),  // Where each name first appeared, by its key.
@@ -38,7 +52,8 @@ type Reading {
 fn Reading.new(syllables: Syllables) -> Reading {
   var numbers = Map<Text, Size>()
   for number, name in syllables.names { numbers[key_for(name)] = number }
-  Reading { numbers }
+  rows = List.filled(syllables.names.size, Row { seconds: BitSet.new(), keepers: [] })
+  Reading { syllables, rows, numbers }
 }
 
 fn Reading.add_line(edit self, line_number: Int, line: Str) {
@@ -55,6 +70,7 @@ fn Reading.add_line(edit self, line_number: Int, line: Str) {
   @check_name(line_number, name)
   typed = (after else "").trim_chars(blanks)
   call = if typed.is_empty() { none } else { @read_call(line_number, typed) }
+  if call is some(kept) { @keep(line_number, name, kept) }
   @goods.list.push(Good { name, call })
 }
 
@@ -96,6 +112,28 @@ fn Reading.read_call(edit self, line_number: Int, typed: Str) -> Pair? {
 
   @goods.length = length
   Pair { first: numbers[0], second: if length is :pairs { numbers[1] } else { 0 } }
+}
+
+// Refuses the next good's call if it clashes with an earlier one, and records it either way.
+fn Reading.keep(edit self, line_number: Int, name: Str, call: Pair) {
+  if @first_clash(call) is some(earlier) {
+    length = @goods.length else panic("a kept call has set the length")
+    own = "{name} = {spelled(call, length, @syllables.names)}"
+    other = "{@goods.list[earlier.good].name} = {spelled(earlier.call, length, @syllables.names)}"
+    @refuse(line_number, "\"{own}\" can be mixed up with \"{other}\"")
+  }
+
+  edit row = @rows[call.first]
+  if row.seconds.add(call.second) { row.keepers.push(Keeper { good: @goods.list.size, call }) }
+}
+
+fn Reading.first_clash(self, call: Pair) -> Keeper? {
+  alike = @syllables.graph.neighborhood(call.second)
+  @syllables.graph.neighborhood(call.first)
+    .iter()
+    .filter(first => @rows[first].seconds.has_any(alike))
+    .filter_map(first => @rows[first].keepers.first_where(keeper => alike.has(keeper.call.second)))
+    .min_by(keeper => keeper.good)
 }
 
 fn Reading.refuse(edit self, line_number: Int, reason: Str) {

@@ -1,3 +1,5 @@
+import ./model { Call, Sketch }
+
 // The first five are in a ring.
 const list = "ba da\nda ga\nga ka\nka pa\npa ba\nK'é\n"
 
@@ -78,4 +80,42 @@ test "every fault is reported, in order" {
     "line 1: \"ho\" isn't in the list of syllables",
     "line 3: \"COD\" repeats the name on line 2",
   ]
+}
+
+test "every line that clashes is reported, with the first good that it clashes with" {
+  expect faults("cod = ga-ga\neel = ba-ba\nhake = DA-da\ndab = ka-ba\n\nsole = ba-ba") == [
+    `line 3: "hake = da-da" can be mixed up with "cod = ga-ga"`,
+    `line 6: "sole = ba-ba" can be mixed up with "eel = ba-ba"`,
+  ]
+}
+
+test "a call that's refused for a clash is still an earlier one" {
+  expect faults("cod = ba\neel = da\nhake = ga") == [
+    `line 2: "eel = da" can be mixed up with "cod = ba"`,
+    `line 3: "hake = ga" can be mixed up with "eel = da"`,
+  ]
+}
+
+test "the clashes are those that a plain search finds" (
+  seed: u64,
+  is_pairs: Bool,
+  picks: List<u8>,
+) {
+  sketch = Sketch.of_seed(9, seed)
+  syllables = Syllables { names: List.filled_by(9, at => "s{at}"), graph: sketch.graph() }
+  all = if is_pairs { sketch.all_pairs() } else { sketch.all_singles() }
+  calls: List<Call> = picks.map(pick => copy all[pick % all.size])
+  var lines = List<Text>(), expected = List<Text>(), found = List<Text>()
+  for at, call in calls {
+    lines.push("g{at} = {call.map(syllable => "s{syllable}").join("-")}")
+    if calls[..at].find_where(other => sketch.can_mix_up(call, other)) is some(first) {
+      expected.push("line {at + 1}: \"{lines[at]}\" can be mixed up with \"{lines[first]}\"")
+    }
+  }
+
+  _ = Goods.parse("{lines.join("\n")}\nnew", syllables) catch Refusal(refusal) {
+    found = refusal.faults
+  }
+
+  expect found == expected
 }
