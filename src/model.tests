@@ -1,11 +1,21 @@
 // The spec's words as slow, plain code, for the tests to compare with. It works on lists of edges,
 // and shares nothing with the searches.
 import random
+import ./ceiling { Pair }
 import ./graph { Graph }
 
 pub data Sketch { size: Size, edges: List<(Size, Size)> }
 
 pub type Call = List<Size>
+
+// These are only for passing calls to and from the code that's tested.
+pub fn as_pairs(calls: [Call]) -> List<Pair> {
+  calls.map(call => Pair { first: call[0], second: call.get(1) else 0 })
+}
+
+pub fn as_calls(pairs: [Pair], length: Size = 2) -> List<Call> {
+  pairs.map(pair => copy [pair.first, pair.second][..length])
+}
 
 // Bit k of the mask says whether the kth two syllables sound alike.
 pub fn Sketch.of_mask(size: Size, mask: u64) -> Sketch {
