@@ -2,7 +2,7 @@
 import ./anneal
 import ./budget { Budget, Steps }
 import ./ceiling { limits_pairs, limits_singles }
-import ./clusters { Cluster, Source, in_both_orders, lists_each_source }
+import ./clusters { Cluster, Source, Split, in_both_orders, lists_each_source, loses_nothing }
 import ./cover { Cover }
 import ./exact
 import ./graph { Graph }
@@ -44,35 +44,62 @@ type Part { cluster: Cluster, cover: Cover, factor: Factor, singles: Best }
   claim identical(@factor.graph, @cluster.graph)
   claim identical(@cover.graph, @cluster.graph) and limits_singles(@cluster.graph, @singles.ceiling)
 
+// The singles, with all that a search for pairs builds on.
+pub type Groundwork {
+  pub readonly graph: read Graph,
+  pub readonly singles: List<Size>,
+  pub readonly ceiling: Size,
+  split: Split,
+  parts: List<Part>,
+}
+  claim limits_singles(@graph, @ceiling) and @singles.size == singles_from(@parts, 0)
+  claim loses_nothing(@graph, @split.clusters, @split.homes)
+  claim @parts.size == @split.clusters.size
+    and every at in 0..@parts.size { identical(@parts[at].cluster, @split.clusters[at]) }
+
 pub fn coin(graph: Graph, steps: Steps) -> Coinage {
   claim identical(result.vocabulary.graph, graph)
 
-  // The singles may take half of the budget, though they seldom need much of it.
+  var budget = Budget.new(steps)
+  Groundwork.for_pairs(graph, edit budget).coinage(edit budget)
+}
+
+// The singles may take half of the budget, though they seldom need much of it.
+pub fn Groundwork.for_pairs(graph: Graph, edit budget: Budget) -> Groundwork {
+  claim identical(result.graph, graph)
+
+  Groundwork.lay(graph, budget.left / 2, edit budget)
+}
+
+// Spends at most `steps` of the budget.
+pub fn Groundwork.lay(graph: Graph, steps: Steps, edit budget: Budget) -> Groundwork {
+  claim identical(result.graph, graph)
+
   split = clusters.split(graph)
-  var budget = Budget.new(steps), parts = List<Part>()
-  budget.share(2, (edit half) => { parts = coin_singles(split.clusters, edit half) })
-  singles = gather_singles(parts)
+  var parts = List<Part>()
+  budget.lend(steps, (edit share) => { parts = coin_singles(split.clusters, edit share) })
   ceilings = parts.map(part => part.singles.ceiling)
   proof clusters.singles_add_up(graph, split.clusters, split.homes, ceilings)
+  Groundwork { graph, singles: gather_singles(parts), ceiling: ceilings.sum(), split, parts }
+}
 
-  sources = all_sources(parts)
-  jobs = coin_pairs(parts, sources, edit budget)
+pub fn Groundwork.coinage(self, edit budget: Budget) -> Coinage {
+  claim identical(result.vocabulary.graph, @graph)
+
+  sources = all_sources(@parts)
+  jobs = coin_pairs(@parts, sources, edit budget)
   proof clusters.pairs_add_up(
-    graph,
-    split.clusters,
-    split.homes,
+    @graph,
+    @split.clusters,
+    @split.homes,
     sources,
     jobs.map(job => job.best.ceiling),
   )
 
-  pairs = gather_pairs(graph.size(), parts, sources, jobs)
-  vocabulary = Vocabulary.checked(graph, singles.sorted(), pairs)
+  pairs = gather_pairs(@graph.size(), @parts, sources, jobs)
+  vocabulary = Vocabulary.checked(@graph, @singles.sorted(), pairs)
     else panic("the search chose calls that can be mixed up")
-  Coinage {
-    vocabulary,
-    singles_ceiling: ceilings.sum(),
-    pairs_ceiling: pairs_ceiling(sources, jobs),
-  }
+  Coinage { vocabulary, singles_ceiling: @ceiling, pairs_ceiling: pairs_ceiling(sources, jobs) }
 }
 
 fn coin_singles(all: [Cluster], edit budget: Budget) -> List<Part> {
