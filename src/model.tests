@@ -105,6 +105,22 @@ pub fn Sketch.most_safe(self, calls: [Call]) -> Int {
   most_among(clashes, List.filled_by(calls.size, at => Size(at)), edit known)
 }
 
+// Returns how many of these calls can join the kept ones at once, by brute force.
+pub fn Sketch.most_beside(self, kept: [Call], calls: [Call]) -> Int {
+  @most_safe(calls.filter(call => not kept.any(other => @can_mix_up(call, other))))
+}
+
+// Returns the calls that are picked, without those that clash with an earlier one.
+pub fn Sketch.safe_picks(self, calls: [Call], picks: [u8]) -> List<Call> {
+  var kept = List<Call>()
+  for pick in picks {
+    call = calls[pick % calls.size]
+    if not kept.any(other => @can_mix_up(call, other)) { kept.push(call) }
+  }
+
+  kept
+}
+
 // Tries the first call both in and out. Remembering answers is the only shortcut.
 fn most_among(clashes: [List<Bool>], calls: [Size], edit known: Map<List<Size>, Int>) -> Int {
   first = calls.first() else return 0
