@@ -1,0 +1,89 @@
+import ./goods { Good }
+import ./model { Call, Sketch, as_calls, as_pairs }
+
+const plenty = 1_000_000_000
+
+// The kept calls alternate with the goods that need one, for as long as there are both.
+fn goods_of(kept: [Call], needy: Size) -> Goods {
+  var list = List<Good>()
+  for at in 0..max(kept.size, needy) {
+    if at < needy { list.push(Good { name: "new {at}", call: none }) }
+    if at < kept.size {
+      list.push(Good { name: "kept {at}", call: as_pairs(kept)[at] })
+    }
+  }
+
+  length: Length? = kept.first().map(call => if call.size == 1 { Length.singles } else { :pairs })
+  Goods { list, length }
+}
+
+fn all_calls(sketch: Sketch, length: Length) -> List<Call> {
+  if length is :singles { sketch.all_singles() } else { sketch.all_pairs() }
+}
+
+// Expects all that has to hold whatever the budget is, apart from the bound.
+fn assign_safely(sketch: Sketch, kept: [Call], needy: Size, steps: Steps) -> Sheet {
+  goods = goods_of(kept, needy)
+  sheet = assign(sketch.graph(), goods, steps)
+  all = all_calls(sketch, sheet.length)
+  expect sheet.calls.size == goods.list.size and (goods.length else sheet.length) == sheet.length
+
+  var given = List<Pair?>()
+  for at, good in goods.list {
+    if good.call is none {
+      given.push(sheet.calls[at])
+    } else {
+      expect sheet.calls[at] == good.call
+    }
+  }
+
+  new = as_calls(given.filter_map(call => call), all[0].size)
+  expect sketch.is_safe(kept + new) and new.all(call => all.has(call))
+  expect new.is_sorted() and given[new.size..].all(call => call is none)
+  expect (sheet.kept, sheet.new, sheet.without()) == (kept.size, new.size, needy - new.size)
+  expect sheet.room <= sheet.most_room
+  if new.size < needy {
+    expect sheet.room == 0
+    expect all.all(call => (kept + new).any(other => sketch.can_mix_up(call, other)))
+  }
+
+  sheet
+}
+
+test "small sheets agree with brute force, and are within their bounds on any budget" (
+  seed: u64,
+  length: Length,
+  picks: List<u8>,
+  needy: u8,
+  steps: u16,
+) {
+  set_time_limit(120s)
+  sketch = Sketch.of_seed(1 + Int(seed % 7), seed)
+  kept = sketch.safe_picks(all_calls(sketch, length), picks.first_items(4))
+  for allowed in [0, Int(steps), plenty] {
+    sheet = assign_safely(sketch, kept, 1 + needy % 12, allowed)
+    most = sketch.most_beside(kept, all_calls(sketch, sheet.length))
+    expect sheet.new + sheet.room <= most <= sheet.new + sheet.most_room
+    expect allowed != plenty or sheet.room == sheet.most_room
+  }
+}
+
+test "with none kept, singles are used if they're enough, and there are as many as read finds" (
+  seed: u64,
+  needy: u8,
+  steps: u16,
+) {
+  set_time_limit(120s)
+  sketch = Sketch.of_seed(14, seed)
+  sheet = assign_safely(sketch, [], 1 + needy % 10, 10 * Int(steps))
+  coinage = coin.coin(sketch.graph(), 10 * Int(steps))
+  singles = coinage.single_bounds().found
+  expect (sheet.length is :singles) == (singles >= sheet.calls.size)
+  expect sheet.new + sheet.room
+    >= if sheet.length is :singles { singles } else { coinage.pair_bounds().found }
+}
+
+test "a full sheet has no room, even with no budget" {
+  sheet = assign_safely(Sketch.ring(5), [[0, 0], [0, 2], [2, 0], [2, 2]], 1, 0)
+  expect (sheet.new, sheet.room, sheet.most_room) == (0, 0, 0)
+}
