@@ -2,26 +2,31 @@
 import cli
 import io
 import system
+import ./budget { Steps }
 import ./coin
+import ./goods { Goods, Refusal }
 import ./invent
 import ./report
+import ./sheet
 import ./syllables { Syllables, max_syllables }
 
 // Coins market calls that can't be mixed up, and shows when pairs of syllables beat singles.
 data Options {
   budget: Millions = 5000,  // how many million steps the search may take
-  source: Source,
+  command: Command,
 }
 
 const million = 1_000_000
 
 type Millions = Int where 0 <= it <= Int.max_value() / million, "is negative or too large"
 
-type Source =
+type Command =
   // read a file or standard input, with syllables that sound alike on each line
   | read(file: cli.File?)
   | ring(count: Count)             // invent syllables that each sound like the next, in a ring
   | random(count: Count, Chances)  // invent syllables that sound alike at random
+  // give each of the goods a call, keeping those in use, from a list like read's
+  | assign(goods: cli.File, file: cli.File?)
 
 data Chances {
   alike: invent.Percent = 30,  // the chance that two syllables sound alike
@@ -32,17 +37,17 @@ type Count = Int
   where it >= 1, "has to be at least 1", it <= max_syllables, "has to be at most 6000"
 
 Chances is cli.Cli { alike as "-a --alike PERCENT", seed as "-s --seed" }
-Options is cli.Cli { budget as "-b --budget MILLIONS", source as "COMMAND" }
+Options is cli.Cli { budget as "-b --budget MILLIONS", command as "COMMAND" }
 
-fn load(source: Source) -> Syllables {
-  claim if succeeds and source is :read(_) {
+fn load(command: Command) -> Syllables {
+  claim if succeeds and command is :read(_) | :assign(_, _) {
     any io.Reader.read_all(_) returned bytes {
       any Syllables.parse(text) returned parsed { text == bytes and identical(parsed, result) }
     }
   }
 
-  match source {
-    :read(file) => {
+  match command {
+    :read(file) | :assign(_, file) => {
       bytes = io.reader_or_stdin(file?.path()).read_all()
       Syllables.parse(bytes.utf8() else fail NotUtf8 {})
     }
@@ -67,6 +72,29 @@ fn complain(exit_code: u8, message: Str) -> u8 {
   io.report(exit_code, "calls: {system.unquoted_line(message)}")
 }
 
+// Returns the exit code, unless the text couldn't be written.
+fn print(text: Str, exit_code: u8) -> u8 {
+  io.with_stdout(add => add(text)) catch e { return complain(3, "the output is incomplete: {e}") }
+
+  exit_code
+}
+
+fn assign(file: cli.File, syllables: Syllables, steps: Steps) -> u8 {
+  bytes = io.reader(file.path()).read_all() catch e { return complain(2, "{e}") }
+  text = bytes.utf8() else return refuse(file, ["the goods aren't UTF-8"])
+  goods = Goods.parse(text, syllables) catch Refusal(refusal) {
+    return refuse(file, refusal.faults)
+  }
+
+  assigned = sheet.assign(syllables.graph, goods, steps)
+  print(assigned.text(goods, syllables.names), if assigned.without() == 0 { 0 } else { 1 })
+}
+
+fn refuse(file: cli.File, faults: [Text]) -> u8 {
+  for fault in faults { _ = complain(2, "{file.text()}: {fault}") }
+  2
+}
+
 fn main() -> u8 {
   // Unless it only prints its help, a run that succeeds prints a true report on what it loaded.
   claim load.calls.size <= 1
@@ -84,11 +112,11 @@ fn main() -> u8 {
   claim before coin.coin(graph, _) { graph.size() <= 6000 }
 
   options = cli.read<Options>("calls") catch e { return cli.report(with_limit(e)) }
-  syllables = load(options.source) catch e { return complain(2, "{e}") }
-  coinage = coin.coin(syllables.graph, options.budget * million)
-  io.with_stdout(print => print(report.text(syllables.names, coinage))) catch e {
-    return complain(3, "the output is incomplete: {e}")
+  syllables = load(options.command) catch e { return complain(2, "{e}") }
+  if options.command is :assign(goods_file, _) {
+    return assign(goods_file, syllables, options.budget * million)
   }
 
-  0
+  coinage = coin.coin(syllables.graph, options.budget * million)
+  print(report.text(syllables.names, coinage), 0)
 }

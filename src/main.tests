@@ -239,3 +239,131 @@ test "a count of more than 6000 is refused, with the limit" with scenarios {
       == refusal("COUNT: has to be from 1 to 6000 (see --help)")
   })
 }
+
+fn assign_goods(goods: Str, list: Str = ring, options: Str = "") -> CommandResult {
+  write_file("goods", goods)
+  run_command("assign goods{options}", input: list)
+}
+
+fn sheet_of(lines: [Str], exit_code: u8 = 0) -> CommandResult {
+  CommandResult { exit_code, stdout: "{lines.join("\n")}\n" }
+}
+
+const no_room = "# Room for 0 more, proved the most."
+const room_for_one = "# Room for 1 more, proved the most."
+
+test "goods get singles if there are enough, and otherwise pairs" with scenarios {
+  with_tool(() => {
+    expect assign_goods("# Monday\r\n\r\n  Cod #2 \r\nsmoked eel =\r\n", "ba pa\npa ta\nho\n")
+      == sheet_of([
+        "Cod #2 = ba",
+        "smoked eel = ta",
+        "# Singles: 0 kept, 2 new, 0 without a call.",
+        room_for_one,
+      ])
+
+    write_file("goods", "cod\neel\nhake\n")
+    write_file("sounds", "ba pa\npa ta\n")
+    expect run_command("assign goods sounds") == sheet_of([
+      "cod = ba-ba",
+      "eel = ba-ta",
+      "hake = ta-ba",
+      "# Pairs: 0 kept, 3 new, 0 without a call.",
+      room_for_one,
+    ])
+  })
+}
+
+test "kept calls stay with their goods, and a sheet can be given back with more" with scenarios {
+  calls: List<Str> = ["cod = ga-pa", "smoked eel = ba-ba", "crab = ka-da", "hake = da-ga"]
+  with_tool(() => {
+    first = assign_goods("cod\nsmoked eel=BA-ba\ncrab\nhake = da-Ga\n")
+    expect first == sheet_of(calls + ["# Pairs: 2 kept, 2 new, 0 without a call.", room_for_one])
+    expect assign_goods("{first.stdout}dab\nsole\n") == sheet_of(
+      calls + ["dab = pa-ka", "sole", "# Pairs: 4 kept, 1 new, 1 without a call.", no_room],
+      exit_code: 1,
+    )
+  })
+}
+
+test "a kept single means singles, even if they run out" with scenarios {
+  with_tool(() => {
+    expect assign_goods("cod\neel = pa\nhake\n", "ba pa\npa ta\nta da\n") == sheet_of(
+      ["cod = da", "eel = pa", "hake", "# Singles: 1 kept, 1 new, 1 without a call.", no_room],
+      exit_code: 1,
+    )
+  })
+}
+
+test "kept calls aren't moved to make room" with scenarios {
+  kept = "cod = ba-ba\neel = ba-ga\nhake = ga-ba\ncrab = ga-ga\nsole"
+  with_tool(() => {
+    expect assign_goods("{kept}\n")
+      == sheet_of([kept, "# Pairs: 4 kept, 0 new, 1 without a call.", no_room], exit_code: 1)
+  })
+}
+
+test "an unfinished search gives a bound on the room" with scenarios {
+  with_tool(() => {
+    expect assign_goods("cod\neel\nhake", options: " --budget 0") == sheet_of([
+      "cod = ba-ba",
+      "eel = ba-ka",
+      "hake = ka-ba",
+      "# Pairs: 0 kept, 3 new, 0 without a call.",
+      "# Room for 1 more, the best found within the budget (no more than 2 can fit).",
+    ])
+  })
+}
+
+test "bad goods are refused, with the file and every fault" with scenarios {
+  with_tool(() => {
+    expect assign_goods("cod = ba-ba\neel = ga-ga\nhake = pa-ba\ndab = ka-ka\n") == refusal(
+      "goods: line 3: \"hake = pa-ba\" can be mixed up with \"cod = ba-ba\"\n"
+        + "calls: goods: line 4: \"dab = ka-ka\" can be mixed up with \"eel = ga-ga\""
+    )
+    expect assign_goods("cod = ba-ba\n\neel = ga\n") == refusal(
+      "goods: line 3: \"ga\" has one syllable, but the first kept call has two syllables"
+    )
+    expect assign_goods("# none\n") == refusal("goods: there are no goods")
+    expect assign_goods("cod", "ba, pa") == refusal("line 1: \",\" {advice}")
+    expect run_command("assign x lips") == refusal("\"x\": no such file or folder")
+    write_file("latin1", [u8(0x62), 0xe9])
+    expect run_command("assign latin1 lips") == refusal("latin1: the goods aren't UTF-8")
+  })
+}
+
+table Piece | text: Str {
+  letter    | "c"
+  capital   | "É"
+  hash      | "#"
+  space     | " "
+  tab       | "\t"
+  no_break  | "\u{a0}"
+  mark      | "\u{feff}"
+  hyphen    | "-"
+}
+
+// The names are odd ones, and the comment keeps a byte-order mark in the first of them.
+test "a sheet that's given back is accepted, with the same goods and calls" (
+  names: List<List<Piece>>,
+) with scenarios {
+  var goods = "# Monday\n"
+  for at, name in names.first_items(7) {
+    goods.add("{name.map(piece => piece.text).join("")}{at}\n")
+  }
+
+  with_tool(() => expect_given_back("{goods}last", "K\u{2019}é ta\nta da\n"))
+}
+
+test "a first name that begins with a byte-order mark survives being given back" with scenarios {
+  with_tool(() => expect_given_back("\n\u{feff}{each("", "#1", "cod")}\ncod", ring))
+}
+
+fn expect_given_back(goods: Str, list: Str) {
+  first = assign_goods(goods, list)
+  again = assign_goods(first.stdout, list)
+  expect first.exit_code < 2 and again.exit_code == first.exit_code
+  (lines, counts) = first.stdout.cut_text("\n# ")
+  expect counts is not none and again.stdout.starts_with("{lines}\n# ")
+  expect again.stdout.contains(": {lines.count("=")} kept, 0 new, ")
+}

@@ -1,8 +1,8 @@
-// Which call each good gets.
+// Which call each good gets, and the text that says so.
 import ./budget { Budget, Steps }
 import ./ceiling { Pair }
 import ./coin { Groundwork }
-import ./goods { Goods, Length }
+import ./goods { Goods, Length, spelled }
 import ./graph { Graph }
 import ./room { Room }
 import ./roster { Roster }
@@ -86,4 +86,29 @@ fn hand_out(goods: Goods, length: Length, take roster: Roster, room: Room) -> Sh
   }
 
   Sheet { length, calls, kept, new, room: others.size - new, most_room: room.ceiling - new }
+}
+
+// The text can be read back as goods.
+pub fn Sheet.text(self, goods: Goods, names: [Text]) -> Text {
+  // At the very start, this character would be read back as a byte-order mark.
+  var out = ""
+  if goods.list.first() is some(first) and first.name.starts_with("\u{feff}") { out.add(" ") }
+  for at, good in goods.list {
+    out.add(good.name)
+    if @calls[at] is some(call) { out.add(" = {spelled(call, @length, names)}") }
+    out.add("\n")
+  }
+
+  out + @summary()
+}
+
+fn Sheet.summary(self) -> Text {
+  standing = if @room == @most_room {
+    "proved the most"
+  } else {
+    "the best found within the budget (no more than {@most_room} can fit)"
+  }
+
+  "# {@length.title}: {@kept} kept, {@new} new, {@without()} without a call.\n"
+    + "# Room for {@room} more, {standing}.\n"
 }
