@@ -41,6 +41,9 @@ data Blockers { count: u32, mix: u32 }
 // This is added to a chosen call's own count, so that one comparison is enough to refuse a try.
 const chosen_mark: u32 = 1 << 31
 
+// A kept call counts as more blockers than a move can evict.
+const kept_weight: u32 = 3
+
 const bits_per_blockers = 64
 
 type Walk {
@@ -50,16 +53,20 @@ type Walk {
   dice: Dice,
 }
 
-// Looks for a larger vocabulary, starting from the best one. It never changes the ceiling.
-pub fn improve(product: Product, edit best: Best, edit budget: Budget) {
+// Looks for a larger vocabulary, starting from the best one. It never changes the ceiling. The
+// walks stay clear of any kept calls, which `best` doesn't count.
+pub fn improve(product: Product, edit best: Best, edit budget: Budget, kept: [Size] = []) {
   claim best.calls.size >= old best.calls.size and best.ceiling == old best.ceiling
   claim budget.left <= old budget.left
 
   if best.is_largest() { return }
 
   steps = budget.left / schedules.size
-  format = Format.of(product, best.ceiling)
-  outcomes = parallel.map(schedules, schedule => walk_from(best, product, format, schedule, steps))
+
+  // A grid has no way to show a kept call.
+  format = if kept.is_empty() { Format.of(product, best.ceiling) } else { none }
+  outcomes =
+    parallel.map(schedules, schedule => walk_from(best, product, kept, format, schedule, steps))
   for done, (found, spent) in outcomes {
     invariant old budget.left - done * steps <= budget.left <= old budget.left
 
@@ -72,6 +79,7 @@ pub fn improve(product: Product, edit best: Best, edit budget: Budget) {
 fn walk_from(
   start: Best,
   product: Product,
+  kept: [Size],
   format: Format?,
   schedule: Schedule,
   steps: Steps,
@@ -81,7 +89,7 @@ fn walk_from(
   claim terminates
 
   var best = copy start, budget = Budget.new(steps)
-  if Walk.new(product, start.calls, schedule.from, edit budget) is some(fresh) {
+  if Walk.new(product, start.calls, schedule.from, edit budget, kept) is some(fresh) {
     var walk = fresh
     for chill in schedule.from..=schedule.to {
       stages_left = schedule.to - chill + 1
@@ -96,11 +104,22 @@ fn walk_from(
 }
 
 // Memory costs a step for each bit. Returns none if the budget is too small.
-fn Walk.new(product: Product, calls: [Size], seed: Int, edit budget: Budget) -> Walk? {
+fn Walk.new(
+  product: Product,
+  calls: [Size],
+  seed: Int,
+  edit budget: Budget,
+  kept: [Size] = [],
+) -> Walk? {
   if not budget.spend(bits_per_blockers * product.size()) { return none }
 
   blockers = List.filled(product.size(), Blockers { count: 0, mix: 0 })
   var walk = Walk { blockers, size: 0, freed: [], dice: Dice.new(u64(seed)) }
+  for call in kept {
+    if not budget.spend(move_price(product.confusable_count(call))) { return none }
+    product.each_confusable(call, other => walk.blockers[other].count += kept_weight)
+  }
+
   for call in calls {
     if not walk.force(product, call, edit budget) { return none }
   }

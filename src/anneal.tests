@@ -42,6 +42,20 @@ test "the walks find the 39 pairs of a ring of 13, and stop there" {
   expect best.calls.size == 39 and budget.left > 0
 }
 
+test "the walks stay clear of kept calls, and find the most that fit beside them" (
+  seed: u64,
+  picks: List<u8>,
+) {
+  sketch = Sketch.of_seed(6, seed)
+  all = sketch.all_pairs()
+  kept = sketch.safe_picks(all, [u8(7)] + picks.first_items(2))
+  product = Product.new(sketch.graph(), sketch.graph())
+  var best = Best { calls: [], ceiling: 36 }, budget = Budget.new(400_000)
+  improve(product, edit best, edit budget, kept.map(call => product.call(call[0], call[1])))
+  expect sketch.is_safe(kept + best.calls.map(call => copy all[call]))
+  expect best.calls.size == sketch.most_beside(kept, all)
+}
+
 // The walks start from nothing, so that they pass through many records and unblocked calls.
 fn expect_plain(first: Graph, second: Graph, steps: Steps, ceiling: Size? = none) {
   product = Product.new(first, second)
