@@ -11,7 +11,8 @@ part adding_up
 pub data Cluster { syllables: List<Size>, graph: Graph } where syllables.size == graph.size()
 
 // `homes` says which syllable of which cluster can stand in for each one of the whole graph.
-pub data Split { clusters: List<Cluster>, homes: ProofOnly<List<Home>> }
+// `places` says the same of those that weren't dropped, which stand for themselves.
+pub data Split { clusters: List<Cluster>, homes: ProofOnly<List<Home>>, places: List<Home> }
 
 pub data Home { cluster: Size, place: Size }
 
@@ -40,13 +41,14 @@ pub spec fn loses_nothing(graph: Graph, clusters: [Cluster], homes: [Home]) -> B
 
 // Drops the syllables that are never needed, and divides the rest so that no syllable sounds like
 // one in another cluster. Calls can then only be confused if they draw on the same clusters in the
-// same order, so each cluster, and each pair of them, can be searched alone.
-pub fn split(graph: Graph) -> Split {
+// same order, so each cluster, and each pair of them, can be searched alone. A pinned syllable is
+// never dropped.
+pub fn split(graph: Graph, pinned: BitSet = BitSet.new()) -> Split {
   claim loses_nothing(graph, result.clusters, result.homes)
 
-  (needed, stand_ins) = needed_syllables(graph)
+  (needed, stand_ins) = needed_syllables(graph, pinned)
   var clusters = List<Cluster>(), unplaced = copy needed
-  spec var placed = range_list(0, graph.size()).map(_ => Home { cluster: 0, place: 0 })
+  var placed = List.filled(graph.size(), Home { cluster: 0, place: 0 })
   while unplaced.first_from(0) is some(start) {
     invariant every each: Int {
       if unplaced.has(each) { needed.has(each) }
@@ -70,8 +72,7 @@ pub fn split(graph: Graph) -> Split {
       }
 
       if not unplaced.remove(syllable) { continue }
-      spec placed =
-        placed.with_item_at(syllable, Home { cluster: clusters.size, place: syllables.size })
+      placed[syllable] = Home { cluster: clusters.size, place: syllables.size }
       syllables.push(syllable)
       to_visit.extend(graph.neighborhood(syllable).list().filter(other => unplaced.has(other)))
     }
@@ -81,7 +82,7 @@ pub fn split(graph: Graph) -> Split {
 
   spec homes = stand_ins.map(stand_in => placed[stand_in])
   prove every each in 0..graph.size() { lives_at(clusters, homes[each], stand_ins[each]) }
-  Split { clusters, homes: proof_only(homes) }
+  Split { clusters, homes: proof_only(homes), places: placed }
 }
 
 spec fn is_part_of(graph: Graph, cluster: Cluster) -> Bool {
@@ -102,7 +103,7 @@ spec fn lives_at(clusters: [Cluster], home: Home, syllable: Int) -> Bool {
 // If all that can be taken for "pa" can also be taken for "ba", then writing "pa" for "ba" in any
 // call keeps a vocabulary safe and just as large. So "ba" isn't needed, and dropping it may leave
 // others unneeded too. Returns those that are needed, and each syllable's stand-in among them.
-fn needed_syllables(graph: Graph) -> (BitSet, ProofOnly<List<Size>>) {
+fn needed_syllables(graph: Graph, pinned: BitSet) -> (BitSet, ProofOnly<List<Size>>) {
   claim can_stand_in(graph, result.0, result.1)
 
   var needed = BitSet.new().complement(graph.size())
@@ -121,7 +122,7 @@ fn needed_syllables(graph: Graph) -> (BitSet, ProofOnly<List<Size>>) {
           if needed.has(each) and graph.is_confusable(clearer, each) { risks.has(each) }
         }
 
-        if other != clearer and graph.neighborhood(other).has_all(risks) {
+        if other != clearer and not pinned.has(other) and graph.neighborhood(other).has_all(risks) {
           needed.remove(other)
           spec stand_ins = stand_ins.map(each => if each == other { Size(clearer) } else { each })
         }

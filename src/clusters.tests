@@ -24,3 +24,10 @@ test "the clusters hold as many safe singles as the whole graph" (size: u8, seed
   expect members(sketch).sum(cluster => sketch.most_safe(cluster.map(syllable => [syllable])))
     == sketch.most_safe(sketch.all_singles())
 }
+
+test "a pinned syllable is never dropped" {
+  chain = Sketch { size: 5, edges: [(0, 1), (1, 2), (2, 3), (3, 4)] }
+  pinned = split(chain.graph(), BitSet.of([1]))
+  expect pinned.clusters.map(cluster => copy cluster.syllables) == [[0, 1, 2], [4]]
+  expect pinned.places[1] == Home { cluster: 0, place: 1 }
+}
