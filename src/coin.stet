@@ -1,14 +1,19 @@
 // Finds the singles and then the pairs, and shares the budget between them.
+import bitset { BitSet }
 import ./anneal
 import ./budget { Budget, Steps }
-import ./ceiling { limits_pairs, limits_singles }
-import ./clusters { Cluster, Source, Split, in_both_orders, lists_each_source, loses_nothing }
+import ./ceiling { Pair, limits_pairs, limits_singles }
+import ./clusters { Cluster, Home, Source, Split, in_both_orders, lists_each_source, loses_nothing }
 import ./cover { Cover }
 import ./exact
 import ./graph { Graph }
 import ./product { Best, Factor, Product }
+import ./room { Room }
+import ./roster { Roster }
 import ./verdict { Bounds }
 import ./vocabulary { Vocabulary }
+
+part blocks
 
 const warm_up_steps_per_call = 20_000
 
@@ -65,17 +70,30 @@ pub fn coin(graph: Graph, steps: Steps) -> Coinage {
 }
 
 // The singles may take half of the budget, though they seldom need much of it.
-pub fn Groundwork.for_pairs(graph: Graph, edit budget: Budget) -> Groundwork {
+pub fn Groundwork.for_pairs(
+  graph: Graph,
+  edit budget: Budget,
+  pinned: BitSet = BitSet.new(),
+) -> Groundwork {
+  from graph
+
   claim identical(result.graph, graph)
 
-  Groundwork.lay(graph, budget.left / 2, edit budget)
+  Groundwork.lay(graph, budget.left / 2, edit budget, pinned)
 }
 
 // Spends at most `steps` of the budget.
-pub fn Groundwork.lay(graph: Graph, steps: Steps, edit budget: Budget) -> Groundwork {
+pub fn Groundwork.lay(
+  graph: Graph,
+  steps: Steps,
+  edit budget: Budget,
+  pinned: BitSet = BitSet.new(),
+) -> Groundwork {
+  from graph
+
   claim identical(result.graph, graph)
 
-  split = clusters.split(graph)
+  split = clusters.split(graph, pinned)
   var parts = List<Part>()
   budget.lend(steps, (edit share) => { parts = coin_singles(split.clusters, edit share) })
   ceilings = parts.map(part => part.singles.ceiling)

@@ -24,7 +24,11 @@ pub fn assign(graph: Graph, goods: Goods, steps: Steps) -> Sheet {
   length = goods.length else return assign_afresh(graph, goods, edit budget)
   seconds = second_syllables(graph, length)
   kept = keep(graph, seconds, goods)
-  room = Room.beside(kept, edit budget)
+  room = match length {
+    :singles => Room.beside(kept, edit budget)
+    :pairs => coin.room_for_pairs(graph, kept.calls, edit budget)
+  }
+
   hand_out(goods, length, kept, room)
 }
 

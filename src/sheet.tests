@@ -87,3 +87,43 @@ test "a full sheet has no room, even with no budget" {
   sheet = assign_safely(Sketch.ring(5), [[0, 0], [0, 2], [2, 0], [2, 2]], 1, 0)
   expect (sheet.new, sheet.room, sheet.most_room) == (0, 0, 0)
 }
+
+// These are too large for brute force. A search of all the free calls at once knows nothing of
+// pinned syllables, blocks or their ceilings.
+test "the blocks agree with a search of all the free pairs" (
+  seed: u64,
+  picks: List<u8>,
+  steps: u16,
+) {
+  set_time_limit(120s)
+  var sketch = Sketch.sparse(11, 2, seed)
+  if seed % 2 == 0 {
+    sketch.edges = sketch.edges.last_items(4) + Sketch.ring(5).edges
+  }
+
+  kept = sketch.safe_picks(sketch.all_pairs(), [u8.wrap(seed / 2)] + picks.first_items(8))
+
+  graph = sketch.graph()
+  var budget = Budget.new(plenty)
+  whole = Room.beside(try Roster.of(graph, graph, as_pairs(kept)), edit budget)
+  expect whole.calls.size == whole.ceiling
+
+  sheet = assign_safely(sketch, kept, 0, plenty)
+  expect sheet.room == whole.ceiling and sheet.most_room == whole.ceiling
+  expect assign_safely(sketch, kept, 200, 10 * Int(steps)).without() >= 200 - whole.ceiling
+  expect assign_safely(sketch, kept, 0, 10 * Int(steps)).most_room >= whole.ceiling
+}
+
+// One ring's four calls leave no room for a fifth, and the same calls backward aren't kept.
+test "separate clusters are solved exactly, though there are too many free pairs for that" {
+  edges = List.filled_by(30, a => (Size(a), Size((a + 6) % 30)))
+  kept: List<Call> = [[0, 1], [0, 13], [12, 1], [12, 13]]
+  sheet = assign_safely(Sketch { size: 30, edges }, kept, 0, 20_000_000)
+  expect (sheet.room, sheet.most_room) == (35 * 5, 35 * 5)
+}
+
+test "a block that's too large for a graph of its free pairs is still walked" {
+  ring = Sketch.ring(13)
+  expect assign_safely(ring, [[0, 0]], 0, 0).room == 35
+  expect assign_safely(ring, [[0, 0]], 0, 4_000_000).room > 35
+}
