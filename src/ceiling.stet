@@ -28,6 +28,11 @@ pub spec fn can_mix_up(firsts: Graph, seconds: Graph, one: Pair, other: Pair) ->
   firsts.is_confusable(one.first, other.first) and seconds.is_confusable(one.second, other.second)
 }
 
+// The call can't be mixed up with any of the kept ones.
+pub spec fn is_free(firsts: Graph, seconds: Graph, kept: [Pair], call: Pair) -> Bool {
+  every other in kept { not can_mix_up(firsts, seconds, other, call) }
+}
+
 // Any list of calls, however long.
 pub spec data Singles { calls: List<Size> }
 pub spec data Pairs { calls: List<Pair> }

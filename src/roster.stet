@@ -1,7 +1,7 @@
 // A vocabulary that can only grow safely. It takes a call just if that can't be mixed up with one
 // that it has, so a mistake in a search can't put two confusable calls on a sheet.
 import bitset { BitSet }
-import ./ceiling { Pair }
+import ./ceiling { Pair, are_safe_pairs, is_free }
 import ./graph { Graph }
 
 pub type Roster {
@@ -11,9 +11,35 @@ pub type Roster {
   // For each first syllable, the second ones that would make a call too like one of those.
   blocked: List<BitSet>,
 }
+  claim are_safe_pairs(@firsts, @seconds, @calls)
+  claim @blocked.size == @firsts.size() and every call: Pair {
+    if @can_say(call) {
+      @blocked[call.first].has(call.second) != is_free(@firsts, @seconds, @calls, call)
+    }
+  }
+
+spec fn Roster.can_say(self, call: Pair) -> Bool {
+  call.first < @firsts.size() and call.second < @seconds.size()
+}
+
+pub spec fn Roster.can_take(self, call: Pair) -> Bool {
+  @can_say(call) and is_free(@firsts, @seconds, @calls, call)
+}
+
+pub spec fn Roster.grew_from(self, before: Roster) -> Bool {
+  identical(@firsts, before.firsts)
+    and identical(@seconds, before.seconds)
+    and before.calls.is_prefix_of(@calls)
+}
+
+pub spec fn Roster.is_of(self, firsts: Graph, seconds: Graph, calls: [Pair]) -> Bool {
+  identical(@firsts, firsts) and identical(@seconds, seconds) and is_permutation(@calls, calls)
+}
 
 // Returns none if any two of the calls could be mixed up.
 pub fn Roster.of(firsts: Graph, seconds: Graph, calls: [Pair]) -> Roster? {
+  claim if result is some(made) { made.is_of(firsts, seconds, calls) }
+
   var roster = Roster {
     firsts,
     seconds,
@@ -26,11 +52,29 @@ pub fn Roster.of(firsts: Graph, seconds: Graph, calls: [Pair]) -> Roster? {
 
 // Takes each of the calls that's safe. Returns whether they all were.
 pub fn Roster.offer(edit self, calls: [Pair]) -> Bool {
+  claim @grew_from(old self)
+  claim if result { is_permutation(@calls, old @calls + calls) }
+
   var rows = List.filled(@firsts.size(), List<Size>())
-  for call in calls { rows[call.first].push(call.second) }
+  for done, call in calls {
+    invariant rows.size == @firsts.size() and every each: Pair {
+      calls[..done].count_of(each)
+        == if each.first < rows.size { rows[each.first].count_of(each.second) } else { 0 }
+    }
+
+    rows[call.first].push(call.second)
+  }
 
   var has_all = true
   for first, seconds in rows {
+    invariant @grew_from(old self)
+    invariant if has_all {
+      every each: Pair {
+        @calls.count_of(each)
+          == (old @calls).count_of(each) + if each.first < first { calls.count_of(each) } else { 0 }
+      }
+    }
+
     if not @offer_row(first, seconds) { has_all = false }
   }
 
@@ -39,15 +83,33 @@ pub fn Roster.offer(edit self, calls: [Pair]) -> Bool {
 
 // Takes calls until no other could be added.
 pub fn Roster.fill(edit self) {
+  claim @grew_from(old self) and every call: Pair { not @can_take(call) }
+
   all = List.filled_by(@seconds.size(), second => Size(second))
-  for first in 0..@firsts.size() { _ = @offer_row(first, all) }
+  prove every second in 0..@seconds.size() { all.has(second) } by { prove all[second] == second }
+  for first in 0..@firsts.size() {
+    invariant @grew_from(old self)
+      and every call: Pair { call.first >= first or not @can_take(call) }
+
+    _ = @offer_row(first, all)
+  }
 }
 
 // Returns the calls that could be added, each by itself.
 pub fn Roster.free(self) -> List<Pair> {
+  claim every call: Pair { result.has(call) == @can_take(call) }
+
   var free = List<Pair>()
   for first, blocked in @blocked {
+    invariant every call: Pair { free.has(call) == (@can_take(call) and call.first < first) }
+
     for second in 0..@seconds.size() {
+      invariant every call: Pair {
+        free.has(call)
+          == (@can_take(call)
+            and (call.first < first or (call.first == first and call.second < second)))
+      }
+
       if not blocked.has(second) { free.push(Pair { first, second }) }
     }
   }
@@ -57,9 +119,26 @@ pub fn Roster.free(self) -> List<Pair> {
 
 // The neighboring rows are only told once for the whole row, since there can be millions of calls.
 fn Roster.offer_row(edit self, first: Size, seconds: [Size]) -> Bool {
+  claim @grew_from(old self)
+  claim every call: Pair {
+    if call.first == first and seconds.has(call.second) { not @can_take(call) }
+  }
+
+  claim if result { has_gained(@calls, old @calls, first, seconds) }
+
   var heard = BitSet.new(), has_all = true
   count_before = @calls.size
-  for second in seconds {
+  for done, second in seconds {
+    invariant (old @calls).is_prefix_of(@calls) and are_safe_pairs(@firsts, @seconds, @calls)
+    invariant every at in count_before..@calls.size { @calls[at].first == first }
+    invariant every other: Size {
+      heard.has(other)
+        == any at in count_before..@calls.size { @seconds.is_confusable(@calls[at].second, other) }
+    }
+
+    invariant every each in seconds[..done] { @blocked[first].has(each) or heard.has(each) }
+    invariant if has_all { has_gained(@calls, old @calls, first, seconds[..done]) }
+
     if @blocked[first].has(second) or heard.has(second) {
       has_all = false
       continue
@@ -70,8 +149,25 @@ fn Roster.offer_row(edit self, first: Size, seconds: [Size]) -> Bool {
   }
 
   if @calls.size > count_before {
-    for other in @firsts.neighborhood(first).list() { @blocked[other].add_all(heard) }
+    others = @firsts.neighborhood(first).list()
+    for done, other in others {
+      invariant @blocked.size == @firsts.size() and every row in 0..@blocked.size {
+        every each: Size {
+          @blocked[row].has(each)
+            == ((old @blocked)[row].has(each) or (others[..done].has(row) and heard.has(each)))
+        }
+      }
+
+      @blocked[other].add_all(heard)
+    }
   }
 
   has_all
+}
+
+spec fn has_gained(calls: [Pair], before: [Pair], first: Size, seconds: [Size]) -> Bool {
+  every each: Pair {
+    calls.count_of(each)
+      == before.count_of(each) + if each.first == first { seconds.count_of(each.second) } else { 0 }
+  }
 }
