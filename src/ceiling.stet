@@ -33,6 +33,12 @@ pub spec fn is_free(firsts: Graph, seconds: Graph, kept: [Pair], call: Pair) -> 
   every other in kept { not can_mix_up(firsts, seconds, other, call) }
 }
 
+// The calls are safe among themselves, and beside the kept ones.
+pub spec fn can_join(firsts: Graph, seconds: Graph, kept: [Pair], calls: [Pair]) -> Bool {
+  are_safe_pairs(firsts, seconds, calls)
+    and every call in calls { is_free(firsts, seconds, kept, call) }
+}
+
 // Any list of calls, however long.
 pub spec data Singles { calls: List<Size> }
 pub spec data Pairs { calls: List<Pair> }
@@ -49,6 +55,14 @@ pub spec fn limits_pairs(firsts: Graph, seconds: Graph, ceiling: Int) -> Bool {
   opaque
   every rival: Pairs {
     if are_safe_pairs(firsts, seconds, rival.calls) { rival.calls.size <= ceiling }
+  }
+}
+
+// No safe vocabulary that has the kept calls has more others than the ceiling.
+pub spec fn limits_room(firsts: Graph, seconds: Graph, kept: [Pair], ceiling: Int) -> Bool {
+  opaque
+  every rival: Pairs {
+    if can_join(firsts, seconds, kept, rival.calls) { rival.calls.size <= ceiling }
   }
 }
 
