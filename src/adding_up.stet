@@ -168,3 +168,142 @@ proof fn pairs_at_home(
     inside.map(pair => Pair { first: homes[pair.first].place, second: homes[pair.second].place })
   ceiling.pairs_are_within(clusters[a].graph, clusters[b].graph, Pairs { calls: moved }, most)
 }
+
+// Each of the `moved` calls is a kept one that lives in clusters a and b, as it's numbered there.
+pub spec fn are_kept_in(homes: [Home], kept: [Pair], a: Size, b: Size, moved: [Pair]) -> Bool {
+  every call in moved {
+    any pair in kept {
+      lives_in(homes, pair, a, b)
+        and call.first == homes[pair.first].place
+        and call.second == homes[pair.second].place
+    }
+  }
+}
+
+pub spec fn has_block(blocks: [(Size, Size)], a: Int, b: Int) -> Bool {
+  opaque
+  any block in blocks { block.0 == a and block.1 == b }
+}
+
+spec fn lives_among(homes: [Home], pair: Pair, blocks: [(Size, Size)]) -> Bool {
+  any block in blocks { lives_in(homes, pair, block.0, block.1) }
+}
+
+// Of any calls that can join the kept ones, no more than the ceiling live in these blocks.
+pub spec fn limits_blocks(
+  graph: Graph,
+  homes: [Home],
+  kept: [Pair],
+  blocks: [(Size, Size)],
+  ceiling: Int,
+) -> Bool {
+  opaque
+  every rival: Pairs {
+    if can_join(graph, graph, kept, rival.calls) {
+      rival.calls.count(pair => lives_among(homes, pair, blocks)) <= ceiling
+    }
+  }
+}
+
+// At most this many calls can join the `moved` ones in clusters a and b.
+pub spec fn Split.limits_block(
+  self,
+  kept: [Pair],
+  a: Size,
+  b: Size,
+  moved: [Pair],
+  most: Int,
+) -> Bool {
+  a < @clusters.size
+    and b < @clusters.size
+    and are_kept_in(@homes, kept, a, b, moved)
+    and limits_room(@clusters[a].graph, @clusters[b].graph, moved, most)
+}
+
+pub proof fn one_more_block(
+  graph: Graph,
+  split: Split,
+  kept: [Pair],
+  blocks: [(Size, Size)],
+  total: Int,
+  a: Size,
+  b: Size,
+  moved: [Pair],
+  most: Int,
+) {
+  require loses_nothing(graph, split.clusters, split.homes)
+  require limits_blocks(graph, split.homes, kept, blocks, total),
+    split.limits_block(kept, a, b, moved, most)
+  claim limits_blocks(graph, split.homes, kept, blocks + [(a, b)], total + most)
+
+  prove every rival: Pairs {
+    if can_join(graph, graph, kept, rival.calls) {
+      rival.calls.count(pair => lives_among(split.homes, pair, blocks + [(a, b)])) <= total + most
+    }
+  } by {
+    room_at_home(graph, split, kept, rival.calls, a, b, moved, most)
+    prove rival.calls.count(pair => lives_among(split.homes, pair, blocks)) <= total
+    counted_by_three(
+      rival.calls,
+      pair => lives_among(split.homes, pair, blocks + [(a, b)]),
+      pair => lives_among(split.homes, pair, blocks),
+      pair => lives_in(split.homes, pair, a, b),
+      _ => false,
+    )
+  }
+}
+
+pub proof fn blocks_add_up(
+  graph: Graph,
+  split: Split,
+  kept: [Pair],
+  blocks: [(Size, Size)],
+  total: Int,
+) {
+  require loses_nothing(graph, split.clusters, split.homes),
+    limits_blocks(graph, split.homes, kept, blocks, total)
+  require every a in 0..split.clusters.size {
+    every b in 0..split.clusters.size { has_block(blocks, a, b) }
+  }
+
+  claim limits_room(graph, graph, kept, total)
+
+  prove every rival: Pairs {
+    if can_join(graph, graph, kept, rival.calls) { rival.calls.size <= total }
+  } by {
+    prove every pair in rival.calls { lives_among(split.homes, pair, blocks) } by {
+      prove has_block(blocks, split.homes[pair.first].cluster, split.homes[pair.second].cluster)
+    }
+  }
+}
+
+// Stand-ins keep calls apart from the kept ones, as well as from one another.
+proof fn room_at_home(
+  graph: Graph,
+  split: Split,
+  kept: [Pair],
+  pairs: [Pair],
+  a: Size,
+  b: Size,
+  moved: [Pair],
+  most: Int,
+) {
+  require loses_nothing(graph, split.clusters, split.homes), can_join(graph, graph, kept, pairs)
+  require split.limits_block(kept, a, b, moved, most)
+  claim pairs.count(pair => lives_in(split.homes, pair, a, b)) <= most
+
+  inside = pairs.filter(pair => lives_in(split.homes, pair, a, b))
+  prove can_join(graph, graph, kept, inside)
+  calls = inside.map(pair => Pair {
+    first: split.homes[pair.first].place,
+    second: split.homes[pair.second].place,
+  })
+
+  ceiling.room_is_within(
+    split.clusters[a].graph,
+    split.clusters[b].graph,
+    moved,
+    Pairs { calls },
+    most,
+  )
+}

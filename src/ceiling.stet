@@ -76,6 +76,48 @@ pub proof fn pairs_are_within(firsts: Graph, seconds: Graph, rival: Pairs, ceili
   claim rival.calls.size <= ceiling
 }
 
+pub proof fn room_is_within(
+  firsts: Graph,
+  seconds: Graph,
+  kept: [Pair],
+  rival: Pairs,
+  ceiling: Int,
+) {
+  require limits_room(firsts, seconds, kept, ceiling), can_join(firsts, seconds, kept, rival.calls)
+  claim rival.calls.size <= ceiling
+}
+
+// The order of the kept calls doesn't matter.
+pub proof fn room_in_any_order(
+  firsts: Graph,
+  seconds: Graph,
+  kept: [Pair],
+  same: [Pair],
+  ceiling: Int,
+) {
+  require limits_room(firsts, seconds, kept, ceiling), is_permutation(kept, same)
+  claim limits_room(firsts, seconds, same, ceiling)
+
+  prove every call in kept { same.has(call) }
+  prove every rival: Pairs {
+    if can_join(firsts, seconds, same, rival.calls) { rival.calls.size <= ceiling }
+  } by {
+    room_is_within(firsts, seconds, kept, rival, ceiling)
+  }
+}
+
+// The kept calls use up part of a ceiling on whole vocabularies.
+pub proof fn room_is_the_rest(firsts: Graph, seconds: Graph, kept: [Pair], ceiling: Int) {
+  require limits_pairs(firsts, seconds, ceiling), are_safe_pairs(firsts, seconds, kept)
+  claim limits_room(firsts, seconds, kept, ceiling - kept.size)
+
+  prove every rival: Pairs {
+    if can_join(firsts, seconds, kept, rival.calls) { rival.calls.size <= ceiling - kept.size }
+  } by {
+    pairs_are_within(firsts, seconds, Pairs { calls: kept + rival.calls }, ceiling)
+  }
+}
+
 // Pairs whose first syllables all sound alike have to be told apart by their second ones.
 pub proof fn limited_by_seconds(firsts: Graph, seconds: Graph, pairs: [Pair], ceiling: Int) {
   require are_safe_pairs(firsts, seconds, pairs), limits_singles(seconds, ceiling)

@@ -1,7 +1,8 @@
 // Shrinks a graph before it's searched, without changing the size of its largest vocabularies.
 import bitset { BitSet }
 import ./ceiling {
-  Pair, Pairs, Singles, are_safe_pairs, are_safe_singles, limits_pairs, limits_singles,
+  Pair, Pairs, Singles, are_safe_pairs, are_safe_singles, can_join, limits_pairs, limits_room,
+  limits_singles,
 }
 import ./graph { Graph }
 
@@ -13,6 +14,10 @@ pub data Cluster { syllables: List<Size>, graph: Graph } where syllables.size ==
 // `homes` says which syllable of which cluster can stand in for each one of the whole graph.
 // `places` says the same of those that weren't dropped, which stand for themselves.
 pub data Split { clusters: List<Cluster>, homes: ProofOnly<List<Home>>, places: List<Home> }
+
+pub spec fn Split.has_placed(self, syllable: Size) -> Bool {
+  syllable < min(@places.size, @homes.size) and @places[syllable] == @homes[syllable]
+}
 
 pub data Home { cluster: Size, place: Size }
 
@@ -45,6 +50,9 @@ pub spec fn loses_nothing(graph: Graph, clusters: [Cluster], homes: [Home]) -> B
 // never dropped.
 pub fn split(graph: Graph, pinned: BitSet = BitSet.new()) -> Split {
   claim loses_nothing(graph, result.clusters, result.homes)
+  claim every each in 0..graph.size() {
+    if pinned.has(each) { result.has_placed(each) }
+  }
 
   (needed, stand_ins) = needed_syllables(graph, pinned)
   var clusters = List<Cluster>(), unplaced = copy needed
@@ -104,20 +112,21 @@ spec fn lives_at(clusters: [Cluster], home: Home, syllable: Int) -> Bool {
 // call keeps a vocabulary safe and just as large. So "ba" isn't needed, and dropping it may leave
 // others unneeded too. Returns those that are needed, and each syllable's stand-in among them.
 fn needed_syllables(graph: Graph, pinned: BitSet) -> (BitSet, ProofOnly<List<Size>>) {
-  claim can_stand_in(graph, result.0, result.1)
+  claim can_stand_in(graph, result.0, result.1) and stand_for_themselves(pinned, result.1)
 
   var needed = BitSet.new().complement(graph.size())
   spec var stand_ins = range_list(0, graph.size()).map(syllable => Size(syllable))
   loop {
     count_before = needed.count()
     for clearer in 0..graph.size() {
-      invariant can_stand_in(graph, needed, stand_ins)
+      invariant can_stand_in(graph, needed, stand_ins) and stand_for_themselves(pinned, stand_ins)
 
       if not needed.has(clearer) { continue }
       var risks = copy graph.neighborhood(clearer)
       risks.retain_all(needed)
       for other in risks.iter() {
         invariant can_stand_in(graph, needed, stand_ins) and needed.has(clearer)
+        invariant stand_for_themselves(pinned, stand_ins)
         invariant every each: Size {
           if needed.has(each) and graph.is_confusable(clearer, each) { risks.has(each) }
         }
@@ -130,6 +139,12 @@ fn needed_syllables(graph: Graph, pinned: BitSet) -> (BitSet, ProofOnly<List<Siz
     }
 
     if needed.count() == count_before { return (needed, proof_only(stand_ins)) }
+  }
+}
+
+spec fn stand_for_themselves(pinned: BitSet, stand_ins: [Size]) -> Bool {
+  every each in 0..stand_ins.size {
+    if pinned.has(each) { stand_ins[each] == each }
   }
 }
 

@@ -2,13 +2,16 @@
 import bitset { BitSet }
 import ./anneal
 import ./budget { Budget, Steps }
-import ./ceiling { Pair, limits_pairs, limits_singles }
-import ./clusters { Cluster, Home, Source, Split, in_both_orders, lists_each_source, loses_nothing }
+import ./ceiling { Pair, are_safe_pairs, limits_pairs, limits_room, limits_singles }
+import ./clusters {
+  Cluster, Source, Split, are_kept_in, in_both_orders, limits_blocks, lists_each_source,
+  loses_nothing,
+}
 import ./cover { Cover }
 import ./exact
 import ./graph { Graph }
 import ./product { Best, Factor, Product }
-import ./room { Room }
+import ./room { Room, count_free }
 import ./roster { Roster }
 import ./verdict { Bounds }
 import ./vocabulary { Vocabulary }
@@ -78,6 +81,9 @@ pub fn Groundwork.for_pairs(
   from graph
 
   claim identical(result.graph, graph)
+  claim every each in 0..graph.size() {
+    if pinned.has(each) { result.split.has_placed(each) }
+  }
 
   Groundwork.lay(graph, budget.left / 2, edit budget, pinned)
 }
@@ -92,6 +98,9 @@ pub fn Groundwork.lay(
   from graph
 
   claim identical(result.graph, graph)
+  claim every each in 0..graph.size() {
+    if pinned.has(each) { result.split.has_placed(each) }
+  }
 
   split = clusters.split(graph, pinned)
   var parts = List<Part>()

@@ -71,3 +71,19 @@ proof fn limited_by_free_calls(kept: Roster, free: [Pair], graph: Graph, most: I
     ceiling.singles_are_within(graph, Singles { calls: places }, most)
   }
 }
+
+// There's no more room than there are free calls.
+pub fn count_free(kept: Roster) -> Size {
+  claim limits_room(kept.firsts, kept.seconds, kept.calls, result)
+
+  free = kept.free()
+  prove every rival: Pairs {
+    if can_join(kept.firsts, kept.seconds, kept.calls, rival.calls) {
+      rival.calls.size <= free.size
+    }
+  } by {
+    pigeonhole(rival.calls, call => call, free)
+  }
+
+  free.size
+}
