@@ -87,6 +87,14 @@ pub proof fn room_is_within(
   claim rival.calls.size <= ceiling
 }
 
+pub proof fn safe_in_any_order(firsts: Graph, seconds: Graph, pairs: [Pair], same: [Pair]) {
+  require are_safe_pairs(firsts, seconds, pairs), is_permutation(pairs, same)
+  claim are_safe_pairs(firsts, seconds, same)
+
+  permutation_distinct(pairs, same, pair => pair)
+  prove every pair in same { pairs.has(pair) }
+}
+
 // The order of the kept calls doesn't matter.
 pub proof fn room_in_any_order(
   firsts: Graph,
@@ -104,6 +112,11 @@ pub proof fn room_in_any_order(
   } by {
     room_is_within(firsts, seconds, kept, rival, ceiling)
   }
+}
+
+pub proof fn room_is_no_more(firsts: Graph, seconds: Graph, kept: [Pair], ceiling: Int) {
+  require limits_pairs(firsts, seconds, ceiling)
+  claim limits_room(firsts, seconds, kept, ceiling)
 }
 
 // The kept calls use up part of a ceiling on whole vocabularies.
@@ -157,6 +170,17 @@ pub proof fn limits_as_singles(graph: Graph, one_syllable: Graph, ceiling: Int) 
       Pairs { calls: rival.calls.map(first => Pair { first, second: 0 }) },
       ceiling,
     )
+  }
+}
+
+pub proof fn limits_as_pairs(graph: Graph, one_syllable: Graph, ceiling: Int) {
+  require one_syllable.size() == 1, limits_singles(graph, ceiling)
+  claim limits_pairs(graph, one_syllable, ceiling)
+
+  prove every rival: Pairs {
+    if are_safe_pairs(graph, one_syllable, rival.calls) { rival.calls.size <= ceiling }
+  } by {
+    singles_are_within(graph, Singles { calls: rival.calls.map(pair => pair.first) }, ceiling)
   }
 }
 

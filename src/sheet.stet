@@ -1,8 +1,8 @@
 // Which call each good gets, and the text that says so.
 import ./budget { Budget, Steps }
-import ./ceiling { Pair }
+import ./ceiling { Pair, are_safe_pairs, is_free, limits_room }
 import ./coin { Groundwork }
-import ./goods { Goods, Length, spelled }
+import ./goods { Good, Goods, Length, spelled }
 import ./graph { Graph }
 import ./room { Room }
 import ./roster { Roster }
@@ -13,13 +13,55 @@ pub data Sheet {
   calls: List<Pair?>,  // One for each good.
   kept: Size,
   new: Size,
-  room: Size,       // How many calls of the vocabulary are left over.
-  most_room: Size,  // No vocabulary with the kept calls would leave more.
+  room: Size,                    // How many calls of the vocabulary are left over.
+  most_room: Size,               // No vocabulary with the kept calls would leave more.
+  seconds: ProofOnly<Graph>,     // The graph of the calls' second syllables.
+  spare: ProofOnly<List<Pair>>,  // The calls that are left over.
+}
+
+// The goods keep their calls. The printed and the spare calls are one safe vocabulary with no gaps,
+// and none is spare while a good goes without. The counts are theirs, and the bound is true.
+pub spec fn Sheet.is_right(self, graph: Graph, goods: Goods) -> Bool {
+  printed = given(@calls)
+  are_second_syllables(@seconds, graph, @length)
+    and @length == (goods.length else @length)
+    and keeps_calls(@calls, goods.list)
+    and are_safe_pairs(graph, @seconds, printed + @spare)
+    and is_full(graph, @seconds, printed + @spare)
+    and (@spare.is_empty() or printed.size == goods.list.size)
+    and @kept == kept_by(goods.list).size
+    and @kept + @new == printed.size
+    and @room == @spare.size
+    and limits_room(graph, @seconds, kept_by(goods.list), @new + @most_room)
+}
+
+spec fn given(calls: [Pair?]) -> List<Pair> { calls.filter_map(call => call) }
+
+spec fn kept_by(goods: [Good]) -> List<Pair> { goods.filter_map(good => good.call) }
+
+spec fn keeps_calls(calls: [Pair?], goods: [Good]) -> Bool {
+  calls.size == goods.size
+    and every at, good in goods { good.call is none or calls[at] == good.call }
+}
+
+// No call could simply be added.
+spec fn is_full(firsts: Graph, seconds: Graph, calls: [Pair]) -> Bool {
+  every call: Pair {
+    if call.first < firsts.size() and call.second < seconds.size() {
+      not is_free(firsts, seconds, calls, call)
+    }
+  }
+}
+
+spec fn are_second_syllables(seconds: Graph, graph: Graph, length: Length) -> Bool {
+  if length is :singles { seconds.size() == 1 } else { identical(seconds, graph) }
 }
 
 pub fn Sheet.without(self) -> Size { @calls.size - @kept - @new }
 
 pub fn assign(graph: Graph, goods: Goods, steps: Steps) -> Sheet {
+  claim result.is_right(graph, goods)
+
   var budget = Budget.new(steps)
   length = goods.length else return assign_afresh(graph, goods, edit budget)
   seconds = second_syllables(graph, length)
@@ -29,11 +71,15 @@ pub fn assign(graph: Graph, goods: Goods, steps: Steps) -> Sheet {
     :pairs => coin.room_for_pairs(graph, kept.calls, edit budget)
   }
 
+  proof ceiling.room_in_any_order(graph, seconds, kept.calls, kept_by(goods.list), room.ceiling)
   hand_out(goods, length, kept, room)
 }
 
 // These are the searches that `read` makes, so they find as many calls.
 fn assign_afresh(graph: Graph, goods: Goods, edit budget: Budget) -> Sheet {
+  proved require goods.length is none
+  claim result.is_right(graph, goods)
+
   groundwork = Groundwork.for_pairs(graph, edit budget)
   singles = Room {
     calls: groundwork.singles.map(first => Pair { first, second: 0 }),
@@ -41,11 +87,14 @@ fn assign_afresh(graph: Graph, goods: Goods, edit budget: Budget) -> Sheet {
   }
 
   one = second_syllables(graph, :singles)
+  proof ceiling.limits_as_pairs(graph, one, singles.ceiling)
+  proof ceiling.room_is_no_more(graph, one, kept_by(goods.list), singles.ceiling)
   sheet = hand_out(goods, :singles, keep(graph, one, goods), singles)
   if sheet.without() == 0 { return sheet }
 
   coinage = groundwork.coinage(edit budget)
   pairs = Room { calls: all_pairs(coinage.vocabulary), ceiling: coinage.pairs_ceiling }
+  proof ceiling.room_is_no_more(graph, graph, kept_by(goods.list), pairs.ceiling)
   hand_out(goods, :pairs, keep(graph, graph, goods), pairs)
 }
 
@@ -68,19 +117,61 @@ fn second_syllables(graph: Graph, length: Length) -> Graph {
 fn keep(firsts: Graph, seconds: Graph, goods: Goods) -> Roster {
   from firsts, seconds
 
+  claim result.is_of(firsts, seconds, kept_by(goods.list))
+
   Roster.of(firsts, seconds, goods.list.filter_map(good => good.call))
     else panic("kept calls that clash weren't refused")
 }
 
 // Adds the calls that were found, and any that still fit, and gives them out in order.
 fn hand_out(goods: Goods, length: Length, take roster: Roster, room: Room) -> Sheet {
+  proved require is_permutation(roster.calls, kept_by(goods.list)),
+    length == (goods.length else length)
+  proved require are_second_syllables(roster.seconds, roster.firsts, length)
+  proved require limits_room(roster.firsts, roster.seconds, kept_by(goods.list), room.ceiling)
+  claim result.is_right(old roster.firsts, goods)
+
   kept = roster.calls.size
   if not roster.offer(room.calls) { panic("the search chose calls that can be mixed up") }
   roster.fill()
   others = roster.calls[kept..].sorted_by(call => (call.first, call.second))
+  prove roster.calls[..kept] == old roster.calls
+  prove is_permutation(roster.calls, kept_by(goods.list) + others)
+
+  (calls, new) = give(goods.list, others)
+  spec spare = others[new..]
+  prove is_permutation(roster.calls, given(calls) + spare)
+  proof ceiling.safe_in_any_order(roster.firsts, roster.seconds, roster.calls, given(calls) + spare)
+  prove every call in roster.calls { (given(calls) + spare).has(call) }
+  prove is_full(roster.firsts, roster.seconds, given(calls) + spare)
+  Sheet {
+    length,
+    calls,
+    kept,
+    new,
+    room: others.size - new,
+    most_room: room.ceiling - new,
+    seconds: proof_only(roster.seconds),
+    spare: proof_only(spare),
+  }
+}
+
+// Returns each good's call, and how many of the others that took.
+fn give(goods: [Good], others: [Pair]) -> (List<Pair?>, Size) {
+  claim keeps_calls(result.0, goods) and result.1 <= others.size
+  claim is_permutation(given(result.0), kept_by(goods) + others[..result.1])
+  claim result.1 == others.size or given(result.0).size == goods.size
 
   var calls = List<Pair?>(), new = 0
-  for good in goods.list {
+  for done, good in goods {
+    invariant keeps_calls(calls, goods[..done]) and 0 <= new <= others.size
+    invariant every call: Pair {
+      given(calls).count_of(call)
+        == kept_by(goods[..done]).count_of(call) + others[..new].count_of(call)
+    }
+
+    invariant new == others.size or given(calls).size == done
+
     if good.call is none and new < others.size {
       calls.push(others[new])
       new += 1
@@ -89,7 +180,7 @@ fn hand_out(goods: Goods, length: Length, take roster: Roster, room: Room) -> Sh
     }
   }
 
-  Sheet { length, calls, kept, new, room: others.size - new, most_room: room.ceiling - new }
+  (calls, new)
 }
 
 // The text can be read back as goods.
