@@ -87,29 +87,44 @@ fn assign(file: cli.File, syllables: Syllables, steps: Steps) -> u8 {
   }
 
   assigned = sheet.assign(syllables.graph, goods, steps)
-  print(assigned.text(goods, syllables.names), if assigned.without() == 0 { 0 } else { 1 })
+  printed = assigned.text(goods, syllables.names)
+  has_all = assigned.without() == 0
+  prove sheet.is_sheet(printed, syllables, goods, has_all)
+  print(printed, if has_all { 0 } else { 1 })
 }
 
 fn refuse(file: cli.File, faults: [Text]) -> u8 {
+  claim result == 2
+
   for fault in faults { _ = complain(2, "{file.text()}: {fault}") }
   2
 }
 
 fn main() -> u8 {
   // Unless it only prints its help, a run that succeeds prints a true report on what it loaded.
+  // `assign` prints a right sheet instead, even if some goods go without a call.
   claim load.calls.size <= 1
-  claim if result == 0 {
-    not load called or any load(_) returned loaded {
-      any coin.coin(_, _) returned coinage {
-        identical(coinage.vocabulary.graph, loaded.graph)
-          and io.printed() is some(printed)
-          and report.reports(printed, loaded.names, coinage)
+  claim if result <= 1 {
+    not load called or any load(command) returned loaded {
+      if command is :assign(_, _) {
+        any Goods.parse(_, list) returned goods {
+          identical(list, loaded)
+            and io.printed() is some(printed)
+            and sheet.is_sheet(printed, loaded, goods, result == 0)
+        }
+      } else {
+        any coin.coin(_, _) returned coinage {
+          identical(coinage.vocabulary.graph, loaded.graph)
+            and io.printed() is some(printed)
+            and report.reports(printed, loaded.names, coinage)
+        }
       }
     }
   }
 
   // Wherever a graph comes from, it isn't searched if it has too many syllables.
   claim before coin.coin(graph, _) { graph.size() <= 6000 }
+  claim before sheet.assign(graph, _, _) { graph.size() <= 6000 }
 
   options = cli.read<Options>("calls") catch e { return cli.report(with_limit(e)) }
   syllables = load(options.command) catch e { return complain(2, "{e}") }

@@ -49,11 +49,11 @@ spec fn Parts.are_right(self, names: [Text], coinage: Coinage) -> Bool {
     and is_true(@finding, coinage)
 }
 
-spec fn spelling(names: [Text], syllable: Size) -> List<u8> {
+pub spec fn spelling(names: [Text], syllable: Size) -> List<u8> {
   if syllable < names.size { names[syllable].bytes } else { [] }
 }
 
-spec fn pair_spelling(names: [Text], pair: Pair) -> List<u8> {
+pub spec fn pair_spelling(names: [Text], pair: Pair) -> List<u8> {
   spelling(names, pair.first) + "-" + spelling(names, pair.second)
 }
 
