@@ -31,6 +31,16 @@ expect_text out usage
 expect_exit 3 sh -c '"$PROGRAM" ring 5 > /dev/full'
 expect_text err 'the output is incomplete'
 
+# A failed write outranks the goods that go without a call. The sheet is more than a pipe can hold,
+# even though the runtime enlarges that to a megabyte.
+seq 500000 > goods
+expect_exit 1 "$PROGRAM" assign goods in
+expect_exit 3 sh -c '"$PROGRAM" assign goods in > /dev/full'
+expect_text err 'the output is incomplete'
+{ "$PROGRAM" assign goods in 2> err || echo $? > code; } | head -n 1 > out
+expect_text code 141
+test ! -s err
+
 # The smaller comes first, since without a limit the larger would use up the memory.
 for graph in 'random 6001' 'ring 66666666'; do
   expect_exit 2 "$PROGRAM" $graph
