@@ -242,14 +242,6 @@ pub proof fn one_more_block(
     }
   } by {
     room_at_home(graph, split, kept, rival.calls, a, b, moved, most)
-    prove rival.calls.count(pair => lives_among(split.homes, pair, blocks)) <= total
-    counted_by_three(
-      rival.calls,
-      pair => lives_among(split.homes, pair, blocks + [(a, b)]),
-      pair => lives_among(split.homes, pair, blocks),
-      pair => lives_in(split.homes, pair, a, b),
-      _ => false,
-    )
   }
 }
 

@@ -28,9 +28,7 @@ pub fn room_for_pairs(graph: Graph, kept: [Pair], edit budget: Budget) -> Room {
 
   // A stand-in can take the place of a syllable in any call but a kept one.
   var pinned = BitSet.new()
-  for done, call in kept {
-    invariant every each in kept[..done] { pinned.has(each.first) and pinned.has(each.second) }
-
+  for call in kept {
     pinned.add(call.first)
     pinned.add(call.second)
   }
@@ -46,11 +44,9 @@ pub fn room_for_pairs(graph: Graph, kept: [Pair], edit budget: Budget) -> Room {
   for a in 0..parts.size {
     invariant limits_blocks(graph, split.homes, kept, added, room.ceiling)
     invariant every block in open { block.is_sound(parts) and block.is_from(split, kept) }
-    invariant has_blocks_before(added, open, parts.size, a, 0)
 
     for b in 0..parts.size {
       invariant limits_blocks(graph, split.homes, kept, added, room.ceiling)
-      invariant every block in open { block.is_sound(parts) and block.is_from(split, kept) }
       invariant has_blocks_before(added, open, parts.size, a, b)
 
       block = Block.start(parts, a, b, by_block.get((a, b)) else [])
@@ -67,8 +63,8 @@ pub fn room_for_pairs(graph: Graph, kept: [Pair], edit budget: Budget) -> Room {
   }
 
   search_blocks(edit open, parts, edit budget)
-  prove has_blocks_before(added, open, parts.size, parts.size, 0)
   for done, block in open {
+    // The room's ceiling holds for the blocks that have been added, and in the end that's all.
     invariant limits_blocks(graph, split.homes, kept, added, room.ceiling)
     invariant has_blocks_before(added, open[done..], parts.size, parts.size, 0)
 
@@ -131,7 +127,6 @@ fn Block.start(parts: [Part], a: Size, b: Size, kept: [Pair]) -> Block {
 
   Job { product, best } = take pairs_job(parts[a], parts[b])
   if kept.is_empty() {
-    proof ceiling.room_is_the_rest(product.first_graph, product.second_graph, [], best.ceiling)
     return Block { a, b, kept: [], free_count: product.size(), product, best }
   }
 
@@ -170,9 +165,6 @@ fn Block.search(edit self, parts: [Part], edit budget: Budget) {
   if @kept.is_empty() {
     var job = pairs_job(parts[@a], parts[@b])
     job.run(edit budget)
-    proof ceiling.room_is_the_rest(
-      job.product.first_graph, job.product.second_graph, @kept, job.best.ceiling,
-    )
     @best = job.best
     return
   }

@@ -90,9 +90,6 @@ pub proof fn room_is_within(
 pub proof fn safe_in_any_order(firsts: Graph, seconds: Graph, pairs: [Pair], same: [Pair]) {
   require are_safe_pairs(firsts, seconds, pairs), is_permutation(pairs, same)
   claim are_safe_pairs(firsts, seconds, same)
-
-  permutation_distinct(pairs, same, pair => pair)
-  prove every pair in same { pairs.has(pair) }
 }
 
 // The order of the kept calls doesn't matter.
@@ -105,18 +102,6 @@ pub proof fn room_in_any_order(
 ) {
   require limits_room(firsts, seconds, kept, ceiling), is_permutation(kept, same)
   claim limits_room(firsts, seconds, same, ceiling)
-
-  prove every call in kept { same.has(call) }
-  prove every rival: Pairs {
-    if can_join(firsts, seconds, same, rival.calls) { rival.calls.size <= ceiling }
-  } by {
-    room_is_within(firsts, seconds, kept, rival, ceiling)
-  }
-}
-
-pub proof fn room_is_no_more(firsts: Graph, seconds: Graph, kept: [Pair], ceiling: Int) {
-  require limits_pairs(firsts, seconds, ceiling)
-  claim limits_room(firsts, seconds, kept, ceiling)
 }
 
 // The kept calls use up part of a ceiling on whole vocabularies.

@@ -126,7 +126,6 @@ fn needed_syllables(graph: Graph, pinned: BitSet) -> (BitSet, ProofOnly<List<Siz
       risks.retain_all(needed)
       for other in risks.iter() {
         invariant can_stand_in(graph, needed, stand_ins) and needed.has(clearer)
-        invariant stand_for_themselves(pinned, stand_ins)
         invariant every each: Size {
           if needed.has(each) and graph.is_confusable(clearer, each) { risks.has(each) }
         }

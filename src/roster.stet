@@ -101,8 +101,6 @@ pub fn Roster.free(self) -> List<Pair> {
 
   var free = List<Pair>()
   for first, blocked in @blocked {
-    invariant every call: Pair { free.has(call) == (@can_take(call) and call.first < first) }
-
     for second in 0..@seconds.size() {
       invariant every call: Pair {
         free.has(call)

@@ -90,13 +90,11 @@ fn assign_afresh(graph: Graph, goods: Goods, edit budget: Budget) -> Sheet {
 
   one = second_syllables(graph, :singles)
   proof ceiling.limits_as_pairs(graph, one, singles.ceiling)
-  proof ceiling.room_is_no_more(graph, one, kept_by(goods.list), singles.ceiling)
   sheet = hand_out(goods, :singles, keep(graph, one, goods), singles)
   if sheet.without() == 0 { return sheet }
 
   coinage = groundwork.coinage(edit budget)
   pairs = Room { calls: all_pairs(coinage.vocabulary), ceiling: coinage.pairs_ceiling }
-  proof ceiling.room_is_no_more(graph, graph, kept_by(goods.list), pairs.ceiling)
   hand_out(goods, :pairs, keep(graph, graph, goods), pairs)
 }
 
@@ -138,13 +136,13 @@ fn hand_out(goods: Goods, length: Length, take roster: Roster, room: Room) -> Sh
   roster.fill()
   others = roster.calls[kept..].sorted_by(call => (call.first, call.second))
   prove roster.calls[..kept] == old roster.calls
-  prove is_permutation(roster.calls, kept_by(goods.list) + others)
 
   (calls, new) = give(goods.list, others)
   spec spare = others[new..]
+
+  // Giving the calls out only reorders the roster's, so they're still safe and leave no gaps.
   prove is_permutation(roster.calls, given(calls) + spare)
   proof ceiling.safe_in_any_order(roster.firsts, roster.seconds, roster.calls, given(calls) + spare)
-  prove every call in roster.calls { (given(calls) + spare).has(call) }
   prove is_full(roster.firsts, roster.seconds, given(calls) + spare)
   Sheet {
     length,
@@ -192,12 +190,7 @@ pub fn Sheet.text(self, goods: Goods, names: [Text]) -> Text {
   // At the very start, this character would be read back as a byte-order mark.
   var out = ""
   if goods.list.first() is some(first) and first.name.starts_with("\u{feff}") { out.add(" ") }
-  spec start = out
-  for at, good in goods.list {
-    invariant out.bytes == start.bytes + @lines(goods.list[..at], names)
-
-    out.add(line(good.name, @calls[at], @length, names))
-  }
+  for at, good in goods.list { out.add(line(good.name, @calls[at], @length, names)) }
 
   out + @summary()
 }
