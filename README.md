@@ -48,6 +48,37 @@ settled in milliseconds. A ring of 61, whose product has 3,721 calls, gets 913 p
 The exit code is 2 for a bad command line or bad input, and 3 if the report couldn't be written. A
 closed pipe, as with `| head`, ends it quietly with 141.
 
+## Assigning calls to goods
+`assign GOODS [FILE]` reads a list of syllables as `read` does, and takes `--budget` too. GOODS has a
+good on each line, with `=` and its call if customers already know one:
+
+    cod
+    smoked eel = cod-dab
+    crab
+
+For those, `tmp/calls assign goods.txt fish-market.txt` prints this sheet:
+
+    cod = cod-eel
+    smoked eel = cod-dab
+    crab = cod-hake
+    # Pairs: 1 kept, 2 new, 0 without a call.
+    # Room for 14 more, proved the most.
+
+Kept calls stay as they are. The others come from the largest safe vocabulary that's found around
+them, in the order of the list's syllables. If that isn't proved the largest, the last line also says
+how many more could fit at most. A good is printed alone if the calls ran out, and the exit code is
+then 1. To add goods later, add their lines to the sheet and give it back as GOODS. Save the new
+sheet under another name, since a shell's `>` empties a file before it's read.
+
+A sheet is all singles or all pairs, as the kept calls are. With none kept, it's singles if those
+found are enough, and otherwise pairs. Blank lines and lines that begin with `#` are skipped, and any
+other `#` is ordinary text. GOODS is refused, with the number of each line at fault, for an empty or
+repeated name, a malformed call, an unlisted syllable, calls of both lengths, or a kept call that can
+be mixed up with an earlier one.
+
+Thousands of goods on 200 syllables take up to about 4 seconds at the default budget. Pairs from 6000
+syllables that are never confused take about 5 seconds and 2.1 GB.
+
 ## How it searches
 | File in src/ | What it does |
 |-|-|
@@ -61,6 +92,9 @@ closed pipe, as with `| head`, ends it quietly with 141.
 | sprint.stet, grid.stet, dice.stet | Make the same moves with vectors, on up to 124 syllables |
 | coin.stet | Runs those, and shares the budget between them |
 | vocabulary.stet | Checks the result against the original graph |
+| goods.stet | Reads the goods, and refuses kept calls that clash |
+| room.stet, blocks.stet | Search for the calls that can join the kept ones |
+| roster.stet, sheet.stet | Check those against the original graph, fill any gaps, and give them out |
 | ceiling.stet, adding_up.stet, division.stet, rival.stet | Say what a ceiling means, and prove why each shortcut keeps it. None of this runs |
 
 `PROGRAM=tmp/calls test/load.py` times a batch of 37 graphs. It takes 6 to 9 seconds, and no run
@@ -69,7 +103,7 @@ test/limit.py the refusals of larger ones. slow/memory.py, which is run by hand 
 checks the memory of both.
 
 ## What's proved, and what's tested
-The proofs are about runs that print a report. They don't say that every run gets that far.
+The proofs are about runs that print a report or a sheet. They don't say that every run gets that far.
 
 **Proved**
 - **No safe vocabulary is larger than a printed ceiling,** or than one that's "proved the largest".
@@ -90,12 +124,21 @@ The proofs are about runs that print a report. They don't say that every run get
   that were read, with only white space between them. Its counts are the numbers of those calls,
   and it speaks of "the best singles" only if they're proved. An "Undecided" line names a search
   that's unfinished. Its list of what sounds like what, and its columns, are only tested.
+- **A sheet keeps every kept call with its good,** and has no call of another length. This and the
+  next three start from the goods as they were read. Reading GOODS is only tested.
+- **No safe vocabulary with the kept calls has more room** than a sheet's bound, or than "proved the
+  most". That leans on the same run-time checks as the other ceilings.
+- **No good goes without while a call could simply be added,** at any budget.
+- **The sheet prints what was checked,** with a line for each good, in order. Its counts are right,
+  there really are as many spare calls as its room, and it exits with 0 just if no good goes without.
 - **The walks stop, and never overspend,** even on a grid. The budget refuses any payment that's
   more than it has left, and branch and bound never leaves it larger than it was.
 
 **Checked on every run.** If a check fails, the program panics and prints no calls.
 - **No two calls can be mixed up,** under the whole original graph. The check is proved to accept
   exactly the safe vocabularies. That the searches always pass it is only tested.
+- **No two calls on a sheet can be mixed up,** kept or new. That has a check of its own, which is
+  proved to let only safe calls through. That the searches always pass it is only tested.
 - **The ledger and the dive are in step with the search.** The search keeps its own ceiling on all
   that it leaves behind, which is proved right. A finished search has to have no forks left, and a
   vocabulary that reaches that ceiling. A shelved fork has to come back with the branch that the
@@ -114,5 +157,9 @@ The proofs are about runs that print a report. They don't say that every run get
   compare the calls, the ceiling and the steps left, on chosen and generated products. test/load.py
   compares whole reports with those that the plain searches led to. A difference could cost calls,
   but couldn't make a report false.
+- **How GOODS is read and refused,** and that a printed sheet is accepted when it's given back.
+- **Which calls a sheet gives out:** singles or pairs, their order, that small cases are settled, and
+  that with none kept there are as many as `read` finds. test/sheets.py compares the built program
+  with brute force on 200 small sheets, and runs it on thousands of goods.
 - **That the choice of apostrophe changes only the spelling** of a report, on generated lists.
 - **The command line,** invented graphs and names, and that one core gives the same report as four.
