@@ -1,7 +1,11 @@
 # Notes
 
 ## Open questions
-None.
+- **May an own name cost room when no call is kept?** With the lines "cod cob" and "cob crab", the
+  call cob leaves one single, where `read` finds two. Rule 16 forbids that, and the ticket doesn't
+  lift it. So the good cob gets another call, without a warning. Typing `cob = cob` overrides that.
+- **Should it cost room beside kept calls?** No rule forbids it there, so the good gets its name, even
+  if another good then goes without. The room is then never "proved the most", at any budget.
 
 ## Rules that must always hold
 1. No two calls in a printed vocabulary can be mixed up, under the graph that I gave.
@@ -25,6 +29,9 @@ None.
     most".
 15. At any budget, no good goes without while some call of the sheet's length could simply be added.
 16. With no call kept, a sheet's vocabulary is at least as large as `read` finds at the same budget.
+17. A good that was given its own name still has it when I give the sheet back with the same list.
+18. Goods' names make no difference to the calls on a sheet of pairs, to the choice between singles
+    and pairs, or to a sheet on which no good that needs a call is named for a syllable.
 
 ## Other rules
 - Sounding alike goes both ways, and isn't passed on: "ba pa" and "pa ta" don't confuse ba with ta.
@@ -38,7 +45,8 @@ None.
 - The letter ŉ (U+0149) is the same as 'n, since its capital is an apostrophe and N.
 - The same input and options give the same report on any machine.
 - The singles may use half of the budget, and the pairs get all that's left. A sheet that keeps
-  singles gives them the whole budget.
+  singles gives them the whole budget. But if a good could be given its own name, the search that
+  ignores names gets half, and the searches around the names get all that's left.
 - The budget covers the searches and setting them up, at fixed prices that don't depend on how fast
   the code is. Branch and bound may explore some nodes ahead of those it has paid for, but it never
   uses one that it can't pay for.
@@ -51,7 +59,12 @@ None.
   call that's refused for a clash still counts as an earlier one for the lines below it.
 - A clash is reported with the list's first spelling of each syllable.
 - A call has no spaces inside it, and nothing after it, so `cod - dab` and `cod # old` are malformed.
-- When two names are compared, any white space at their ends is ignored, even a no-break space.
+- When a name is compared with another, or with a syllable, any white space at its ends is ignored,
+  even a no-break space.
+- Own names give way to rules 12 and 16. Where they can't all be given, those whose syllables come
+  first in the list win, so that the order of the goods doesn't matter.
+- With no call kept, a name is only given once a vocabulary with it has been found that meets rule
+  16. So a search that runs out of budget can pass over a name that a longer one would give.
 - If the first good's name begins with U+FEFF, the sheet starts with a space. That character would
   otherwise be dropped as a byte-order mark when the sheet is given back.
 - A sheet that's given back is searched afresh. So unless its room was "proved the most", it can
