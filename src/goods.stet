@@ -8,8 +8,14 @@ pub table Length | title: Str | noun: Str {
   pairs          | "Pairs"    | "two syllables"
 }
 
+pub data Good {
+  name: Text,
+  call: Pair?,
+  own_name: Pair? = none,  // The single that it's named for, if it needs a call.
+}
+
 // A single is held as a pair whose second syllable is 0, as it is in the searches.
-pub data Good { name: Text, call: Pair? }
+pub fn single(syllable: Size) -> Pair { Pair { first: syllable, second: 0 } }
 
 pub fn spelled(call: Pair, length: Length, names: [Text]) -> Text {
   match length {
@@ -67,20 +73,22 @@ fn Reading.add_line(edit self, line_number: Int, line: Str) {
 
   (before, after) = content.cut('=')
   name = before.trim_chars(blanks)
-  @check_name(line_number, name)
+  key = key_for(name)
+  @check_name(line_number, name, key)
   typed = (after else "").trim_chars(blanks)
   call = if typed.is_empty() { none } else { @read_call(line_number, typed) }
   if call is some(kept) { @keep(line_number, name, kept) }
-  @goods.list.push(Good { name, call })
+  syllable: Size? = if call is none { @numbers.get(key) } else { none }
+  @goods.list.push(Good { name, call, own_name: syllable.map(single) })
 }
 
-fn Reading.check_name(edit self, line_number: Int, name: Str) {
+fn Reading.check_name(edit self, line_number: Int, name: Str, key: Str) {
   if name.is_empty() {
     @refuse(line_number, "the good has no name")
     return
   }
 
-  first: Int = @line_numbers.get_or_insert(key_for(name), line_number)
+  first: Int = @line_numbers.get_or_insert(key, line_number)
   if first != line_number {
     @refuse(line_number, "\"{name}\" repeats the name on line {first}")
   }

@@ -37,6 +37,16 @@ test "a call may use any spelling of a syllable" {
   expect read("cod = BA-k\u{2019}e\u{301}").list == [good("cod", 0, 5)]
 }
 
+test "a good is named for a syllable if that's its whole name, in any spelling" {
+  expect read(each("ga", " GA =", "Ga\u{a0}")).list[0].own_name == Pair { first: 2, second: 0 }
+  expect read("k\u{2019}E\u{301}").list[0].own_name == Pair { first: 5, second: 0 }
+  expect read(each("smoked ga", "gaga", "ga-ga", "g", "k'e")).list[0].own_name is none
+}
+
+test "a good that has a call doesn't ask for its name" {
+  expect read(each("ga = ba", "ga = ga")).list[0].own_name is none
+}
+
 test "there has to be a good" {
   expect faults(each("", "# cod\n\n")) == ["there are no goods"]
 }

@@ -367,3 +367,36 @@ fn expect_given_back(goods: Str, list: Str) {
   expect counts is not none and again.stdout.starts_with("{lines}\n# ")
   expect again.stdout.contains(": {lines.count("=")} kept, 0 new, ")
 }
+
+const fish = "cod cob\ncob crab\ncrab dab\ndab dog\ndog cod\neel meal reel\nhake\n"
+
+fn singles(kept: Int, new: Int, without: Int = 0) -> Text {
+  "# Singles: {kept} kept, {new} new, {without} without a call."
+}
+
+test "a single goes to the good that's named for it, wherever that stands" with scenarios {
+  with_tool(() => {
+    expect assign_goods("hake\neel\ndab\n", fish)
+      == sheet_of(["hake = hake", "eel = eel", "dab = dab", singles(0, 3), room_for_one])
+    expect assign_goods("sole\nsmoked cod\ncod\n", "cod cob\ncob crab\nhake\n")
+      == sheet_of(["sole = crab", "smoked cod = hake", "cod = cod", singles(0, 3), no_room])
+    expect assign_goods("K'A\nsole\n", "ba\nk\u{2019}a\n")
+      == sheet_of(["K'A = k\u{2019}a", "sole = ba", singles(0, 2), no_room])
+    expect assign_goods("sole = hake\ndab\ncrab\neel\n", "cod\neel\nhake\n") == sheet_of(
+      ["sole = hake", "dab = cod", "crab", "eel = eel", singles(1, 2, 1), no_room],
+      exit_code: 1,
+    )
+  })
+}
+
+test "names make no difference to a sheet of pairs" with scenarios {
+  with_tool(() => {
+    expect assign_goods("eel\ncod\nsole\n", "cod\neel\n") == sheet_of([
+      "eel = cod-cod",
+      "cod = cod-eel",
+      "sole = eel-cod",
+      "# Pairs: 0 kept, 3 new, 0 without a call.",
+      room_for_one,
+    ])
+  })
+}

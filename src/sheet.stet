@@ -2,7 +2,7 @@
 import ./budget { Budget, Steps }
 import ./ceiling { Pair, are_safe_pairs, is_free, limits_room }
 import ./coin { Groundwork }
-import ./goods { Good, Goods, Length, spelled }
+import ./goods { Good, Goods, Length, single, spelled }
 import ./graph { Graph }
 import ./report { pair_spelling, spelling }
 import ./room { Room }
@@ -83,11 +83,7 @@ fn assign_afresh(graph: Graph, goods: Goods, edit budget: Budget) -> Sheet {
   claim result.is_right(graph, goods)
 
   groundwork = Groundwork.for_pairs(graph, edit budget)
-  singles = Room {
-    calls: groundwork.singles.map(first => Pair { first, second: 0 }),
-    ceiling: groundwork.ceiling,
-  }
-
+  singles = Room { calls: groundwork.singles.map(single), ceiling: groundwork.ceiling }
   one = second_syllables(graph, :singles)
   proof ceiling.limits_as_pairs(graph, one, singles.ceiling)
   sheet = hand_out(goods, :singles, keep(graph, one, goods), singles)
@@ -123,7 +119,8 @@ fn keep(firsts: Graph, seconds: Graph, goods: Goods) -> Roster {
     else panic("kept calls that clash weren't refused")
 }
 
-// Adds the calls that were found, and any that still fit, and gives them out in order.
+// Adds the calls that were found, and any that still fit, and gives them out. A single goes to
+// the good that's named for it, and the other calls go in order.
 fn hand_out(goods: Goods, length: Length, take roster: Roster, room: Room) -> Sheet {
   proved require is_permutation(roster.calls, kept_by(goods.list)),
     length == (goods.length else length)
@@ -134,11 +131,15 @@ fn hand_out(goods: Goods, length: Length, take roster: Roster, room: Room) -> Sh
   kept = roster.calls.size
   if not roster.offer(room.calls) { panic("the search chose calls that can be mixed up") }
   roster.fill()
-  others = roster.calls[kept..].sorted_by(call => (call.first, call.second))
+  var others = roster.calls[kept..].sorted_by(call => (call.first, call.second))
   prove roster.calls[..kept] == old roster.calls
 
-  (calls, new) = give(goods.list, others)
-  spec spare = others[new..]
+  var calls = goods.list.map(good => good.call)
+  if length is :singles { give_own_names(goods.list, edit calls, edit others) }
+  taken = give_in_order(edit calls, others)
+  spec spare = others[taken..]
+  left = others.size - taken
+  new = roster.calls.size - kept - left
 
   // Giving the calls out only reorders the roster's, so they're still safe and leave no gaps.
   prove is_permutation(roster.calls, given(calls) + spare)
@@ -149,38 +150,33 @@ fn hand_out(goods: Goods, length: Length, take roster: Roster, room: Room) -> Sh
     calls,
     kept,
     new,
-    room: others.size - new,
+    room: left,
     most_room: room.ceiling - new,
     seconds: proof_only(roster.seconds),
     spare: proof_only(spare),
   }
 }
 
-// Returns each good's call, and how many of the others that took.
-fn give(goods: [Good], others: [Pair]) -> (List<Pair?>, Size) {
-  claim keeps_calls(result.0, goods) and result.1 <= others.size
-  claim is_permutation(given(result.0), kept_by(goods) + others[..result.1])
-  claim result.1 == others.size or given(result.0).size == goods.size
-
-  var calls = List<Pair?>(), new = 0
-  for done, good in goods {
-    invariant keeps_calls(calls, goods[..done]) and 0 <= new <= others.size
-    invariant every call: Pair {
-      given(calls).count_of(call)
-        == kept_by(goods[..done]).count_of(call) + others[..new].count_of(call)
+// Moves each of the others that a good is named for to that good.
+fn give_own_names(goods: [Good], edit calls: [Pair?], edit others: List<Pair>) {
+  for at, good in goods {
+    if calls[at] is none and good.own_name is some(name) and others.find(name) is some(place) {
+      calls[at] = others.remove(place)
     }
+  }
+}
 
-    invariant new == others.size or given(calls).size == done
-
-    if good.call is none and new < others.size {
-      calls.push(others[new])
-      new += 1
-    } else {
-      calls.push(good.call)
+// Fills the gaps among the calls, and returns how many of the others that took.
+fn give_in_order(edit calls: [Pair?], others: [Pair]) -> Size {
+  var taken = 0
+  for edit call in calls {
+    if call is none and taken < others.size {
+      call = others[taken]
+      taken += 1
     }
   }
 
-  (calls, new)
+  taken
 }
 
 // The text can be read back as goods.
