@@ -27,6 +27,8 @@ pub fn spelled(call: Pair, length: Length, names: [Text]) -> Text {
 // `length` is that of the kept calls, if there are any.
 pub data Goods { list: List<Good>, length: Length? }
 
+pub fn Goods.own_names(self) -> List<Pair> { @list.filter_map(good => good.own_name) }
+
 // Each fault is a line for the crier to read.
 pub data Refusal { faults: List<Text> }
 

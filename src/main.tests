@@ -400,3 +400,29 @@ test "names make no difference to a sheet of pairs" with scenarios {
     ])
   })
 }
+
+test "beside a kept single, any syllable that's safe is given as a name" with scenarios {
+  with_tool(() => {
+    expect assign_goods("cod = hake\nreel\n", fish) == sheet_of([
+      "cod = hake",
+      "reel = reel",
+      singles(1, 1),
+      "# Room for 2 more, proved the most.",
+    ])
+  })
+}
+
+test "a name isn't given if it's a kept call, or sounds like one" with scenarios {
+  with_tool(() => {
+    expect assign_goods("cod\ncob\nsole = cod\n", "cod cob\ncob crab\nhake\n")
+      == sheet_of(["cod = crab", "cob = hake", "sole = cod", singles(1, 2), no_room])
+  })
+}
+
+test "a name may cost room beside a kept single, and the bound shows it" with scenarios {
+  bound = "# Room for 0 more, the best found within the budget (no more than 1 can fit)."
+  with_tool(() => {
+    expect assign_goods("sole = hake\ndab\ncob\n", "cod cob\ncob crab\nhake\n")
+      == sheet_of(["sole = hake", "dab", "cob = cob", singles(1, 1, 1), bound], exit_code: 1)
+  })
+}

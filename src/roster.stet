@@ -50,7 +50,7 @@ pub fn Roster.of(firsts: Graph, seconds: Graph, calls: [Pair]) -> Roster? {
   if roster.offer(calls) { roster } else { none }
 }
 
-// Takes each of the calls that's safe. Returns whether they all were.
+// Takes each of the calls that's safe, in order of first syllable. Returns whether they all were.
 pub fn Roster.offer(edit self, calls: [Pair]) -> Bool {
   claim @grew_from(old self)
   claim if result { is_permutation(@calls, old @calls + calls) }

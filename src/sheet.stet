@@ -4,6 +4,7 @@ import ./ceiling { Pair, are_safe_pairs, is_free, limits_room }
 import ./coin { Groundwork }
 import ./goods { Good, Goods, Length, single, spelled }
 import ./graph { Graph }
+import ./own_names
 import ./report { pair_spelling, spelling }
 import ./room { Room }
 import ./roster { Roster }
@@ -69,7 +70,7 @@ pub fn assign(graph: Graph, goods: Goods, steps: Steps) -> Sheet {
   seconds = second_syllables(graph, length)
   kept = keep(graph, seconds, goods)
   room = match length {
-    :singles => Room.beside(kept, edit budget)
+    :singles => own_names.beside_kept(kept, goods.own_names(), edit budget)
     :pairs => coin.room_for_pairs(graph, kept.calls, edit budget)
   }
 

@@ -127,3 +127,76 @@ test "a block that's too large for a graph of its free pairs is still walked" {
   expect assign_safely(ring, [[0, 0]], 0, 0).room == 35
   expect assign_safely(ring, [[0, 0]], 0, 4_000_000).room > 35
 }
+
+// After those of goods_of, there's a good that's named for each syllable that's picked.
+fn named_goods(sketch: Sketch, kept: [Call], needy: Size, picks: [u8]) -> Goods {
+  var goods = goods_of(kept, needy)
+  for pick in picks {
+    own_name = Pair { first: pick % sketch.size, second: 0 }
+    goods.list.push_unique(Good { name: "s{own_name.first}", call: none, own_name })
+  }
+
+  goods
+}
+
+// Goes down the list of syllables, and takes each name that's safe, if `least` singles still fit.
+fn names_due(sketch: Sketch, kept: [Call], goods: Goods, least: Int) -> List<Call> {
+  names = as_calls(goods.list.filter_map(good => good.own_name), 1)
+  var taken = copy kept
+  for name in names.sorted() {
+    trial = taken + [name]
+    if sketch.is_safe(trial)
+        and trial.size + sketch.most_beside(trial, sketch.all_singles()) >= least {
+      taken = trial
+    }
+  }
+
+  taken[kept.size..]
+}
+
+// Expects what has to hold of singles at any budget, and returns the names that were given.
+fn names_given(sketch: Sketch, goods: Goods, sheet: Sheet) -> List<Call> {
+  var names = List<Pair>(), others = List<Pair?>()
+  for at, good in goods.list {
+    if good.call is not none {
+      expect sheet.calls[at] == good.call
+    } else if good.own_name is some(name) and sheet.calls[at] == name {
+      names.push(name)
+    } else {
+      others.push(sheet.calls[at])
+    }
+  }
+
+  printed = as_calls(sheet.calls.filter_map(call => call), 1)
+  rest = others.filter_map(call => call)
+  expect sheet.length is :singles and sketch.is_safe(printed)
+  expect sheet.new == names.size + rest.size
+  expect as_calls(rest, 1).is_sorted() and others[rest.size..].all(call => call is none)
+  expect not goods.list.any(good => good.own_name is some(name) and rest.has(name))
+  expect rest.size == others.size or sketch.most_beside(printed, sketch.all_singles()) == 0
+  as_calls(names, 1).sorted()
+}
+
+test "beside kept singles, every safe name is given, and the bound ignores the names" (
+  seed: u64,
+  picks: List<u8>,
+  needy: u8,
+  steps: u16,
+) {
+  set_time_limit(120s)
+  sketch = if seed % 2 == 0 { Sketch.sparse(14, 3, seed) } else { Sketch.of_seed(14, seed) }
+  all = sketch.all_singles()
+  kept = sketch.safe_picks(all, [u8.wrap(seed / 2), u8.wrap(seed / 512)])
+  goods = named_goods(sketch, kept, needy % 4, picks)
+  due = names_due(sketch, kept, goods, 0)
+  most = sketch.most_beside(kept, all)
+  for allowed in [0, Int(steps), plenty] {
+    sheet = assign(sketch.graph(), goods, allowed)
+    expect names_given(sketch, goods, sheet) == due
+    expect sheet.new + sheet.room <= most <= sheet.new + sheet.most_room
+    if allowed == plenty {
+      expect sheet.new + sheet.room == due.size + sketch.most_beside(kept + due, all)
+      expect sheet.new + sheet.most_room == most
+    }
+  }
+}
