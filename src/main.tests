@@ -426,3 +426,28 @@ test "a name may cost room beside a kept single, and the bound shows it" with sc
       == sheet_of(["sole = hake", "dab", "cob = cob", singles(1, 1, 1), bound], exit_code: 1)
   })
 }
+
+test "a name needn't be one of the singles that read prints" with scenarios {
+  with_tool(() => {
+    expect assign_goods("Meal\nCOB\ndog =\nsole\n", fish)
+      == sheet_of(["Meal = meal", "COB = cob", "dog = dog", "sole = hake", singles(0, 4), no_room])
+    expect_given_back("Meal\nCOB\ndog =\nsole\n", fish)
+  })
+}
+
+test "of two names that sound alike, the first in the list is given" with scenarios {
+  list = "eel meal reel\nhake\n"
+  with_tool(() => {
+    expect assign_goods("meal\nreel\n", list)
+      == sheet_of(["meal = meal", "reel = hake", singles(0, 2), no_room])
+    expect assign_goods("reel\nmeal\n", list)
+      == sheet_of(["reel = hake", "meal = meal", singles(0, 2), no_room])
+  })
+}
+
+test "with none kept, just the name that would cost a single is passed over" with scenarios {
+  with_tool(() => {
+    expect assign_goods("cob\nmeal\n", "cod cob\ncob crab\neel meal\n", each("", " --budget 0"))
+      == sheet_of(["cob = cod", "meal = meal", singles(0, 2), room_for_one])
+  })
+}

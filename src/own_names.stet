@@ -1,7 +1,11 @@
 // Builds a vocabulary of singles around the syllables that goods are named for. The names aren't
 // kept calls, so a ceiling has to come from a search that ignores them.
-import ./budget { Budget }
+import bitset { BitSet }
+import ./budget { Budget, Steps }
 import ./ceiling { Pair, limits_room }
+import ./coin { Groundwork }
+import ./goods { single }
+import ./graph { Graph }
 import ./room { Room }
 import ./roster { Roster }
 
@@ -19,6 +23,24 @@ pub fn beside_kept(kept: Roster, names: [Pair], edit budget: Budget) -> Room {
   Room { calls: whole.calls[kept.calls.size..], ceiling: plain.ceiling }
 }
 
+// With nothing kept, a name is only taken if that leaves `least` singles, as `plain` does once it's
+// filled. The names are tried all at once, and one at a time only if that leaves too few.
+pub fn afresh(empty: Roster, names: [Pair], plain: Room, least: Size, edit budget: Budget) -> Room {
+  claim result.ceiling == plain.ceiling
+
+  var named = copy empty, calls = List<Pair>()
+  _ = named.offer(names)
+  budget.share(2, (edit half) => {
+    calls = complete(named, plain.calls, plain.ceiling, edit half).calls
+  })
+
+  if calls.size < least {
+    calls = one_by_one(filled(empty, plain.calls), names, least, edit budget)
+  }
+
+  Room { calls, ceiling: plain.ceiling }
+}
+
 // Adds what fits of the calls that were found without the names, and searches if that's too few.
 fn complete(named: Roster, found: [Pair], enough: Size, edit budget: Budget) -> Roster {
   adapted = filled(named, found)
@@ -32,4 +54,74 @@ fn filled(take roster: Roster, preferred: [Pair]) -> Roster {
   _ = roster.offer(preferred)
   roster.fill()
   roster
+}
+
+// Works each name into the vocabulary, in the list's order, unless that leaves fewer than `least`.
+fn one_by_one(start: Roster, names: [Pair], least: Size, edit budget: Budget) -> List<Pair> {
+  graph = start.firsts
+  var singles = BitSet.of(start.calls.map(call => call.first))
+  var free = BitSet.new().complement(graph.size())  // What's safe beside the names taken so far.
+  for done, name in names.map(call => call.first).sorted() {
+    if not free.has(name) { continue }
+
+    var trial = swapped_in(graph, singles, name)
+    if trial.count() < least {
+      affected = affected_by(graph, name, free, budget.left) else continue
+      budget.settle(setup_price(affected.size))
+      trial.remove_all(BitSet.of(affected))
+      trial.add_all(best_among(graph, affected, budget.left / (names.size - done), edit budget))
+    }
+
+    if trial.count() >= least {
+      singles = trial
+      free.remove_all(graph.neighborhood(name))
+    }
+  }
+
+  singles.list().map(single)
+}
+
+// Puts the name in place of the singles that sound like it, and fills the gaps that they leave.
+fn swapped_in(graph: Graph, take singles: BitSet, name: Size) -> BitSet {
+  var gaps = BitSet.new()
+  for other in graph.neighborhood(name).iter() {
+    if singles.remove(other) { gaps.add_all(graph.neighborhood(other)) }
+  }
+
+  singles.add(name)
+  for gap in gaps.iter() {
+    if not singles.has_any(graph.neighborhood(gap)) { singles.add(gap) }
+  }
+
+  singles
+}
+
+// Returns the syllables to choose among again if the name is taken. They're those that are safe
+// beside it, but linked to it by a chain of free ones. Gives up once `steps` can't pay for them.
+fn affected_by(graph: Graph, name: Size, free: BitSet, steps: Steps) -> List<Size>? {
+  claim if result is some(found) { setup_price(found.size) <= steps }
+
+  var linked = BitSet.of([name]), to_visit: List<Size> = [name], affected = List<Size>()
+  while to_visit.pop() is some(syllable) {
+    var next = copy graph.neighborhood(syllable)
+    next.retain_all(free)
+    next.remove_all(linked)
+    linked.add_all(next)
+    for other in next.iter() {
+      to_visit.push(other)
+      if not graph.is_confusable(name, other) { affected.push(other) }
+    }
+
+    if setup_price(affected.size) > steps { return none }
+  }
+
+  affected.sorted()
+}
+
+// There can be a search for each of thousands of names, so even simplifying has to be paid for.
+fn setup_price(syllable_count: Size) -> Steps { 8 * syllable_count * syllable_count }
+
+fn best_among(graph: Graph, syllables: [Size], steps: Steps, edit budget: Budget) -> BitSet {
+  part = graph.restricted_to(syllables)
+  BitSet.of(Groundwork.lay(part, steps, edit budget).singles.map(at => syllables[at]))
 }

@@ -87,8 +87,16 @@ fn assign_afresh(graph: Graph, goods: Goods, edit budget: Budget) -> Sheet {
   singles = Room { calls: groundwork.singles.map(single), ceiling: groundwork.ceiling }
   one = second_syllables(graph, :singles)
   proof ceiling.limits_as_pairs(graph, one, singles.ceiling)
-  sheet = hand_out(goods, :singles, keep(graph, one, goods), singles)
-  if sheet.without() == 0 { return sheet }
+  empty = keep(graph, one, goods)
+  sheet = hand_out(goods, :singles, empty, singles)
+  if sheet.without() == 0 {
+    names = goods.own_names()
+    if names.is_empty() { return sheet }
+
+    least = max(singles.calls.size, goods.list.size)
+    named = own_names.afresh(empty, names, singles, least, edit budget)
+    return hand_out(goods, :singles, empty, named)
+  }
 
   coinage = groundwork.coinage(edit budget)
   pairs = Room { calls: all_pairs(coinage.vocabulary), ceiling: coinage.pairs_ceiling }

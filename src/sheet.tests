@@ -200,3 +200,54 @@ test "beside kept singles, every safe name is given, and the bound ignores the n
     }
   }
 }
+
+test "with none kept, names are given unless they'd leave fewer singles than read finds" (
+  seed: u64,
+  picks: List<u8>,
+  steps: u16,
+) {
+  set_time_limit(120s)
+  sketch = if seed % 4 == 0 { Sketch.of_seed(14, seed) } else { Sketch.sparse(14, 3, seed) }
+  goods = named_goods(sketch, [], 0, [u8.wrap(seed / 4)] + picks.first_items(5))
+  most = sketch.most_safe(sketch.all_singles())
+  for allowed in [0, Int(steps), plenty] {
+    var budget = Budget.new(allowed)
+    graph = sketch.graph()
+    found = Groundwork.for_pairs(graph, edit budget).singles.size
+    if found < goods.list.size { continue }
+
+    sheet = assign(graph, goods, allowed)
+    names = names_given(sketch, goods, sheet)
+    expect sheet.without() == 0
+    expect found <= sheet.new + sheet.room <= most <= sheet.new + sheet.most_room
+    expect allowed != plenty or names == names_due(sketch, [], goods, most)
+  }
+}
+
+// Either name moves every single of the ring, and together they'd leave only five.
+test "a name is given even if every other single has to move for it" {
+  ring = Sketch.ring(12)
+  first: u8 = each(0, 1)
+  goods = named_goods(ring, [], 0, [first + 3, first])
+  sheet = assign(ring.graph(), goods, plenty)
+  expect names_given(ring, goods, sheet) == [[Size(first)]] and sheet.room == 4
+}
+
+test "names don't change the choice of singles or pairs, or a sheet of pairs" (
+  seed: u64,
+  keeps_pair: Bool,
+  picks: List<u8>,
+  steps: u16,
+) {
+  set_time_limit(120s)
+  sketch = Sketch.of_seed(9, seed)
+  goods = named_goods(sketch, if keeps_pair { [[1, 2]] } else { [] }, 1, picks)
+  var nameless = copy goods
+  for edit good in nameless.list { good.own_name = none }
+  sheet = assign(sketch.graph(), goods, steps)
+  plain = assign(sketch.graph(), nameless, steps)
+  expect sheet.length == plain.length
+  if plain.length is :pairs {
+    expect (sheet.calls, sheet.room, sheet.most_room) == (plain.calls, plain.room, plain.most_room)
+  }
+}
