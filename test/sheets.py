@@ -103,6 +103,37 @@ def assign(alike, goods, budget=5000):
     return calls, len(new) + int(room), len(new) + int(bound or room)
 
 
+def assign_named(alike, names, kept=(), budget=5000):
+    """Runs a sheet of singles with a good named for each of `names`, and gives it back.
+
+    Returns the names that were given, and how many calls were found and can fit beside those kept.
+    """
+    goods = [f"S{a}" for (a,) in names] + [line(at, call) for at, call in enumerate(kept)]
+    done = run(alike, "\n".join(goods), budget)
+    assert done.stderr == "", done.stderr
+    *lines, counts, last = done.stdout.splitlines()
+    calls = [tuple(map(int, re.findall(r"s(\d+)", each))) for each in lines[:len(names)]]
+    shown = [good + "".join(f" = s{a}" for a in call) for good, call in zip(goods, calls)]
+    assert lines == shown + goods[len(names):]
+    assert run(alike, done.stdout, 0).stdout.splitlines()[:-2] == lines
+
+    without = calls.count(())
+    new = len(calls) - without
+    assert counts == f"# Singles: {len(kept)} kept, {new} new, {without} without a call."
+    assert done.returncode == min(without, 1)
+
+    others = [call for call, name in zip(calls, names) if call != name]
+    assert others == sorted(filter(None, others)) + [()] * without and not set(others) & set(names)
+    heard = heard_as(alike, [*kept, *filter(None, calls)])
+    room, bound = ROOM.fullmatch(last).groups()
+    assert not without or (room, len(heard)) == ("0", len(alike))
+    return sorted(set(calls) & set(names)), new + int(room), new + int(bound or room)
+
+
+def most_singles(alike, kept):
+    return brute_force(alike, free_beside(alike, kept, 1))
+
+
 count, seed = map(int, sys.argv[1:] or [200, 1])
 rng = random.Random(seed)
 
@@ -137,3 +168,24 @@ assert (done.returncode, done.stdout, done.stderr.count("can be mixed up with"))
 alike = graph(6000, 6000)
 assert assign(alike, [(1,)] + [()] * 5000)[1:] == (2999, 2999)
 assert assign(alike, [(0, 1)] + [()] * 5000)[2] == 3000**2 - 1
+
+# Each name is given, in the list's order, if it's safe. With none kept, it mustn't cost a single.
+for _ in range(count):
+    size = rng.randint(5, 24)
+    alike = graph(size, rng.choice([0, 5, size]), rng.choice([0, 0.08, 0.3]))
+    singles = free_beside(alike, [], 1)
+    kept, due = rng.sample(singles, rng.choice([0, 0, 1])), []
+    most = most_singles(alike, kept)
+    names = rng.sample(singles, rng.randint(1, size if kept else most))
+    for name in sorted(names):
+        if name in free_beside(alike, kept + due, 1):
+            if kept or len(due) + 1 + most_singles(alike, due + [name]) == most:
+                due.append(name)
+    found = len(due) + most_singles(alike, kept + due)
+    assert assign_named(alike, names, kept) == (due, found, most), (alike, names, kept)
+
+# Thousands of names at the limit. A ring's largest vocabulary with s1 has just the odd syllables.
+alike = graph(6000, 6000)
+names = [(a,) for a in range(1, 6000, 3)]
+assert assign_named(alike, names) == (names[::2], 3000, 3000)
+assert assign_named(alike, names[1:], names[:1]) == (names[1:], 1999, 2999)
