@@ -12,7 +12,7 @@ pub data Good {
   name: Text,
   call: Pair?,
   own_name: Pair? = none,  // The single that it's named for, if it needs a call.
-}
+} where call is none or own_name is none
 
 // A single is held as a pair whose second syllable is 0, as it is in the searches.
 pub fn single(syllable: Size) -> Pair { Pair { first: syllable, second: 0 } }

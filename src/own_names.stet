@@ -2,7 +2,7 @@
 // kept calls, so a ceiling has to come from a search that ignores them.
 import bitset { BitSet }
 import ./budget { Budget, Steps }
-import ./ceiling { Pair, limits_room }
+import ./ceiling { Pair, can_mix_up, limits_room }
 import ./coin { Groundwork }
 import ./goods { single }
 import ./graph { Graph }
@@ -12,6 +12,7 @@ import ./roster { Roster }
 // Takes every name that's safe, even if that leaves less room.
 pub fn beside_kept(kept: Roster, names: [Pair], edit budget: Budget) -> Room {
   claim limits_room(kept.firsts, kept.seconds, kept.calls, result.ceiling)
+  claim takes_names(result.calls, kept, names)
 
   var named = copy kept
   _ = named.offer(names)
@@ -21,6 +22,17 @@ pub fn beside_kept(kept: Roster, names: [Pair], edit budget: Budget) -> Room {
   budget.share(2, (edit half) => { plain = Room.beside(kept, edit half) })
   whole = complete(named, plain.calls, kept.calls.size + plain.ceiling, edit budget)
   Room { calls: whole.calls[kept.calls.size..], ceiling: plain.ceiling }
+}
+
+// A name that's safe beside the kept calls is among the calls, or sounds like a name that is.
+pub spec fn takes_names(calls: [Pair], kept: Roster, names: [Pair]) -> Bool {
+  every name in names {
+    if kept.can_take(name) {
+      any call in calls {
+        names.has(call) and can_mix_up(kept.firsts, kept.seconds, call, name)
+      }
+    }
+  }
 }
 
 // With nothing kept, a name is only taken if that leaves `least` singles, as `plain` does once it's
@@ -43,6 +55,8 @@ pub fn afresh(empty: Roster, names: [Pair], plain: Room, least: Size, edit budge
 
 // Adds what fits of the calls that were found without the names, and searches if that's too few.
 fn complete(named: Roster, found: [Pair], enough: Size, edit budget: Budget) -> Roster {
+  claim result.grew_from(named)
+
   adapted = filled(named, found)
   if adapted.calls.size >= enough { return adapted }
 
@@ -51,6 +65,8 @@ fn complete(named: Roster, found: [Pair], enough: Size, edit budget: Budget) -> 
 }
 
 fn filled(take roster: Roster, preferred: [Pair]) -> Roster {
+  claim result.grew_from(old roster)
+
   _ = roster.offer(preferred)
   roster.fill()
   roster

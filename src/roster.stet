@@ -55,6 +55,10 @@ pub fn Roster.offer(edit self, calls: [Pair]) -> Bool {
   claim @grew_from(old self)
   claim if result { is_permutation(@calls, old @calls + calls) }
 
+  // It takes nothing else, and turns down none that's safe.
+  claim every at in old @calls.size..@calls.size { calls.has(@calls[at]) }
+  claim every call in calls { not @can_take(call) }
+
   var rows = List.filled(@firsts.size(), List<Size>())
   for done, call in calls {
     invariant rows.size == @firsts.size() and every each: Pair {
@@ -68,6 +72,8 @@ pub fn Roster.offer(edit self, calls: [Pair]) -> Bool {
   var has_all = true
   for first, seconds in rows {
     invariant @grew_from(old self)
+    invariant every at in old @calls.size..@calls.size { calls.has(@calls[at]) }
+    invariant every call in calls { call.first >= first or not @can_take(call) }
     invariant if has_all {
       every each: Pair {
         @calls.count_of(each)
@@ -122,13 +128,20 @@ fn Roster.offer_row(edit self, first: Size, seconds: [Size]) -> Bool {
     if call.first == first and seconds.has(call.second) { not @can_take(call) }
   }
 
+  claim every at in old @calls.size..@calls.size {
+    @calls[at].first == first and seconds.has(@calls[at].second)
+  }
+
   claim if result { has_gained(@calls, old @calls, first, seconds) }
 
   var heard = BitSet.new(), has_all = true
   count_before = @calls.size
   for done, second in seconds {
     invariant (old @calls).is_prefix_of(@calls) and are_safe_pairs(@firsts, @seconds, @calls)
-    invariant every at in count_before..@calls.size { @calls[at].first == first }
+    invariant every at in count_before..@calls.size {
+      @calls[at].first == first and seconds.has(@calls[at].second)
+    }
+
     invariant every other: Size {
       heard.has(other)
         == any at in count_before..@calls.size { @seconds.is_confusable(@calls[at].second, other) }

@@ -24,11 +24,13 @@ pub data Sheet {
 
 // The goods keep their calls. The printed and the spare calls are one safe vocabulary with no gaps,
 // and none is spare while a good goes without. The counts are theirs, and the bound is true.
+// A new single that a good is named for goes to such a good.
 pub spec fn Sheet.is_right(self, graph: Graph, goods: Goods) -> Bool {
   printed = given(@calls)
   are_second_syllables(@seconds, graph, @length)
     and @length == (goods.length else @length)
     and keeps_calls(@calls, goods.list)
+    and (@length is :pairs or respects_names(@calls, goods.list, printed + @spare))
     and are_safe_pairs(graph, @seconds, printed + @spare)
     and is_full(graph, @seconds, printed + @spare)
     and (@spare.is_empty() or printed.size == goods.list.size)
@@ -45,6 +47,30 @@ spec fn kept_by(goods: [Good]) -> List<Pair> { goods.filter_map(good => good.cal
 spec fn keeps_calls(calls: [Pair?], goods: [Good]) -> Bool {
   calls.size == goods.size
     and every at, good in goods { good.call is none or calls[at] == good.call }
+}
+
+// A good has the call because it kept it, or because it's named for it.
+spec fn is_spoken_for(calls: [Pair?], goods: [Good], call: Pair) -> Bool {
+  any at, good in goods {
+    at < calls.size and calls[at] == call and (good.call == call or good.own_name == call)
+  }
+}
+
+spec fn respects_names(calls: [Pair?], goods: [Good], vocabulary: [Pair]) -> Bool {
+  every good in goods {
+    if good.own_name is some(name) and vocabulary.has(name) { is_spoken_for(calls, goods, name) }
+  }
+}
+
+// Every name is given, unless it sounds like a kept call or a name that's given.
+spec fn gives_names(calls: [Pair?], goods: [Good], graph: Graph) -> Bool {
+  every good in goods {
+    if good.own_name is some(name) and name.first < graph.size() and name.second == 0 {
+      any call: Pair {
+        is_spoken_for(calls, goods, call) and graph.is_confusable(call.first, name.first)
+      }
+    }
+  }
 }
 
 // No call could simply be added.
@@ -64,6 +90,7 @@ pub fn Sheet.without(self) -> Size { @calls.size - @kept - @new }
 
 pub fn assign(graph: Graph, goods: Goods, steps: Steps) -> Sheet {
   claim result.is_right(graph, goods)
+  claim if goods.length == :singles { gives_names(result.calls, goods.list, graph) }
 
   var budget = Budget.new(steps)
   length = goods.length else return assign_afresh(graph, goods, edit budget)
@@ -75,7 +102,31 @@ pub fn assign(graph: Graph, goods: Goods, steps: Steps) -> Sheet {
   }
 
   proof ceiling.room_in_any_order(graph, seconds, kept.calls, kept_by(goods.list), room.ceiling)
-  hand_out(goods, length, kept, room)
+  spec before = kept
+  sheet = hand_out(goods, length, kept, room)
+  if length is :singles {
+    proof names_reach_goods(before, goods, room.calls, sheet.calls)
+  }
+
+  sheet
+}
+
+// What stands in a name's way is a kept call or another name, and a good has either one by right.
+proof fn names_reach_goods(kept: Roster, goods: Goods, found: [Pair], calls: [Pair?]) {
+  require is_permutation(kept.calls, kept_by(goods.list)), kept.seconds.size() == 1
+  require own_names.takes_names(found, kept, goods.own_names())
+  require keeps_calls(calls, goods.list), respects_names(calls, goods.list, found)
+  claim gives_names(calls, goods.list, kept.firsts)
+
+  names = goods.own_names()
+  prove every call in kept.calls { is_spoken_for(calls, goods.list, call) }
+  prove every call in found {
+    if names.has(call) { is_spoken_for(calls, goods.list, call) }
+  }
+
+  prove every good in goods.list {
+    if good.own_name is some(name) { names.has(name) }
+  }
 }
 
 // These are the searches that `read` makes, so they find as many calls.
@@ -136,6 +187,7 @@ fn hand_out(goods: Goods, length: Length, take roster: Roster, room: Room) -> Sh
   proved require are_second_syllables(roster.seconds, roster.firsts, length)
   proved require limits_room(roster.firsts, roster.seconds, kept_by(goods.list), room.ceiling)
   claim result.is_right(old roster.firsts, goods)
+  claim length is :pairs or respects_names(result.calls, goods.list, room.calls)
 
   kept = roster.calls.size
   if not roster.offer(room.calls) { panic("the search chose calls that can be mixed up") }
@@ -143,9 +195,8 @@ fn hand_out(goods: Goods, length: Length, take roster: Roster, room: Room) -> Sh
   var others = roster.calls[kept..].sorted_by(call => (call.first, call.second))
   prove roster.calls[..kept] == old roster.calls
 
-  var calls = goods.list.map(good => good.call)
-  if length is :singles { give_own_names(goods.list, edit calls, edit others) }
-  taken = give_in_order(edit calls, others)
+  settled = give_own_names(goods.list, length, edit others)
+  (calls, taken) = give_in_order(settled, others)
   spec spare = others[taken..]
   left = others.size - taken
   new = roster.calls.size - kept - left
@@ -166,26 +217,66 @@ fn hand_out(goods: Goods, length: Length, take roster: Roster, room: Room) -> Sh
   }
 }
 
-// Moves each of the others that a good is named for to that good.
-fn give_own_names(goods: [Good], edit calls: [Pair?], edit others: List<Pair>) {
-  for at, good in goods {
-    if calls[at] is none and good.own_name is some(name) and others.find(name) is some(place) {
-      calls[at] = others.remove(place)
+// Returns each good's kept call, or else its own name if that can be taken from the others.
+fn give_own_names(goods: [Good], length: Length, edit others: List<Pair>) -> List<Pair?> {
+  claim keeps_calls(result, goods)
+  claim length is :pairs or respects_names(result, goods, old others)
+  claim is_permutation(given(result) + others, kept_by(goods) + old others)
+
+  var calls = List<Pair?>()
+  for done, good in goods {
+    invariant keeps_calls(calls, goods[..done])
+    invariant every call: Pair {
+      given(calls).count_of(call) + others.count_of(call)
+        == kept_by(goods[..done]).count_of(call) + (old others).count_of(call)
+    }
+
+    invariant every call in old others { others.has(call) or is_spoken_for(calls, goods, call) }
+    invariant length is :pairs or every earlier in goods[..done] {
+      if earlier.own_name is some(name) and (old others).has(name) {
+        is_spoken_for(calls, goods, name)
+      }
+    }
+
+    if length is :singles and good.own_name is some(name) and others.find(name) is some(at) {
+      calls.push(others.remove(at))
+    } else {
+      calls.push(good.call)
     }
   }
+
+  calls
 }
 
-// Fills the gaps among the calls, and returns how many of the others that took.
-fn give_in_order(edit calls: [Pair?], others: [Pair]) -> Size {
-  var taken = 0
-  for edit call in calls {
+// Fills the gaps among the settled calls. Returns them all, and how many of the others that took.
+fn give_in_order(settled: [Pair?], others: [Pair]) -> (List<Pair?>, Size) {
+  claim only_fills_gaps(result.0, settled) and result.1 <= others.size
+  claim is_permutation(given(result.0), given(settled) + others[..result.1])
+  claim result.1 == others.size or given(result.0).size == settled.size
+
+  var calls = List<Pair?>(), taken = 0
+  for done, call in settled {
+    invariant only_fills_gaps(calls, settled[..done]) and 0 <= taken <= others.size
+    invariant every each: Pair {
+      given(calls).count_of(each)
+        == given(settled[..done]).count_of(each) + others[..taken].count_of(each)
+    }
+
+    invariant taken == others.size or given(calls).size == done
+
     if call is none and taken < others.size {
-      call = others[taken]
+      calls.push(others[taken])
       taken += 1
+    } else {
+      calls.push(call)
     }
   }
 
-  taken
+  (calls, taken)
+}
+
+spec fn only_fills_gaps(calls: [Pair?], before: [Pair?]) -> Bool {
+  calls.size == before.size and every at, call in before { call is none or calls[at] == call }
 }
 
 // The text can be read back as goods.
