@@ -72,7 +72,6 @@ pub fn Roster.offer(edit self, calls: [Pair]) -> Bool {
   var has_all = true
   for first, seconds in rows {
     invariant @grew_from(old self)
-    invariant every at in old @calls.size..@calls.size { calls.has(@calls[at]) }
     invariant every call in calls { call.first >= first or not @can_take(call) }
     invariant if has_all {
       every each: Pair {

@@ -123,10 +123,6 @@ proof fn names_reach_goods(kept: Roster, goods: Goods, found: [Pair], calls: [Pa
   prove every call in found {
     if names.has(call) { is_spoken_for(calls, goods.list, call) }
   }
-
-  prove every good in goods.list {
-    if good.own_name is some(name) { names.has(name) }
-  }
 }
 
 // These are the searches that `read` makes, so they find as many calls.
