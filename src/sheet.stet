@@ -306,11 +306,13 @@ fn Sheet.summary(self) -> Text {
     + "# Room for {@room} more, {standing}.\n"
 }
 
-// The text shows a right sheet, and `has_all` says whether every good on it has a call.
+// The text shows a right sheet, which gives own names beside any kept singles. `has_all` says
+// whether every good on it has a call.
 pub spec fn is_sheet(text: [u8], syllables: Syllables, goods: Goods, has_all: Bool) -> Bool {
   opaque
   any sheet: Sheet {
     sheet.is_right(syllables.graph, goods)
+      and (goods.length != :singles or gives_names(sheet.calls, goods.list, syllables.graph))
       and sheet.is_shown_by(text, goods, syllables.names)
       and has_all == (sheet.kept + sheet.new == goods.list.size)
   }
