@@ -50,9 +50,9 @@
 - The budget covers the searches and setting them up, at fixed prices that don't depend on how fast
   the code is. Branch and bound may explore some nodes ahead of those it has paid for, but it never
   uses one that it can't pay for.
-- The budget doesn't cover reading, simplifying, the first greedy answer, the final check or
-  printing. So a budget of 0 still gives safe calls. On thousands of syllables that work takes
-  seconds, about in proportion to the text that's read and printed.
+- The budget doesn't cover reading, simplifying, the first greedy answer, swapping own names into a
+  vocabulary, the final check or printing. So a budget of 0 still gives safe calls. On thousands of
+  syllables that work takes seconds, about in proportion to the text that's read and printed.
 - A larger budget starts its search afresh, so it can end with slightly fewer calls than a smaller
   one did.
 - A refusal of GOODS names the file, and lists every fault in it, in the order of its lines. A kept
@@ -61,8 +61,8 @@
 - A call has no spaces inside it, and nothing after it, so `cod - dab` and `cod # old` are malformed.
 - When a name is compared with another, or with a syllable, any white space at its ends is ignored,
   even a no-break space.
-- Own names give way to rules 12 and 16. Where they can't all be given, those whose syllables come
-  first in the list win, so that the order of the goods doesn't matter.
+- Where own names can't all be given under rules 12 and 16, they're tried in the list's order, so
+  that the order of the goods doesn't matter.
 - With no call kept, a name is only given once a vocabulary with it has been found that meets rule
   16. So a search that runs out of budget can pass over a name that a longer one would give.
 - If the first good's name begins with U+FEFF, the sheet starts with a space. That character would

@@ -76,8 +76,33 @@ other `#` is ordinary text. GOODS is refused, with the number of each line at fa
 repeated name, a malformed call, an unlisted syllable, calls of both lengths, or a kept call that can
 be mixed up with an earlier one.
 
+### Crying a good by its own name
+On a sheet of singles, a good that needs a call gets the syllable that it's named for, wherever it
+stands in the file. The whole name has to be the syllable, in any of its spellings, so `EEL` is named
+for eel, and `smoked eel` isn't. The vocabulary is built around those names, and the other goods take
+its remaining calls in order. With the fish market's list, the goods Meal, sole and COB get:
+
+    Meal = meal
+    sole = dab
+    COB = cob
+    # Singles: 0 kept, 3 new, 0 without a call.
+    # Room for 1 more, proved the most.
+
+Names make no difference to a sheet of pairs, or to the choice between singles and pairs. A good is
+treated like any other, without a warning, if its name:
+- is a kept call, or can be mixed up with one.
+- can be mixed up with another own name that's given. The syllable that's first in the list wins.
+- would leave fewer singles than `read` finds, as far as the search can tell within its budget, when
+  no call is kept. To have it anyway, type it as a kept call, as in `cob = cob`.
+
+Beside kept calls, a name is given even if it costs room, and even if another good then goes without.
+The last line's bound still counts every vocabulary with the kept calls, with or without the names.
+So such a sheet doesn't say "proved the most", however large the budget.
+
+### Time and memory
 Thousands of goods on 200 syllables take up to about 4 seconds at the default budget. Pairs from 6000
-syllables that are never confused take about 5 seconds and 2.1 GB.
+syllables that are never confused take about 5 seconds and 2.1 GB. Thousands of own names on 6000
+syllables have taken up to 8 seconds.
 
 ## How it searches
 | File in src/ | What it does |
@@ -94,6 +119,7 @@ syllables that are never confused take about 5 seconds and 2.1 GB.
 | vocabulary.stet | Checks the result against the original graph |
 | goods.stet | Reads the goods, and refuses kept calls that clash |
 | room.stet, blocks.stet | Search for the calls that can join the kept ones |
+| own_names.stet | Builds the singles around the syllables that goods are named for |
 | roster.stet, sheet.stet | Check those against the original graph, fill any gaps, and give them out |
 | ceiling.stet, adding_up.stet, division.stet, rival.stet | Say what a ceiling means, and prove why each shortcut keeps it. None of this runs |
 
@@ -125,7 +151,12 @@ The proofs are about runs that print a report or a sheet. They don't say that ev
   and it speaks of "the best singles" only if they're proved. An "Undecided" line names a search
   that's unfinished. Its list of what sounds like what, and its columns, are only tested.
 - **A sheet keeps every kept call with its good,** and has no call of another length. This and the
-  next three start from the goods as they were read. Reading GOODS is only tested.
+  next five start from the goods as they were read. Reading GOODS, which includes finding the
+  syllable that a good is named for, is only tested.
+- **No good is given another's own name as a new single,** and no such single is left spare. Only a
+  good that needs a call has an own name.
+- **Beside kept singles, every own name is given,** unless it is, or sounds like, a kept call or
+  another own name that's given. Which names are given when no call is kept is only tested.
 - **No safe vocabulary with the kept calls has more room** than a sheet's bound, or than "proved the
   most". That leans on the same run-time checks as the other ceilings.
 - **No good goes without while a call could simply be added,** at any budget.
@@ -159,7 +190,10 @@ The proofs are about runs that print a report or a sheet. They don't say that ev
   but couldn't make a report false.
 - **How GOODS is read and refused,** and that a printed sheet is accepted when it's given back.
 - **Which calls a sheet gives out:** singles or pairs, their order, that small cases are settled, and
-  that with none kept there are as many as `read` finds. test/sheets.py compares the built program
-  with brute force on 200 small sheets, and runs it on thousands of goods.
+  that with none kept there are at least as many as `read` finds. test/sheets.py compares the built
+  program with brute force on 200 small sheets, and runs it on thousands of goods.
+- **Which own name wins a clash,** that small cases pass over no name without need, and that names
+  change neither a sheet of pairs nor the choice of one. test/sheets.py compares 200 small sheets of
+  own names with brute force, gives each back, and runs 2000 names on 6000 syllables.
 - **That the choice of apostrophe changes only the spelling** of a report, on generated lists.
 - **The command line,** invented graphs and names, and that one core gives the same report as four.
