@@ -129,51 +129,55 @@ test/limit.py the refusals of larger ones. slow/memory.py, which is run by hand 
 checks the memory of both.
 
 ## What's proved, and what's tested
-The proofs are about runs that print a report or a sheet. They don't say that every run gets that far.
+The proofs say that a printed report or sheet is right. They don't say that every run gets as far as
+printing one, or how long it takes. A vocabulary is *safe* if no two of its calls can be mixed up.
 
-**Proved**
-- **No safe vocabulary is larger than a printed ceiling,** or than one that's "proved the largest".
-  That covers the dropped syllables, the clusters, the ceilings from cliques, and branch and bound
-  as it runs, with its batches, patched cliques and shelved forks. It leans on the run-time checks
-  of the ledger and the dive, below.
-- **A firm verdict is right** for every safe vocabulary, and two finished searches always get one.
-- **There are never fewer pairs** than combining the printed singles would give.
-- **The graph is the one in the text.** Each word has one name, and two syllables sound alike just
-  if they share a line. Text is refused just if it has no words, a character that isn't allowed
-  where it stands, or too many syllables. The proof takes as given how text is cut into lines, which
-  characters are allowed, and which spellings are the same. Those are only tested.
+**Proved of the list.** How text is cut into lines, which characters are allowed, and which
+spellings are the same syllable are only tested. All the proofs take those as given.
+- **The graph is the one in the text.** It has just the syllables that you wrote, and two of them
+  sound alike just if they share a line.
+- **A UTF-8 list is refused** just if it has no syllables, more than 6000, or a character that isn't
+  allowed where it stands.
 - **No part of a word is dropped as a comment.** A line is read as its whole words, up to the first
   that begins with `#`.
-- **No graph of more than 6000 syllables is searched,** and a list is refused for its size only if it
-  has more. That rings and random graphs of up to 6000 are accepted is only tested.
-- **The report prints what was checked.** Its singles and pairs are the checked ones, by the names
-  that were read, with only white space between them. Its counts are the numbers of those calls,
-  and it speaks of "the best singles" only if they're proved. An "Undecided" line names a search
-  that's unfinished. Its list of what sounds like what, and its columns, are only tested.
-- **A sheet keeps every kept call with its good,** and has no call of another length. This and the
-  next five start from the goods as they were read. Reading GOODS, which includes finding the
-  syllable that a good is named for, is only tested.
-- **No good is given another's own name as a new single,** and no such single is left spare. Only a
-  good that needs a call has an own name.
-- **Beside kept singles, every own name is given,** unless it is, or sounds like, a kept call or
-  another own name that's given. Which names are given when no call is kept is only tested.
+- **No graph of more than 6000 syllables is searched,** whether it's read or invented.
+
+**Proved of a report**
+- **No safe vocabulary is larger than a printed ceiling,** or than one that's "proved the largest".
+- **"Pairs beat singles" and "Pairs can't beat singles" are true** whenever they're printed. The
+  verdict is "Undecided" only if the singles or the pairs aren't proved the largest.
+- **There are never fewer pairs** than combining the printed singles would give.
+- **The printed calls are the ones that were checked for safety,** and the counts are right. The
+  report speaks of "the best singles" only if they're proved the largest.
+
+**Proved of a sheet.** Reading GOODS is only tested, which includes finding each kept call and the
+syllable that a good is named for. These rules start from the goods as they were read.
+- **Every kept call stays with its good,** and the new calls have the same length.
+- **If a good needs a call, no other good gets its name as a new single,** and that single isn't
+  left spare. The name of a good that already has a call isn't protected: beside `eel = cod`,
+  another good can get eel.
+- **Beside kept singles, a good that needs a call gets the syllable that it's named for,** unless
+  that is, or sounds like, a kept call or another own name that's given. Which names are given when
+  no call is kept is only tested.
 - **No safe vocabulary with the kept calls has more room** than a sheet's bound, or than "proved the
-  most". That leans on the same run-time checks as the other ceilings.
-- **No good goes without while a call could simply be added,** at any budget.
-- **The sheet prints what was checked,** with a line for each good, in order. Its counts are right,
-  there really are as many spare calls as its room, and it exits with 0 just if no good goes without.
-- **The walks stop, and never overspend,** even on a grid. The budget refuses any payment that's
-  more than it has left, and branch and bound never leaves it larger than it was.
+  most".
+- **No good goes without while a call of the sheet's length could simply be added,** at any budget.
+  A different choice of the new calls might still have served it.
+- **The sheet has a line for each good, in order, with the call that was checked.** Its counts are
+  right, there really are as many spare calls as its room, and it exits with 0 just if no good goes
+  without.
+
+**Proved of the budget**
+- **The random walks stop, and the budget never pays for more steps than it has left.** That isn't
+  a limit on time, since some work isn't charged to the budget.
 
 **Checked on every run.** If a check fails, the program panics and prints no calls.
-- **No two calls can be mixed up,** under the whole original graph. The check is proved to accept
-  exactly the safe vocabularies. That the searches always pass it is only tested.
+- **No two singles, and no two pairs, in a report can be mixed up,** under the whole original graph.
+  The check is proved to accept exactly the safe vocabularies.
 - **No two calls on a sheet can be mixed up,** kept or new. That has a check of its own, which is
-  proved to let only safe calls through. That the searches always pass it is only tested.
-- **The ledger and the dive are in step with the search.** The search keeps its own ceiling on all
-  that it leaves behind, which is proved right. A finished search has to have no forks left, and a
-  vocabulary that reaches that ceiling. A shelved fork has to come back with the branch that the
-  dive took.
+  proved to let only safe calls through.
+- **Branch and bound has skipped nothing that could beat its answer,** before that's called the
+  largest. The proofs of a report's ceilings and verdict, and of a sheet's room, rely on this check.
 
 **Only tested**
 - **That the searches don't panic.** A bug could still fail one of the checks above, or put an index
@@ -182,12 +186,13 @@ The proofs are about runs that print a report or a sheet. They don't say that ev
 - **That small cases are settled,** and not left at "the best found". They're compared with brute
   force on every graph of up to five syllables and on samples of up to eight, and with known results
   for rings, including the ring of five, and for the Petersen graph.
-- **That the searches pay the right price for every node and move that they use,** that branch and
-  bound stops, how far it explores ahead, and how much time and memory a run takes.
-- **That the fast searches give the plain ones' answers.** The tests keep the plain searches, and
-  compare the calls, the ceiling and the steps left, on chosen and generated products. test/load.py
-  compares whole reports with those that the plain searches led to. A difference could cost calls,
-  but couldn't make a report false.
+- **How much time and memory a run takes,** that the searches charge the budget for the work that
+  they use, that branch and bound stops, and how far it explores ahead. REVIEWS.md has lists that
+  take far longer than the times above.
+- **That the fast searches give the same answers as simple, slow ones.** The tests keep the simple
+  searches, and compare the calls, the ceiling and the steps left, on chosen and generated products.
+  test/load.py compares whole reports with those that the simple searches led to. A difference could
+  cost calls, but couldn't make a report false.
 - **How GOODS is read and refused,** and that a printed sheet is accepted when it's given back.
 - **Which calls a sheet gives out:** singles or pairs, their order, that small cases are settled, and
   that with none kept there are at least as many as `read` finds. test/sheets.py compares the built
@@ -196,4 +201,6 @@ The proofs are about runs that print a report or a sheet. They don't say that ev
   change neither a sheet of pairs nor the choice of one. test/sheets.py compares 200 small sheets of
   own names with brute force, gives each back, and runs 2000 names on 6000 syllables.
 - **That the choice of apostrophe changes only the spelling** of a report, on generated lists.
-- **The command line,** invented graphs and names, and that one core gives the same report as four.
+- **A report's list of what sounds like what,** its columns, and that it keeps the first spelling.
+- **The command line,** and that one core gives the same report as four.
+- **Rings and random graphs:** how they're invented and named, and that up to 6000 are accepted.
