@@ -84,3 +84,63 @@ The list is fish-market.txt, unless another is given.
 
 README.md already warns of two more, and both happen as it says. Look-alikes such as ga and ɡa are
 accepted as two calls, and `assign goods list > goods` empties the only record of the kept calls.
+
+## 2027-01-07, second review, of 7f08cad
+The code is the same as above, so those three bugs still stand. I found two more. Neither is an
+unsafe call, a false bound, a lost call or a panic.
+
+### What I tried
+- Whether a sheet's room is still there when it's given back: about 1,300 sheets, on lists of 7 to
+  900 syllables, most of them at the default budget.
+- 83 regular graphs, such as Paley's, Kneser's, Hamming's and their opposites, with kept pairs and
+  with own names. Also ten times the default budget on eight lists, and stars, chains and clusters
+  of 6000 syllables beside up to 144,000 kept pairs. None took over 9 s at the default budget.
+- Which own names are given, on 5,300 lists of 20 to 200 syllables, too large for brute force. Each
+  agreed with typing the names as kept calls, one at a time.
+- 34,000 words in both cases and both ways of typing accents, against Python's Unicode tables.
+- Seven reports under valgrind, which hides AVX-512. They were the same, byte for byte.
+- Odd command lines, a full disk, closed input and output, and GOODS with 200,000 faults.
+
+### Bugs, worst first
+**4. Room that was "proved the most" shrinks when the sheet is given back, and goods then go
+without.** Save this as circle.py:
+
+    import sys
+    n, *steps = map(int, sys.argv[1:])
+    for a in range(n): print(f"s{a}")
+    for a in range(n):
+        for step in steps: print(f"s{a} s{(a + step) % n}")
+
+Then run these, all at the default budget:
+
+    python3 circle.py 120 24 33 > list
+    seq 61 > goods
+    tmp/main assign goods list > sheet    # Room for 2819 more, proved the most.
+    tmp/main assign sheet list
+    (cat sheet; seq 62 2880) > more       # Adds just the 2819 goods that there's room for.
+    tmp/main assign more list
+
+- The second `assign` should find room for 2819 again, and the third should give every good a call.
+  NOTES.md only lets a sheet come back with less room "unless its room was 'proved the most'". The
+  room does exist: the goods `seq 2880` all get calls, and the first 61 get those of the sheet.
+- The second said "Room for 2743 more, the best found within the budget". The third left 76 goods
+  without a call, and exited with 1. With ten times the budget, it still left 32.
+- Plain rings do it too. Four rings of 25 with 60 goods had room for 2340, proved, and then 2339.
+  I only saw it on sheets of pairs.
+
+**5. A refusal of GOODS leaves out some faults.** This one is small. The list is fish-market.txt.
+
+- With the one good `sole = foo-bar`, it should name both foo and bar, since NOTES.md says that a
+  refusal "lists every fault" in GOODS. It named only foo.
+- With `sole = cod` and `dab = foo-cod`, it should say that foo isn't listed, and that the call has
+  two syllables. It said only the first.
+
+### For the owner to decide
+7. **How much may be lost by searching afresh?** NOTES.md says "a little" for a sheet whose room
+   wasn't proved, and "slightly fewer" for a larger budget. It's usually under 3%, but it can be a
+   tenth. With `circle.py 179 56 69` and 77 goods, room for 6428 comes back as 5884. With
+   `circle.py 122 10 26`, `read` finds 3028 pairs at `--budget 1000`, and 2704 at the default.
+8. **Should a call that's typed without a plain `=` be pointed out?** In `bream＝cod`, with the
+   full-width sign of a Chinese or Japanese keyboard, the whole line is the name. So it is with a
+   tab, as pasted from a spreadsheet. With `sole` on the line above, the sheet has `sole = cod` and
+   `bream＝cod = dab`, and exits with 0. The call that customers know has gone to another good.
