@@ -451,3 +451,24 @@ test "with none kept, just the name that would cost a single is passed over" wit
       == sheet_of(["cob = cod", "meal = meal", singles(0, 2), room_for_one])
   })
 }
+
+test "a name with a tab, a full-width = or an unseen character is refused" with scenarios {
+  with_tool(() => {
+    expect assign_goods("sole\nbream\tcod\n", fish)
+      == refusal("goods: line 2: U+0009, a tab, can't be in a name")
+    expect assign_goods("sole\n\nbream\u{ff1d}cod\n", fish)
+      == refusal("goods: line 3: U+FF1D, a full-width equals sign, can't be in a name")
+    expect assign_goods("\u{feff}cod = cod\n\u{feff}cod\n", fish)
+      == refusal("goods: line 2: U+FEFF, a byte-order mark, can't be in a name")
+    expect assign_goods("eel\u{200b} = cod\n", fish)
+      == refusal("goods: line 1: U+200B, a zero-width space, can't be in a name")
+  })
+}
+
+test "white space of any kind isn't a good" with scenarios {
+  with_tool(() => {
+    expect assign_goods("\u{feff}\tbream\t=\tcod\t\n\u{a0}\n# name\tcall\nsole\t\n", "cod\nhake\n")
+      == sheet_of(["bream = cod", "sole = hake", singles(1, 1), no_room])
+    expect assign_goods("\u{a0} = cod\n", fish) == refusal("goods: line 1: the good has no name")
+  })
+}
