@@ -129,3 +129,50 @@ test "the clashes are those that a plain search finds" (
 
   expect found == expected
 }
+
+table Piece   | text: Str  | is_white: Bool | misfit: Str? {
+  letter      | "c"        | false          | none
+  hash        | "#"        | false          | none
+  space       | " "        | true           | none
+  no_break    | "\u{a0}"   | true           | none
+  tab         | "\t"       | true           | "U+0009"
+  wide_equals | "\u{ff1d}" | false          | "U+FF1D"
+  zero_width  | "\u{200b}" | false          | "U+200B"
+  mark        | "\u{feff}" | false          | "U+FEFF"
+}
+
+test "a line is skipped, or is the one good that it looks like, or is refused" {
+  var lines: List<List<Piece>> = [[]]
+  for _ in 0..each(1..=4) {
+    lines = lines.flat_map(line => Piece.all.map(last => line + [last]))
+  }
+
+  call = each("", "=ba")
+  for pieces in lines {
+    line = pieces.map(piece => piece.text).join("")
+    text = "sole\n{line}{call}\n"
+    start = pieces.find_where(piece => not piece.is_white) else 0
+    seen = pieces[start..1 + (pieces.find_last_where(piece => not piece.is_white) else -1)]
+    misfits = Set.of(seen.filter_map(piece => piece.misfit.map(code => Text(code))))
+    if pieces.first_where(piece => piece is not :space | :tab) == :hash
+        or (seen.is_empty() and call.is_empty()) {
+      expect read(text) == read("sole")
+    } else if seen.is_empty() {
+      expect faults(text) == ["line 2: the good has no name"]
+    } else if misfits.is_empty() {
+      expect read(text).list.map(each => copy each.name) == ["sole", line.trim()]
+    } else {
+      found = faults(text)
+      expect found.size == misfits.size
+      expect misfits.all(code => found.any(fault => fault.starts_with("line 2: {code}")))
+    }
+  }
+}
+
+// These are all that Unicode counts as white space, apart from LF.
+const white_space = " \t\u{b}\u{c}\r\u{85}\u{a0}\u{1680}\u{2000}\u{2001}\u{2002}\u{2003}\u{2004}"
+  + "\u{2005}\u{2006}\u{2007}\u{2008}\u{2009}\u{200a}\u{2028}\u{2029}\u{202f}\u{205f}\u{3000}"
+
+test "a line of any white space is blank" {
+  for white in white_space.chars { expect read("sole\n{white}\n {white}\t\n") == read("sole") }
+}
