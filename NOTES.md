@@ -1,6 +1,8 @@
 # Notes
 
 ## Open questions
+- **Is a line of GOODS with only a form feed or a lone CR blank, or a bad line ending?** The ticket
+  says that white space of any kind is blank, and such a line can't hide a good, so it's skipped.
 - **May an own name cost room when no call is kept?** With the lines "cod cob" and "cob crab", the
   call cob leaves one single, where `read` finds two. Rule 16 forbids that, and the ticket doesn't
   lift it. So the good cob gets another call, without a warning. Typing `cob = cob` overrides that.
@@ -41,7 +43,7 @@
 - A syllable is made of letters, accents, digits and the three apostrophes. Any other character is
   refused, with its line number, and so is input that has no syllables.
 - A line ends with LF or CR LF. Any other line break, such as a lone CR, is refused, even in a
-  comment.
+  comment. The exception is a line of GOODS that's only white space.
 - The letter ŉ (U+0149) is the same as 'n, since its capital is an apostrophe and N.
 - The same input and options give the same report on any machine.
 - The singles may use half of the budget, and the pairs get all that's left. A sheet that keeps
@@ -59,13 +61,11 @@
   call that's refused for a clash still counts as an earlier one for the lines below it.
 - A clash is reported with the list's first spelling of each syllable.
 - A call has no spaces inside it, and nothing after it, so `cod - dab` and `cod # old` are malformed.
-- When a name is compared with another, or with a syllable, any white space at its ends is ignored,
-  even a no-break space.
+- When a name is checked for tabs, or compared with another or with a syllable, any white space at
+  its ends is ignored, even a no-break space.
 - Where own names can't all be given under rules 12 and 16, they're tried in the list's order, so
   that the order of the goods doesn't matter.
 - With no call kept, a name is only given once a vocabulary with it has been found that meets rule
   16. So a search that runs out of budget can pass over a name that a longer one would give.
-- If the first good's name begins with U+FEFF, the sheet starts with a space. That character would
-  otherwise be dropped as a byte-order mark when the sheet is given back.
 - A sheet that's given back is searched afresh. So unless its room was "proved the most", it can
   come back with a little more or less.

@@ -72,9 +72,16 @@ sheet under another name, since a shell's `>` empties a file before it's read.
 
 A sheet is all singles or all pairs, as the kept calls are. With none kept, it's singles if those
 found are enough, and otherwise pairs. Blank lines and lines that begin with `#` are skipped, and any
-other `#` is ordinary text. GOODS is refused, with the number of each line at fault, for an empty or
-repeated name, a malformed call, an unlisted syllable, calls of both lengths, or a kept call that can
-be mixed up with an earlier one.
+other `#` is ordinary text. A line that's only white space of any kind is blank, and such a name is
+empty. GOODS is refused, with the number of each line at fault, for an empty or repeated name, a
+malformed call, an unlisted syllable, calls of both lengths, or a kept call that can be mixed up with
+an earlier one.
+
+It's also refused, even if it's a sheet that was printed earlier, for a name that contains a tab, the
+full-width ＝ (U+FF1D), a zero-width space (U+200B) or U+FEFF. Tabs around a name or a call are fine,
+and so are a byte-order mark that starts the file, and any of the four in a comment. **Other
+look-alikes aren't caught.** With the small ﹦ (U+FE66), `bream﹦cod` is all one name, and another good
+can get cod.
 
 ### Crying a good by its own name
 On a sheet of singles, a good that needs a call gets the syllable that it's named for, wherever it

@@ -1,7 +1,8 @@
 // The crier's goods, and the text format that they're read from.
 import bitset { BitSet }
+import unicode
 import ./ceiling { Pair }
-import ./syllables { ParseError, Syllables, first_line_break, is_syllable, key_for, lines_of }
+import ./syllables { ParseError, Syllables, first_line_break, is_syllable, key_for }
 
 pub table Length | title: Str | noun: Str {
   singles        | "Singles"  | "one syllable"
@@ -34,10 +35,18 @@ pub data Refusal { faults: List<Text> }
 
 const blanks = ascii_set(" \t")
 
+// In a name, these would hide a call that's in use, or make one good into two.
+table Misfit  | character: Char | noun: Str {
+  tab         | '\t'            | "U+0009, a tab"
+  wide_equals | '\u{ff1d}'      | "U+FF1D, a full-width equals sign"
+  zero_width  | '\u{200b}'      | "U+200B, a zero-width space"
+  mark        | '\u{feff}'      | "U+FEFF, a byte-order mark"
+}
+
 // Each line has a name, and perhaps = and a call to keep.
 pub fn Goods.parse(text: Str, syllables: Syllables) -> Goods {
   var reading = Reading.new(syllables)
-  for index, line in lines_of(text) { reading.add_line(index + 1, line) }
+  for index, line in text.lines() { reading.add_line(index + 1, line) }
 
   if not reading.faults.is_empty() { fail Refusal { faults: reading.faults } }
   if reading.goods.list.is_empty() { fail Refusal { faults: ["there are no goods"] } }
@@ -65,13 +74,14 @@ fn Reading.new(syllables: Syllables) -> Reading {
 }
 
 fn Reading.add_line(edit self, line_number: Int, line: Str) {
+  if unicode.trim(line).is_empty() { return }
   if first_line_break(line) is some(character) {
     @faults.push("{ParseError.bad_character(line_number, character)}")
     return
   }
 
   content = line.trim_chars(blanks)
-  if content.is_empty() or content.starts_with("#") { return }
+  if content.starts_with("#") { return }
 
   (before, after) = content.cut('=')
   name = before.trim_chars(blanks)
@@ -85,9 +95,16 @@ fn Reading.add_line(edit self, line_number: Int, line: Str) {
 }
 
 fn Reading.check_name(edit self, line_number: Int, name: Str, key: Str) {
-  if name.is_empty() {
+  trimmed = unicode.trim(name)
+  if trimmed.is_empty() {
     @refuse(line_number, "the good has no name")
     return
+  }
+
+  for misfit in Misfit.all {
+    if trimmed.chars.has(misfit.character) {
+      @refuse(line_number, "{misfit.noun}, can't be in a name")
+    }
   }
 
   first: Int = @line_numbers.get_or_insert(key, line_number)

@@ -337,26 +337,28 @@ table Piece | text: Str {
   capital   | "É"
   hash      | "#"
   space     | " "
-  tab       | "\t"
   no_break  | "\u{a0}"
-  mark      | "\u{feff}"
   hyphen    | "-"
 }
 
-// The names are odd ones, and the comment keeps a byte-order mark in the first of them.
+// The names are odd ones, with tabs around them.
 test "a sheet that's given back is accepted, with the same goods and calls" (
   names: List<List<Piece>>,
 ) with scenarios {
   var goods = "# Monday\n"
   for at, name in names.first_items(7) {
-    goods.add("{name.map(piece => piece.text).join("")}{at}\n")
+    goods.add("\t{name.map(piece => piece.text).join("")}{at}\t\n")
   }
 
   with_tool(() => expect_given_back("{goods}last", "K\u{2019}é ta\nta da\n"))
 }
 
-test "a first name that begins with a byte-order mark survives being given back" with scenarios {
-  with_tool(() => expect_given_back("\n\u{feff}{each("", "#1", "cod")}\ncod", ring))
+test "a byte-order mark is refused in a first name, even on a sheet printed earlier"
+    with scenarios {
+  with_tool(() => {
+    expect assign_goods("{each(" ", "\u{feff}")}\u{feff}{each("", "#1", "cod")} = ba\ncod = ga\n")
+      == refusal("goods: line 1: U+FEFF, a byte-order mark, can't be in a name")
+  })
 }
 
 fn expect_given_back(goods: Str, list: Str) {

@@ -279,9 +279,7 @@ spec fn only_fills_gaps(calls: [Pair?], before: [Pair?]) -> Bool {
 pub fn Sheet.text(self, goods: Goods, names: [Text]) -> Text {
   claim @is_shown_by(result, goods, names)
 
-  // At the very start, this character would be read back as a byte-order mark.
   var out = ""
-  if goods.list.first() is some(first) and first.name.starts_with("\u{feff}") { out.add(" ") }
   for at, good in goods.list { out.add(line(good.name, @calls[at], @length, names)) }
 
   out + @summary()
@@ -320,8 +318,7 @@ pub spec fn is_sheet(text: [u8], syllables: Syllables, goods: Goods, has_all: Bo
 
 // The text has a line for each good, with its own call, and then the sheet's counts and its room.
 pub spec fn Sheet.is_shown_by(self, text: [u8], goods: Goods, names: [Text]) -> Bool {
-  all = @lines(goods.list, names) + @last_lines()
-  text == all or text == " " + all
+  text == @lines(goods.list, names) + @last_lines()
 }
 
 spec fn Sheet.lines(self, goods: [Good], names: [Text]) -> [u8] {

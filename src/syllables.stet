@@ -57,7 +57,7 @@ pub fn Syllables.parse(text: Str) -> Syllables {
   Syllables { names: reading.names, graph: reading.graph }
 }
 
-pub fn lines_of(text: Str) -> List<Str> { text.trim_prefix("\u{feff}").lines() }
+fn lines_of(text: Str) -> List<Str> { text.trim_prefix("\u{feff}").lines() }
 
 fn words_on(line: Str) -> List<Str> {
   // These are the line's whole words, up to the first that begins with #.
