@@ -474,3 +474,14 @@ test "white space of any kind isn't a good" with scenarios {
     expect assign_goods("\u{a0} = cod\n", fish) == refusal("goods: line 1: the good has no name")
   })
 }
+
+test "a lone apostrophe or accent isn't a syllable" with scenarios {
+  with_tool(() => {
+    expect run_command("read", input: "'\nba\n") == refusal("line 1: \"'\" {no_letter}")
+    expect run_command("read", input: "ba\nk'a \u{2bc}\n")
+      == refusal("line 2: \"\u{2bc}\" {no_letter}")
+    expect assign_goods("cod", "ba\n\u{301}\n") == refusal("line 2: \"\u{301}\" {no_letter}")
+  })
+}
+
+const no_letter = "can't be a syllable, since it has no letter or digit"
