@@ -151,3 +151,33 @@ test "the limit counts different syllables, and not words, spellings or comments
   expect Syllables.parse("{text} k\u{2bc}é0 # sho").names.size == 6000
   expect Syllables.parse("{text}{gap}sho") fails :too_many_syllables
 }
+
+table Sign     | text: Str  | can_be_cried: Bool {
+  letter       | "k"        | true
+  digit        | "3"        | true
+  other_digit  | "\u{969}"  | true
+  turned_comma | "\u{2bb}"  | true
+  apostrophe_n | "\u{149}"  | true
+  straight     | "'"        | false
+  curly        | "\u{2019}" | false
+  modifier     | "\u{2bc}"  | false
+  accent       | "\u{301}"  | false
+  vowel_sign   | "\u{93f}"  | false
+  iota_below   | "\u{345}"  | false  // Folding its case makes it a letter.
+}
+
+test "a word is a syllable just if some part of it can be cried" {
+  var words: List<List<Sign>> = [[]]
+  for _ in 0..each(1..=3) {
+    words = words.flat_map(word => Sign.all.map(last => word + [last]))
+  }
+
+  for word in words {
+    spelling = word.map(sign => sign.text).join("")
+    var outcome = "accepted"
+    _ = Syllables.parse("ba # '\npa {spelling} da\n") catch e { outcome = "{e}" }
+    expect outcome.starts_with(
+      if word.any(sign => sign.can_be_cried) { "accepted" } else { "line 2: " }
+    )
+  }
+}
