@@ -42,6 +42,8 @@
 - A ring is searched like any other graph, so a large odd one can end "Undecided".
 - A syllable is made of letters, accents, digits and the three apostrophes. Any other character is
   refused, with its line number, and so is input that has no syllables.
+- A letter is whatever Unicode calls one, apart from the apostrophe U+02BC. So ʻ (U+02BB) or the tone
+  mark ˇ (U+02C7) can be a syllable by itself.
 - A line ends with LF or CR LF. Any other line break, such as a lone CR, is refused, even in a
   comment. The exception is a line of GOODS that's only white space.
 - The letter ŉ (U+0149) is the same as 'n, since its capital is an apostrophe and N.

@@ -24,7 +24,8 @@ The last of those lists what sounds like what, and then prints:
 
 Each line of the input lists syllables that all sound like one another, with spaces between them. A
 syllable that's never confused goes on a line by itself. `#` starts a comment at the start of a line,
-or after a space or tab. One that's stuck to a word, as in `c#`, is refused.
+or after a space or tab. One that's stuck to a word, as in `c#`, is refused. So is a syllable with no
+letter or digit, such as a lone accent or any of the three apostrophes.
 
 Spellings are one syllable if they differ only in case, in how an accent was typed, or in which of the
 apostrophes ' (U+0027), ’ (U+2019) and ʼ (U+02BC) they use. The report keeps the first spelling. ka
@@ -139,12 +140,12 @@ checks the memory of both.
 The proofs say that a printed report or sheet is right. They don't say that every run gets as far as
 printing one, or how long it takes. A vocabulary is *safe* if no two of its calls can be mixed up.
 
-**Proved of the list.** How text is cut into lines, which characters are allowed, and which
-spellings are the same syllable are only tested. All the proofs take those as given.
+**Proved of the list.** How text is cut into lines, which characters are allowed or count as letters,
+and which spellings are the same syllable are only tested. All the proofs take those as given.
 - **The graph is the one in the text.** It has just the syllables that you wrote, and two of them
   sound alike just if they share a line.
-- **A UTF-8 list is refused** just if it has no syllables, more than 6000, or a character that isn't
-  allowed where it stands.
+- **A UTF-8 list is refused** just if it has no syllables, more than 6000, one with no letter or
+  digit, or a character that isn't allowed where it stands.
 - **No part of a word is dropped as a comment.** A line is read as its whole words, up to the first
   that begins with `#`.
 - **No graph of more than 6000 syllables is searched,** whether it's read or invented.

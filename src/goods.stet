@@ -116,7 +116,7 @@ fn Reading.check_name(edit self, line_number: Int, name: Str, key: Str) {
 // Returns none if the call is refused.
 fn Reading.read_call(edit self, line_number: Int, typed: Str) -> Pair? {
   words = typed.split('-').list()
-  if words.size > 2 or words.any(word => word.is_empty() or not is_syllable(word)) {
+  if words.size > 2 or words.any(word => not is_syllable(word)) {
     @refuse(line_number, "\"{typed}\" isn't a call. Write one syllable, or two joined by -")
     return none
   }

@@ -59,8 +59,19 @@ test "a name can't be empty, or repeat one in any spelling" {
 }
 
 test "a malformed call is refused" {
-  call =
-    each("-", "ba-", "-ba", "ba--ga", "ba-ga-ka", "ba ga", "ba - ga", "ba # old", "=", "ba\u{a0}")
+  call = each(
+    "-",
+    "ba-",
+    "-ba",
+    "ba--ga",
+    "ba-ga-ka",
+    "ba ga",
+    "ba - ga",
+    "ba # old",
+    "=",
+    "ba\u{a0}",
+    "'",
+  )
   expect faults("cod = {call}")
     == ["line 1: \"{call}\" isn't a call. Write one syllable, or two joined by -"]
 }

@@ -206,7 +206,6 @@ table Spelling | text: Str {
   capital      | "K'A"
   trailing     | "ka'"
   accented     | "t'é"
-  alone        | "'"
   plain        | "ka"
 }
 

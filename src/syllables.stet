@@ -12,6 +12,7 @@ pub type ParseError =
   | no_syllables
   | too_many_syllables
   | bad_character(line_number: Int, character: Char)
+  | no_letter(line_number: Int, word: Text)
 
 // Each line lists syllables that all sound like one another. A word that begins with # starts a
 // comment.
@@ -44,6 +45,8 @@ pub fn Syllables.parse(text: Str) -> Syllables {
       if first_misfit(word) is some(character) {
         fail ParseError.bad_character(index + 1, character)
       }
+
+      if not can_be_cried(word) { fail ParseError.no_letter(index + 1, word) }
     }
 
     spec before = reading
@@ -250,7 +253,14 @@ fn Reading.number(edit self, word: Str) -> Size {
   @graph.add_syllable()
 }
 
-pub fn is_syllable(word: Str) -> Bool { first_misfit(word) is none }
+pub fn is_syllable(word: Str) -> Bool { first_misfit(word) is none and can_be_cried(word) }
+
+// Unicode counts the apostrophe U+02BC as a letter.
+fn can_be_cried(word: Str) -> Bool {
+  word.chars.any(character => {
+    character != '\u{2bc}' and (unicode.is_letter(character) or unicode.is_digit(character))
+  })
+}
 
 fn first_misfit(word: Str) -> Char? {
   for character in word.chars {
@@ -295,6 +305,9 @@ ParseError is Shown {
         shown = if character is '!'..='~' { "\"{character}\"" } else { code_point(character) }
         "line {line_number}: {shown} can't be in a syllable. Use letters, digits and apostrophes, "
           + "with spaces between syllables"
+      }
+      :no_letter(line_number, word) => {
+        "line {line_number}: \"{word}\" can't be a syllable, since it has no letter or digit"
       }
     }
   }

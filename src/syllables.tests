@@ -134,6 +134,7 @@ test "spellings are one syllable just if they differ in apostrophes, case or an 
     }
   }
 
+  words.retain(word => word.any(glyph => glyph.sound != "'"))
   if each(false, true) { words.reverse() }
   var text = "", sounds = Set<Text>(), first_spellings = List<Text>()
   for word in words {
