@@ -31,3 +31,30 @@ test "a pinned syllable is never dropped" {
   expect pinned.clusters.map(cluster => copy cluster.syllables) == [[0, 1, 2], [4]]
   expect pinned.places[1] == Home { cluster: 0, place: 1 }
 }
+
+// Looks at every syllable in every pass, until a pass drops nothing.
+fn plainly_needed(sketch: Sketch, pinned: [Size]) -> List<Size> {
+  var needed = List.filled_by(sketch.size, at => Size(at))
+  loop {
+    count_before = needed.size
+    for clearer in 0..sketch.size {
+      if not needed.has(clearer) { continue }
+      risks = needed.filter(other => sketch.can_mix_up([clearer], [other]))
+      needed.retain(other => {
+        other == clearer
+          or pinned.has(other)
+          or not risks.all(risk => sketch.can_mix_up([other], [risk]))
+      })
+    }
+
+    if needed.size == count_before { return needed }
+  }
+}
+
+test "the syllables that are dropped are those that plain passes drop" (seed: u64, pins: List<u8>) {
+  pinned = pins.first_items(2).map(pin => Size(pin % 16))
+  for sketch in [Sketch.sparse(40, 2, seed), Sketch.sparse(30, 3, seed), Sketch.of_seed(10, seed)] {
+    (needed, _) = needed_syllables(sketch.graph(), BitSet.of(pinned))
+    expect needed.list() == plainly_needed(sketch, pinned)
+  }
+}
