@@ -134,7 +134,7 @@ syllables have taken up to 8 seconds.
 `PROGRAM=tmp/calls test/load.py` times a batch of 37 graphs. It takes 6 to 9 seconds, and no run
 needs more than about 7 MB. test/thousands.py times graphs of thousands of syllables, and
 test/limit.py the refusals of larger ones. slow/memory.py, which is run by hand in the same way,
-checks the memory of both.
+checks the memory of both. test/orders.py times long chains, with their syllables in several orders.
 
 ## What's proved, and what's tested
 The proofs say that a printed report or sheet is right. They don't say that every run gets as far as

@@ -116,13 +116,19 @@ fn needed_syllables(graph: Graph, pinned: BitSet) -> (BitSet, ProofOnly<List<Siz
 
   var needed = BitSet.new().complement(graph.size())
   spec var stand_ins = range_list(0, graph.size()).map(syllable => Size(syllable))
+
+  // A chain can take thousands of passes, so a pass skips each syllable that it can. `reasons` has
+  // the risks that last kept it from standing in for others, and they hold until one is dropped.
+  var reasons = List<BitSet?>.filled(graph.size(), none)
   loop {
     count_before = needed.count()
     for clearer in 0..graph.size() {
       invariant can_stand_in(graph, needed, stand_ins) and stand_for_themselves(pinned, stand_ins)
 
       if not needed.has(clearer) { continue }
-      var risks = copy graph.neighborhood(clearer)
+      if reasons[clearer] is some(known) and needed.has_all(known) { continue }
+
+      var risks = copy graph.neighborhood(clearer), found = BitSet.new()
       risks.retain_all(needed)
       for other in risks.iter() {
         invariant can_stand_in(graph, needed, stand_ins) and needed.has(clearer)
@@ -130,15 +136,37 @@ fn needed_syllables(graph: Graph, pinned: BitSet) -> (BitSet, ProofOnly<List<Siz
           if needed.has(each) and graph.is_confusable(clearer, each) { risks.has(each) }
         }
 
-        if other != clearer and not pinned.has(other) and graph.neighborhood(other).has_all(risks) {
+        if other == clearer or pinned.has(other) { continue }
+        if first_unshared(risks, graph.neighborhood(other)) is some(risk) {
+          found.add(risk)
+        } else {
           needed.remove(other)
           spec stand_ins = stand_ins.map(each => if each == other { Size(clearer) } else { each })
         }
       }
+
+      reasons[clearer] = found
     }
 
     if needed.count() == count_before { return (needed, proof_only(stand_ins)) }
   }
+}
+
+// Returns the first of these that isn't one of those.
+fn first_unshared(these: BitSet, those: BitSet) -> Size? {
+  claim if result is none {
+    every each: Int { not these.has(each) or those.has(each) }
+  }
+
+  shared = those.key()
+  for at, word in these.key() {
+    unshared = if at < shared.size { word & ~shared[at] } else { word }
+    if unshared != 0 { return 64 * at + unshared.trailing_zeros() }
+  }
+
+  // A proof can't see into a set's words.
+  if not those.has_all(these) { panic("a set's words don't match its numbers") }
+  none
 }
 
 spec fn stand_for_themselves(pinned: BitSet, stand_ins: [Size]) -> Bool {
