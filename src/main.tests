@@ -484,3 +484,13 @@ test "a lone apostrophe or accent isn't a syllable" with scenarios {
 }
 
 const no_letter = "can't be a syllable, since it has no letter or digit"
+
+test "beside a kept single, just the name that would cost room is passed over" with scenarios {
+  options = each("", " --budget 0")
+  with_tool(() => {
+    expect assign_goods("sole = hake\ncob\ndab\n", "cod cob\ncob crab\nhake\n", options)
+      == sheet_of(["sole = hake", "cob = cod", "dab = crab", singles(1, 2), no_room])
+    expect assign_goods("sole = hake\ncob\nmeal\n", "cod cob\ncob crab\neel meal\nhake\n", options)
+      == sheet_of(["sole = hake", "cob = cod", "meal = meal", singles(1, 2), room_for_one])
+  })
+}
