@@ -251,3 +251,24 @@ test "names don't change the choice of singles or pairs, or a sheet of pairs" (
     expect (sheet.calls, sheet.room, sheet.most_room) == (plain.calls, plain.room, plain.most_room)
   }
 }
+
+// These lists are large enough that what's found depends on the budget.
+test "beside kept singles, names never cost room or a good's call, at any budget" (
+  seed: u64,
+  picks: List<u8>,
+  needy: u8,
+  steps: u16,
+) {
+  set_time_limit(120s)
+  sketch = if seed % 2 == 0 { Sketch.sparse(60, 6, seed) } else { Sketch.of_seed(40, seed) }
+  kept = sketch.safe_picks(sketch.all_singles(), [u8.wrap(seed / 2), u8.wrap(seed / 512)])
+  goods = named_goods(sketch, kept, needy % 20, picks)
+  var nameless = copy goods
+  for edit good in nameless.list { good.own_name = none }
+  for allowed in [0, Int(steps), 10 * Int(steps)] {
+    sheet = assign(sketch.graph(), goods, allowed)
+    plain = assign(sketch.graph(), nameless, allowed)
+    expect sheet.room >= plain.room and sheet.without() <= plain.without()
+    expect sheet.new + sheet.most_room == plain.new + plain.most_room
+  }
+}
