@@ -3,11 +3,6 @@
 ## Open questions
 - **Is a line of GOODS with only a form feed or a lone CR blank, or a bad line ending?** The ticket
   says that white space of any kind is blank, and such a line can't hide a good, so it's skipped.
-- **May an own name cost room when no call is kept?** With the lines "cod cob" and "cob crab", the
-  call cob leaves one single, where `read` finds two. Rule 16 forbids that, and the ticket doesn't
-  lift it. So the good cob gets another call, without a warning. Typing `cob = cob` overrides that.
-- **Should it cost room beside kept calls?** No rule forbids it there, so the good gets its name, even
-  if another good then goes without. The room is then never "proved the most", at any budget.
 
 ## Rules that must always hold
 1. No two calls in a printed vocabulary can be mixed up, under the graph that I gave.
@@ -34,6 +29,7 @@
 17. A good that was given its own name still has it when I give the sheet back with the same list.
 18. Goods' names make no difference to the calls on a sheet of pairs, to the choice between singles
     and pairs, or to a sheet on which no good that needs a call is named for a syllable.
+19. Beside kept calls, goods' names never cost room or leave more goods without, at any budget.
 
 ## Other rules
 - Sounding alike goes both ways, and isn't passed on: "ba pa" and "pa ta" don't confuse ba with ta.
@@ -49,8 +45,8 @@
 - The letter ŉ (U+0149) is the same as 'n, since its capital is an apostrophe and N.
 - The same input and options give the same report on any machine.
 - The singles may use half of the budget, and the pairs get all that's left. A sheet that keeps
-  singles gives them the whole budget. But if a good could be given its own name, the search that
-  ignores names gets half, and the searches around the names get all that's left.
+  singles gives them the whole budget. If a good could be given its own name there, the searches
+  around the names get a second budget, and what's left of the first.
 - The budget covers the searches and setting them up, at fixed prices that don't depend on how fast
   the code is. Branch and bound may explore some nodes ahead of those it has paid for, but it never
   uses one that it can't pay for.
@@ -65,9 +61,9 @@
 - A call has no spaces inside it, and nothing after it, so `cod - dab` and `cod # old` are malformed.
 - When a name is checked for tabs, or compared with another or with a syllable, any white space at
   its ends is ignored, even a no-break space.
-- Where own names can't all be given under rules 12 and 16, they're tried in the list's order, so
-  that the order of the goods doesn't matter.
-- With no call kept, a name is only given once a vocabulary with it has been found that meets rule
-  16. So a search that runs out of budget can pass over a name that a longer one would give.
+- Where own names can't all be given under rules 12, 16 and 19, they're tried in the list's order,
+  so that the order of the goods doesn't matter.
+- A name is only given once a vocabulary with it has been found that meets rule 16 or 19. So a
+  search that runs out of budget can pass over a name that a longer one would give.
 - A sheet that's given back is searched afresh. So unless its room was "proved the most", it can
   come back with a little more or less.

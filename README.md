@@ -100,14 +100,16 @@ Names make no difference to a sheet of pairs, or to the choice between singles a
 treated like any other, without a warning, if its name:
 - is a kept call, or can be mixed up with one.
 - can be mixed up with another own name that's given. The syllable that's first in the list wins.
-- would leave fewer singles than `read` finds, as far as the search can tell within its budget, when
-  no call is kept. To have it anyway, type it as a kept call, as in `cob = cob`.
+- would cost room, as far as the search can tell within its budget. With no call kept, that means
+  fewer singles than `read` finds. Beside kept calls, it means fewer than the same sheet would have
+  without names. To have it anyway, type it as a kept call, as in `cob = cob`.
 
-Beside kept calls, a name is given even if it costs room, and even if another good then goes without.
-The last line's bound still counts every vocabulary with the kept calls, with or without the names.
-So such a sheet doesn't say "proved the most", however large the budget.
+Names are tried in the list's order, so one can be passed over for what it costs beside an earlier one.
 
 ### Time and memory
+**A sheet with kept calls may spend up to twice its budget.** With singles, it searches without the
+goods' names and then around them.
+
 Thousands of goods on 200 syllables take up to about 4 seconds at the default budget. Pairs from 6000
 syllables that are never confused take about 5 seconds and 2.1 GB. Thousands of own names on 6000
 syllables have taken up to 8 seconds.
@@ -164,9 +166,6 @@ syllable that a good is named for. These rules start from the goods as they were
 - **If a good needs a call, no other good gets its name as a new single,** and that single isn't
   left spare. The name of a good that already has a call isn't protected: beside `eel = cod`,
   another good can get eel.
-- **Beside kept singles, a good that needs a call gets the syllable that it's named for,** unless
-  that is, or sounds like, a kept call or another own name that's given. Which names are given when
-  no call is kept is only tested.
 - **No safe vocabulary with the kept calls has more room** than a sheet's bound, or than "proved the
   most".
 - **No good goes without while a call of the sheet's length could simply be added,** at any budget.
@@ -205,7 +204,7 @@ syllable that a good is named for. These rules start from the goods as they were
 - **Which calls a sheet gives out:** singles or pairs, their order, that small cases are settled, and
   that with none kept there are at least as many as `read` finds. test/sheets.py compares the built
   program with brute force on 200 small sheets, and runs it on thousands of goods.
-- **Which own name wins a clash,** that small cases pass over no name without need, and that names
+- **Which own names are given,** that small cases pass over no name without need, and that names
   change neither a sheet of pairs nor the choice of one. test/sheets.py compares 200 small sheets of
   own names with brute force, gives each back, and runs 2000 names on 6000 syllables.
 - **That the choice of apostrophe changes only the spelling** of a report, on generated lists.

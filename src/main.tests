@@ -420,14 +420,6 @@ test "a name isn't given if it's a kept call, or sounds like one" with scenarios
   })
 }
 
-test "a name may cost room beside a kept single, and the bound shows it" with scenarios {
-  bound = "# Room for 0 more, the best found within the budget (no more than 1 can fit)."
-  with_tool(() => {
-    expect assign_goods("sole = hake\ndab\ncob\n", "cod cob\ncob crab\nhake\n")
-      == sheet_of(["sole = hake", "dab", "cob = cob", singles(1, 1, 1), bound], exit_code: 1)
-  })
-}
-
 test "a name needn't be one of the singles that read prints" with scenarios {
   with_tool(() => {
     expect assign_goods("Meal\nCOB\ndog =\nsole\n", fish)
@@ -492,5 +484,19 @@ test "beside a kept single, just the name that would cost room is passed over" w
       == sheet_of(["sole = hake", "cob = cod", "dab = crab", singles(1, 2), no_room])
     expect assign_goods("sole = hake\ncob\nmeal\n", "cod cob\ncob crab\neel meal\nhake\n", options)
       == sheet_of(["sole = hake", "cob = cod", "meal = meal", singles(1, 2), room_for_one])
+  })
+}
+
+test "a name that's typed as a kept call may cost room" with scenarios {
+  with_tool(() => {
+    expect assign_goods("sole = hake\ndab\ncob = cob\n", "cod cob\ncob crab\nhake\n")
+      == sheet_of(["sole = hake", "dab", "cob = cob", singles(2, 0, 1), no_room], exit_code: 1)
+  })
+}
+
+test "twice the largest budget doesn't overflow" with scenarios {
+  with_tool(() => {
+    expect assign_goods("sole = hake\ncob\n", fish, " --budget 9223372036854")
+      == assign_goods("sole = hake\ncob\n", fish)
   })
 }

@@ -2,52 +2,40 @@
 // kept calls, so a ceiling has to come from a search that ignores them.
 import bitset { BitSet }
 import ./budget { Budget, Steps }
-import ./ceiling { Pair, can_mix_up, limits_room }
+import ./ceiling { Pair, limits_room }
 import ./coin { Groundwork }
 import ./goods { single }
 import ./graph { Graph }
 import ./room { Room }
 import ./roster { Roster }
 
-// Takes every name that's safe, even if that leaves less room.
-pub fn beside_kept(kept: Roster, names: [Pair], edit budget: Budget) -> Room {
+// To know what the names would cost, the search that ignores them needs all the steps that it would
+// have without them. So the searches around the names get as many again, and what it leaves.
+pub fn beside_kept(kept: Roster, names: [Pair], steps: Steps) -> Room {
   claim limits_room(kept.firsts, kept.seconds, kept.calls, result.ceiling)
-  claim takes_names(result.calls, kept, names)
 
-  var named = copy kept
-  _ = named.offer(names)
-  if named.calls.size == kept.calls.size { return Room.beside(kept, edit budget) }
-
-  var plain = Room { calls: [], ceiling: 0 }
-  budget.share(2, (edit half) => { plain = Room.beside(kept, edit half) })
-  whole = complete(named, plain.calls, kept.calls.size + plain.ceiling, edit budget)
-  Room { calls: whole.calls[kept.calls.size..], ceiling: plain.ceiling }
+  var first = Budget.new(steps)
+  plain = Room.beside(kept, edit first).filled(kept)
+  var second = Budget.new(steps.saturating_add(first.left))
+  work_in(kept, names, plain, plain.calls.size, edit second)
 }
 
-// A name that's safe beside the kept calls is among the calls, or sounds like a name that is.
-pub spec fn takes_names(calls: [Pair], kept: Roster, names: [Pair]) -> Bool {
-  every name in names {
-    if kept.can_take(name) {
-      any call in calls {
-        names.has(call) and can_mix_up(kept.firsts, kept.seconds, call, name)
-      }
-    }
-  }
-}
-
-// With nothing kept, a name is only taken if that leaves `least` singles, as `plain` does once it's
-// filled. The names are tried all at once, and one at a time only if that leaves too few.
-pub fn afresh(empty: Roster, names: [Pair], plain: Room, least: Size, edit budget: Budget) -> Room {
+// A name is only taken if that leaves `least` singles beside the kept ones, as `plain` does once
+// it's filled. The names are tried all at once, and one at a time only if that leaves too few.
+pub fn work_in(kept: Roster, names: [Pair], plain: Room, least: Size, edit budget: Budget) -> Room {
   claim result.ceiling == plain.ceiling
 
-  var named = copy empty, calls = List<Pair>()
+  var named = copy kept, calls = List<Pair>()
   _ = named.offer(names)
+  if named.calls.size == kept.calls.size { return plain }
+
   budget.share(2, (edit half) => {
-    calls = complete(named, plain.calls, plain.ceiling, edit half).calls
+    whole = complete(named, plain.calls, kept.calls.size + plain.ceiling, edit half)
+    calls = whole.calls[kept.calls.size..]
   })
 
   if calls.size < least {
-    calls = one_by_one(filled(empty, plain.calls), names, least, edit budget)
+    calls = one_by_one(kept, plain.filled(kept).calls, names, least, edit budget)
   }
 
   Room { calls, ceiling: plain.ceiling }
@@ -57,30 +45,30 @@ pub fn afresh(empty: Roster, names: [Pair], plain: Room, least: Size, edit budge
 fn complete(named: Roster, found: [Pair], enough: Size, edit budget: Budget) -> Roster {
   claim result.grew_from(named)
 
-  adapted = filled(named, found)
+  adapted = named.filled(found)
   if adapted.calls.size >= enough { return adapted }
 
-  searched = filled(named, Room.beside(named, edit budget).calls)
+  searched = named.filled(Room.beside(named, edit budget).calls)
   if searched.calls.size > adapted.calls.size { searched } else { adapted }
 }
 
-fn filled(take roster: Roster, preferred: [Pair]) -> Roster {
-  claim result.grew_from(old roster)
-
-  _ = roster.offer(preferred)
-  roster.fill()
-  roster
-}
-
 // Works each name into the vocabulary, in the list's order, unless that leaves fewer than `least`.
-fn one_by_one(start: Roster, names: [Pair], least: Size, edit budget: Budget) -> List<Pair> {
-  graph = start.firsts
-  var singles = BitSet.of(start.calls.map(call => call.first))
-  var free = BitSet.new().complement(graph.size())  // What's safe beside the names taken so far.
+fn one_by_one(
+  kept: Roster,
+  start: [Pair],
+  names: [Pair],
+  least: Size,
+  edit budget: Budget,
+) -> List<Pair> {
+  graph = kept.firsts
+  var singles = BitSet.of(start.map(call => call.first))
+
+  // What's safe beside the kept calls, and the names taken so far.
+  var free = BitSet.of(kept.free().map(call => call.first))
   for done, name in names.map(call => call.first).sorted() {
     if not free.has(name) { continue }
 
-    var trial = swapped_in(graph, singles, name)
+    var trial = swapped_in(graph, singles, name, free)
     if trial.count() < least {
       affected = affected_by(graph, name, free, budget.left) else continue
       budget.settle(setup_price(affected.size))
@@ -98,13 +86,14 @@ fn one_by_one(start: Roster, names: [Pair], least: Size, edit budget: Budget) ->
 }
 
 // Puts the name in place of the singles that sound like it, and fills the gaps that they leave.
-fn swapped_in(graph: Graph, take singles: BitSet, name: Size) -> BitSet {
+fn swapped_in(graph: Graph, take singles: BitSet, name: Size, free: BitSet) -> BitSet {
   var gaps = BitSet.new()
   for other in graph.neighborhood(name).iter() {
     if singles.remove(other) { gaps.add_all(graph.neighborhood(other)) }
   }
 
   singles.add(name)
+  gaps.retain_all(free)
   for gap in gaps.iter() {
     if not singles.has_any(graph.neighborhood(gap)) { singles.add(gap) }
   }

@@ -20,6 +20,13 @@ pub fn Room.beside(kept: Roster, edit budget: Budget) -> Room {
   Room { calls: found.singles.map(at => free[at]), ceiling: found.ceiling }
 }
 
+// Returns the room as a sheet would count it, with any calls that could simply be added.
+pub fn Room.filled(self, kept: Roster) -> Room {
+  claim result.ceiling == @ceiling
+
+  Room { calls: kept.filled(@calls).calls[kept.calls.size..], ceiling: @ceiling }
+}
+
 // Returns the graph whose syllables stand for these calls, numbered by their places in the list.
 fn graph_of(firsts: Graph, seconds: Graph, calls: [Pair]) -> Graph {
   claim stands_for(result, firsts, seconds, calls)

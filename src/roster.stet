@@ -100,6 +100,15 @@ pub fn Roster.fill(edit self) {
   }
 }
 
+// Returns the roster with what fits of the preferred calls, and then any others that do.
+pub fn Roster.filled(take self, preferred: [Pair]) -> Roster {
+  claim result.grew_from(old self)
+
+  _ = @offer(preferred)
+  @fill()
+  self
+}
+
 // Returns the calls that could be added, each by itself.
 pub fn Roster.free(self) -> List<Pair> {
   claim every call: Pair { result.has(call) == @can_take(call) }

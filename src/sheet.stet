@@ -62,17 +62,6 @@ spec fn respects_names(calls: [Pair?], goods: [Good], vocabulary: [Pair]) -> Boo
   }
 }
 
-// Every name is given, unless it sounds like a kept call or a name that's given.
-spec fn gives_names(calls: [Pair?], goods: [Good], graph: Graph) -> Bool {
-  every good in goods {
-    if good.own_name is some(name) and name.first < graph.size() and name.second == 0 {
-      any call: Pair {
-        is_spoken_for(calls, goods, call) and graph.is_confusable(call.first, name.first)
-      }
-    }
-  }
-}
-
 // No call could simply be added.
 spec fn is_full(firsts: Graph, seconds: Graph, calls: [Pair]) -> Bool {
   every call: Pair {
@@ -90,39 +79,18 @@ pub fn Sheet.without(self) -> Size { @calls.size - @kept - @new }
 
 pub fn assign(graph: Graph, goods: Goods, steps: Steps) -> Sheet {
   claim result.is_right(graph, goods)
-  claim if goods.length == :singles { gives_names(result.calls, goods.list, graph) }
 
   var budget = Budget.new(steps)
   length = goods.length else return assign_afresh(graph, goods, edit budget)
   seconds = second_syllables(graph, length)
   kept = keep(graph, seconds, goods)
   room = match length {
-    :singles => own_names.beside_kept(kept, goods.own_names(), edit budget)
+    :singles => own_names.beside_kept(kept, goods.own_names(), steps)
     :pairs => coin.room_for_pairs(graph, kept.calls, edit budget)
   }
 
   proof ceiling.room_in_any_order(graph, seconds, kept.calls, kept_by(goods.list), room.ceiling)
-  spec before = kept
-  sheet = hand_out(goods, length, kept, room)
-  if length is :singles {
-    proof names_reach_goods(before, goods, room.calls, sheet.calls)
-  }
-
-  sheet
-}
-
-// What stands in a name's way is a kept call or another name, and a good has either one by right.
-proof fn names_reach_goods(kept: Roster, goods: Goods, found: [Pair], calls: [Pair?]) {
-  require is_permutation(kept.calls, kept_by(goods.list)), kept.seconds.size() == 1
-  require own_names.takes_names(found, kept, goods.own_names())
-  require keeps_calls(calls, goods.list), respects_names(calls, goods.list, found)
-  claim gives_names(calls, goods.list, kept.firsts)
-
-  names = goods.own_names()
-  prove every call in kept.calls { is_spoken_for(calls, goods.list, call) }
-  prove every call in found {
-    if names.has(call) { is_spoken_for(calls, goods.list, call) }
-  }
+  hand_out(goods, length, kept, room)
 }
 
 // These are the searches that `read` makes, so they find as many calls.
@@ -141,7 +109,7 @@ fn assign_afresh(graph: Graph, goods: Goods, edit budget: Budget) -> Sheet {
     if names.is_empty() { return sheet }
 
     least = max(singles.calls.size, goods.list.size)
-    named = own_names.afresh(empty, names, singles, least, edit budget)
+    named = own_names.work_in(empty, names, singles, least, edit budget)
     return hand_out(goods, :singles, empty, named)
   }
 
@@ -304,13 +272,11 @@ fn Sheet.summary(self) -> Text {
     + "# Room for {@room} more, {standing}.\n"
 }
 
-// The text shows a right sheet, which gives own names beside any kept singles. `has_all` says
-// whether every good on it has a call.
+// The text shows a right sheet. `has_all` says whether every good on it has a call.
 pub spec fn is_sheet(text: [u8], syllables: Syllables, goods: Goods, has_all: Bool) -> Bool {
   opaque
   any sheet: Sheet {
     sheet.is_right(syllables.graph, goods)
-      and (goods.length != :singles or gives_names(sheet.calls, goods.list, syllables.graph))
       and sheet.is_shown_by(text, goods, syllables.names)
       and has_all == (sheet.kept + sheet.new == goods.list.size)
   }

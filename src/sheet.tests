@@ -177,7 +177,7 @@ fn names_given(sketch: Sketch, goods: Goods, sheet: Sheet) -> List<Call> {
   as_calls(names, 1).sorted()
 }
 
-test "beside kept singles, every safe name is given, and the bound ignores the names" (
+test "beside kept singles, names are given unless they'd cost room, and the bound ignores them" (
   seed: u64,
   picks: List<u8>,
   needy: u8,
@@ -188,15 +188,14 @@ test "beside kept singles, every safe name is given, and the bound ignores the n
   all = sketch.all_singles()
   kept = sketch.safe_picks(all, [u8.wrap(seed / 2), u8.wrap(seed / 512)])
   goods = named_goods(sketch, kept, needy % 4, picks)
-  due = names_due(sketch, kept, goods, 0)
   most = sketch.most_beside(kept, all)
   for allowed in [0, Int(steps), plenty] {
     sheet = assign(sketch.graph(), goods, allowed)
-    expect names_given(sketch, goods, sheet) == due
+    names = names_given(sketch, goods, sheet)
     expect sheet.new + sheet.room <= most <= sheet.new + sheet.most_room
     if allowed == plenty {
-      expect sheet.new + sheet.room == due.size + sketch.most_beside(kept + due, all)
-      expect sheet.new + sheet.most_room == most
+      expect names == names_due(sketch, kept, goods, kept.size + most)
+      expect sheet.room == sheet.most_room
     }
   }
 }

@@ -169,7 +169,7 @@ alike = graph(6000, 6000)
 assert assign(alike, [(1,)] + [()] * 5000)[1:] == (2999, 2999)
 assert assign(alike, [(0, 1)] + [()] * 5000)[2] == 3000**2 - 1
 
-# Each name is given, in the list's order, if it's safe. With none kept, it mustn't cost a single.
+# Each name is given, in the list's order, if it's safe and doesn't cost a single.
 for _ in range(count):
     size = rng.randint(5, 24)
     alike = graph(size, rng.choice([0, 5, size]), rng.choice([0, 0.08, 0.3]))
@@ -179,13 +179,12 @@ for _ in range(count):
     names = rng.sample(singles, rng.randint(1, size if kept else most))
     for name in sorted(names):
         if name in free_beside(alike, kept + due, 1):
-            if kept or len(due) + 1 + most_singles(alike, due + [name]) == most:
+            if len(due) + 1 + most_singles(alike, kept + due + [name]) == most:
                 due.append(name)
-    found = len(due) + most_singles(alike, kept + due)
-    assert assign_named(alike, names, kept) == (due, found, most), (alike, names, kept)
+    assert assign_named(alike, names, kept) == (due, most, most), (alike, names, kept)
 
 # Thousands of names at the limit. A ring's largest vocabulary with s1 has just the odd syllables.
 alike = graph(6000, 6000)
 names = [(a,) for a in range(1, 6000, 3)]
 assert assign_named(alike, names) == (names[::2], 3000, 3000)
-assert assign_named(alike, names[1:], names[:1]) == (names[1:], 1999, 2999)
+assert assign_named(alike, names[1:], names[:1]) == (names[2::2], 2999, 2999)
