@@ -188,3 +188,19 @@ alike = graph(6000, 6000)
 names = [(a,) for a in range(1, 6000, 3)]
 assert assign_named(alike, names) == (names[::2], 3000, 3000)
 assert assign_named(alike, names[1:], names[:1]) == (names[2::2], 2999, 2999)
+
+
+def circles(count, size, *steps):
+    """Returns a graph in which a syllable is like those that are some steps away in its circle."""
+    return [
+        {a - a % size + (a + sign * step) % size for step in [0, *steps] for sign in [1, -1]}
+        for a in range(count * size)
+    ]
+
+
+# Proved room is still there when the sheet is given back, and it can all be used.
+for alike, goods, room in [(circles(4, 25, 1), 60, 2340), (circles(1, 120, 24, 33), 61, 2819)]:
+    calls, found, bound = assign(alike, [()] * goods)
+    assert found == bound == goods + room
+    assert assign(alike, calls) == (calls, room, room)
+    assert all(assign(alike, calls + [()] * room)[0])
