@@ -271,3 +271,37 @@ test "beside kept singles, names never cost room or a good's call, at any budget
     expect sheet.new + sheet.most_room == plain.new + plain.most_room
   }
 }
+
+// Rings of different sizes, whose pairs are settled on some budgets and not on others.
+fn two_rings(seed: u64) -> Sketch {
+  (first, second) = (Sketch.ring(5 + Int(seed % 9)), Sketch.ring(5 + Int(seed / 9 % 9)))
+  Sketch {
+    size: first.size + second.size,
+    edges: first.edges + second.edges.map(((a, b)) => (Size(a + first.size), Size(b + first.size))),
+  }
+}
+
+test "kept pairs from a new sheet's vocabulary get the rest of it, or more, however often" (
+  seed: u64,
+  picks: List<u8>,
+  added: List<u8>,
+  steps: u16,
+) {
+  set_time_limit(120s)
+  sketch = if seed % 3 == 0 { Sketch.sparse(16, 4, seed) } else { two_rings(seed / 3) }
+  for allowed in [0, 10 * Int(steps), 100 * Int(steps)] {
+    first = assign(sketch.graph(), goods_of([], sketch.size * sketch.size), allowed)
+    all = as_calls(first.calls.filter_map(call => call))
+    var kept = sketch.safe_picks(all, [u8.wrap(seed / 243)] + picks)
+    for more in [u8(0)] + added.first_items(2) {
+      sheet = assign_safely(sketch, kept, more % 16, allowed)
+      size = sheet.kept + sheet.new + sheet.room
+      expect size >= all.size
+      expect first.most_room > 0 or (size == all.size and sheet.room == sheet.most_room)
+      if size > all.size { break }
+
+      kept = as_calls(sheet.calls.filter_map(call => call))
+      expect kept.all(call => all.has(call))
+    }
+  }
+}
