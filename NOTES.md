@@ -30,6 +30,8 @@
 18. Goods' names make no difference to the calls on a sheet of pairs, to the choice between singles
     and pairs, or to a sheet on which no good that needs a call is named for a syllable.
 19. Beside kept calls, goods' names never cost room or leave more goods without, at any budget.
+20. If a new sheet of pairs has proved room, and I type no calls, it keeps that room, less the goods
+    added, however often I give it back with the same list and budget.
 
 ## Other rules
 - Sounding alike goes both ways, and isn't passed on: "ba pa" and "pa ta" don't confuse ba with ta.
@@ -53,8 +55,8 @@
 - The budget doesn't cover reading, simplifying, the first greedy answer, swapping own names into a
   vocabulary, the final check or printing. So a budget of 0 still gives safe calls. On thousands of
   syllables that work takes seconds, about in proportion to the text that's read and printed.
-- A larger budget starts its search afresh, so it can end with slightly fewer calls than a smaller
-  one did.
+- A larger budget starts its search afresh, so it can end with fewer calls than a smaller one did.
+  Losses near a tenth have been seen.
 - A refusal of GOODS names the file, and lists every fault in it, in the order of its lines. A kept
   call that's refused for a clash still counts as an earlier one for the lines below it.
 - A clash is reported with the list's first spelling of each syllable.
@@ -65,5 +67,5 @@
   so that the order of the goods doesn't matter.
 - A name is only given once a vocabulary with it has been found that meets rule 16 or 19. So a
   search that runs out of budget can pass over a name that a longer one would give.
-- A sheet that's given back is searched afresh. So unless its room was "proved the most", it can
-  come back with a little more or less.
+- When the kept pairs all belong to a new sheet's vocabulary, and that isn't proved the largest, the
+  bound is the lower of that vocabulary's and the one from the search around the kept pairs.

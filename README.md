@@ -71,6 +71,12 @@ how many more could fit at most. A good is printed alone if the calls ran out, a
 then 1. To add goods later, add their lines to the sheet and give it back as GOODS. Save the new
 sheet under another name, since a shell's `>` empties a file before it's read.
 
+When the kept pairs all belong to the vocabulary of pairs that the list gets with none kept, at the
+same budget, the sheet uses that vocabulary unless it finds a larger one. If that vocabulary is proved
+the largest, the room is "proved the most". So if a new sheet of pairs has proved room, it keeps that
+room, less the goods that you add, for as long as you type no calls and use the same list and budget.
+**Other sheets, even proved ones, can come back with less room.** Losses near a tenth have been seen.
+
 A sheet is all singles or all pairs, as the kept calls are. With none kept, it's singles if those
 found are enough, and otherwise pairs. Blank lines and lines that begin with `#` are skipped, and any
 other `#` is ordinary text. A line that's only white space of any kind is blank, and such a name is
@@ -108,10 +114,11 @@ Names are tried in the list's order, so one can be passed over for what it costs
 
 ### Time and memory
 **A sheet with kept calls may spend up to twice its budget.** With singles, it searches without the
-goods' names and then around them.
+goods' names and then around them. With pairs, it searches as if none were kept and then around them.
 
 Thousands of goods on 200 syllables take up to about 4 seconds at the default budget. Pairs from 6000
-syllables that are never confused take about 5 seconds and 2.1 GB. Thousands of own names on 6000
+syllables that are never confused take about 5 seconds and 2.1 GB, and kept pairs can double that
+time. Thousands of own names on 6000
 syllables have taken up to 8 seconds.
 
 ## How it searches

@@ -27,6 +27,12 @@ pub fn Room.filled(self, kept: Roster) -> Room {
   Room { calls: kept.filled(@calls).calls[kept.calls.size..], ceiling: @ceiling }
 }
 
+// Returns these calls unless the other room has more, with the lower of the two ceilings.
+pub fn Room.or_larger(take self, take other: Room) -> Room {
+  ceiling = min(@ceiling, other.ceiling)
+  Room { calls: if other.calls.size > @calls.size { other.calls } else { @calls }, ceiling }
+}
+
 // Returns the graph whose syllables stand for these calls, numbered by their places in the list.
 fn graph_of(firsts: Graph, seconds: Graph, calls: [Pair]) -> Graph {
   claim stands_for(result, firsts, seconds, calls)

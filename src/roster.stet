@@ -109,6 +109,9 @@ pub fn Roster.filled(take self, preferred: [Pair]) -> Roster {
   self
 }
 
+// Returns whether the call is one of the roster's, or can be mixed up with one.
+pub fn Roster.blocks(self, call: Pair) -> Bool { @blocked[call.first].has(call.second) }
+
 // Returns the calls that could be added, each by itself.
 pub fn Roster.free(self) -> List<Pair> {
   claim every call: Pair { result.has(call) == @can_take(call) }

@@ -1,7 +1,7 @@
 // Which call each good gets, and the text that says so.
 import ./budget { Budget, Steps }
 import ./ceiling { Pair, are_safe_pairs, is_free, limits_room }
-import ./coin { Groundwork }
+import ./coin { Coinage, Groundwork }
 import ./goods { Good, Goods, Length, single, spelled }
 import ./graph { Graph }
 import ./own_names
@@ -80,13 +80,12 @@ pub fn Sheet.without(self) -> Size { @calls.size - @kept - @new }
 pub fn assign(graph: Graph, goods: Goods, steps: Steps) -> Sheet {
   claim result.is_right(graph, goods)
 
-  var budget = Budget.new(steps)
-  length = goods.length else return assign_afresh(graph, goods, edit budget)
+  length = goods.length else return assign_afresh(graph, goods, steps)
   seconds = second_syllables(graph, length)
   kept = keep(graph, seconds, goods)
   room = match length {
     :singles => own_names.beside_kept(kept, goods.own_names(), steps)
-    :pairs => coin.room_for_pairs(graph, kept.calls, edit budget)
+    :pairs => beside_kept_pairs(kept, steps)
   }
 
   proof ceiling.room_in_any_order(graph, seconds, kept.calls, kept_by(goods.list), room.ceiling)
@@ -94,10 +93,11 @@ pub fn assign(graph: Graph, goods: Goods, steps: Steps) -> Sheet {
 }
 
 // These are the searches that `read` makes, so they find as many calls.
-fn assign_afresh(graph: Graph, goods: Goods, edit budget: Budget) -> Sheet {
+fn assign_afresh(graph: Graph, goods: Goods, steps: Steps) -> Sheet {
   proved require goods.length is none
   claim result.is_right(graph, goods)
 
+  var budget = Budget.new(steps)
   groundwork = Groundwork.for_pairs(graph, edit budget)
   singles = Room { calls: groundwork.singles.map(single), ceiling: groundwork.ceiling }
   one = second_syllables(graph, :singles)
@@ -116,6 +116,37 @@ fn assign_afresh(graph: Graph, goods: Goods, edit budget: Budget) -> Sheet {
   coinage = groundwork.coinage(edit budget)
   pairs = Room { calls: all_pairs(coinage.vocabulary), ceiling: coinage.pairs_ceiling }
   hand_out(goods, :pairs, keep(graph, graph, goods), pairs)
+}
+
+// A search around the kept pairs can miss the vocabulary that they came from. So that's found again
+// first, on a budget of its own, and it's only given up for a larger one.
+fn beside_kept_pairs(kept: Roster, steps: Steps) -> Room {
+  proved require identical(kept.seconds, kept.firsts)
+  claim limits_room(kept.firsts, kept.seconds, kept.calls, result.ceiling)
+
+  rest = rest_of(coin.coin(kept.firsts, steps), kept)
+  if rest is some(room) and room.calls.size == room.ceiling { return room }
+
+  var budget = Budget.new(steps)
+  searched = coin.room_for_pairs(kept.firsts, kept.calls, edit budget)
+  if rest is some(room) { room.filled(kept).or_larger(searched.filled(kept)) } else { searched }
+}
+
+// Returns the coinage's other pairs, unless a kept call is in the way of one.
+fn rest_of(coinage: Coinage, kept: Roster) -> Room? {
+  proved require identical(kept.firsts, coinage.vocabulary.graph),
+    identical(kept.seconds, kept.firsts)
+  claim if result is some(room) {
+    limits_room(kept.firsts, kept.seconds, kept.calls, room.ceiling)
+  }
+
+  in_use = Set.of(kept.calls)
+  var calls = all_pairs(coinage.vocabulary)
+  if calls.any(call => kept.blocks(call) and not in_use.has(call)) { return none }
+  calls.retain(call => not kept.blocks(call))
+
+  proof ceiling.room_is_the_rest(kept.firsts, kept.seconds, kept.calls, coinage.pairs_ceiling)
+  Room { calls, ceiling: coinage.pairs_ceiling - kept.calls.size }
 }
 
 fn all_pairs(vocabulary: Vocabulary) -> List<Pair> {
