@@ -173,6 +173,8 @@ syllable that a good is named for. These rules start from the goods as they were
 - **If a good needs a call, no other good gets its name as a new single,** and that single isn't
   left spare. The name of a good that already has a call isn't protected: beside `eel = cod`,
   another good can get eel.
+- **Beside kept singles, names never cost room or leave more goods without,** at any budget. The
+  vocabulary is at least as large as the one that the same sheet gets with no names.
 - **No safe vocabulary with the kept calls has more room** than a sheet's bound, or than "proved the
   most".
 - **No good goes without while a call of the sheet's length could simply be added,** at any budget.

@@ -13,17 +13,31 @@ import ./roster { Roster }
 // have without them. So the searches around the names get as many again, and what it leaves.
 pub fn beside_kept(kept: Roster, names: [Pair], steps: Steps) -> Room {
   claim limits_room(kept.firsts, kept.seconds, kept.calls, result.ceiling)
+  claim result.calls.size >= without_names(kept, steps).0.calls.size
+  claim if names.is_empty() {
+    result == without_names(kept, steps).0 and kept.is_filled_by(result.calls)
+  }
 
-  var first = Budget.new(steps)
-  plain = Room.beside(kept, edit first).filled(kept)
-  var second = Budget.new(steps.saturating_add(first.left))
-  work_in(kept, names, plain, plain.calls.size, edit second)
+  (plain, left) = without_names(kept, steps)
+  var budget = Budget.new(steps.saturating_add(left))
+  work_in(kept, names, plain, edit budget)
 }
 
-// A name is only taken if that leaves `least` singles beside the kept ones, as `plain` does once
-// it's filled. The names are tried all at once, and one at a time only if that leaves too few.
-pub fn work_in(kept: Roster, names: [Pair], plain: Room, least: Size, edit budget: Budget) -> Room {
-  claim result.ceiling == plain.ceiling
+// Returns the room, and the steps that are left.
+pub fn without_names(kept: Roster, steps: Steps) -> (Room, Steps) {
+  claim limits_room(kept.firsts, kept.seconds, kept.calls, result.0.ceiling)
+  claim kept.is_filled_by(result.0.calls)
+
+  var budget = Budget.new(steps)
+  room = Room.beside(kept, edit budget).filled(kept)
+  (room, budget.left)
+}
+
+// A name is only taken if that leaves as many singles as `plain` has. The names are tried all at
+// once, and one at a time only if that leaves too few.
+pub fn work_in(kept: Roster, names: [Pair], plain: Room, edit budget: Budget) -> Room {
+  claim result.ceiling == plain.ceiling and result.calls.size >= plain.calls.size
+  claim if names.is_empty() { result == plain }
 
   var named = copy kept, calls = List<Pair>()
   _ = named.offer(names)
@@ -34,9 +48,7 @@ pub fn work_in(kept: Roster, names: [Pair], plain: Room, least: Size, edit budge
     calls = whole.calls[kept.calls.size..]
   })
 
-  if calls.size < least {
-    calls = one_by_one(kept, plain.filled(kept).calls, names, least, edit budget)
-  }
+  if calls.size < plain.calls.size { calls = one_by_one(kept, plain.calls, names, edit budget) }
 
   Room { calls, ceiling: plain.ceiling }
 }
@@ -52,37 +64,34 @@ fn complete(named: Roster, found: [Pair], enough: Size, edit budget: Budget) -> 
   if searched.calls.size > adapted.calls.size { searched } else { adapted }
 }
 
-// Works each name into the vocabulary, in the list's order, unless that leaves fewer than `least`.
-fn one_by_one(
-  kept: Roster,
-  start: [Pair],
-  names: [Pair],
-  least: Size,
-  edit budget: Budget,
-) -> List<Pair> {
+// Works each name into the vocabulary, in the list's order, unless that leaves fewer singles.
+fn one_by_one(kept: Roster, start: [Pair], names: [Pair], edit budget: Budget) -> List<Pair> {
+  claim result.size >= start.size
+
   graph = kept.firsts
-  var singles = BitSet.of(start.map(call => call.first))
+  var singles = start.map(call => call.first)
 
   // What's safe beside the kept calls, and the names taken so far.
   var free = BitSet.of(kept.free().map(call => call.first))
   for done, name in names.map(call => call.first).sorted() {
     if not free.has(name) { continue }
 
-    var trial = swapped_in(graph, singles, name, free)
-    if trial.count() < least {
+    var trial = swapped_in(graph, BitSet.of(singles), name, free)
+    if trial.count() < start.size {
       affected = affected_by(graph, name, free, budget.left) else continue
       budget.settle(setup_price(affected.size))
       trial.remove_all(BitSet.of(affected))
       trial.add_all(best_among(graph, affected, budget.left / (names.size - done), edit budget))
     }
 
-    if trial.count() >= least {
-      singles = trial
+    chosen = trial.list()
+    if chosen.size >= start.size {
+      singles = chosen
       free.remove_all(graph.neighborhood(name))
     }
   }
 
-  singles.list().map(single)
+  singles.map(single)
 }
 
 // Puts the name in place of the singles that sound like it, and fills the gaps that they leave.

@@ -22,7 +22,7 @@ pub fn Room.beside(kept: Roster, edit budget: Budget) -> Room {
 
 // Returns the room as a sheet would count it, with any calls that could simply be added.
 pub fn Room.filled(self, kept: Roster) -> Room {
-  claim result.ceiling == @ceiling
+  claim result.ceiling == @ceiling and kept.is_filled_by(result.calls)
 
   Room { calls: kept.filled(@calls).calls[kept.calls.size..], ceiling: @ceiling }
 }

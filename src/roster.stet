@@ -26,6 +26,13 @@ pub spec fn Roster.can_take(self, call: Pair) -> Bool {
   @can_say(call) and is_free(@firsts, @seconds, @calls, call)
 }
 
+// No call could be added beside the roster's and these.
+pub spec fn Roster.is_filled_by(self, calls: [Pair]) -> Bool {
+  every call: Pair {
+    not (@can_take(call) and is_free(@firsts, @seconds, calls, call))
+  }
+}
+
 pub spec fn Roster.grew_from(self, before: Roster) -> Bool {
   identical(@firsts, before.firsts)
     and identical(@seconds, before.seconds)
@@ -89,6 +96,7 @@ pub fn Roster.offer(edit self, calls: [Pair]) -> Bool {
 // Takes calls until no other could be added.
 pub fn Roster.fill(edit self) {
   claim @grew_from(old self) and every call: Pair { not @can_take(call) }
+  claim @calls.size == old @calls.size or (old self).can_take(@calls[old @calls.size])
 
   all = List.filled_by(@seconds.size(), second => Size(second))
   prove every second in 0..@seconds.size() { all.has(second) } by { prove all[second] == second }
@@ -102,7 +110,7 @@ pub fn Roster.fill(edit self) {
 
 // Returns the roster with what fits of the preferred calls, and then any others that do.
 pub fn Roster.filled(take self, preferred: [Pair]) -> Roster {
-  claim result.grew_from(old self)
+  claim result.grew_from(old self) and every call: Pair { not result.can_take(call) }
 
   _ = @offer(preferred)
   @fill()

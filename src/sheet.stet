@@ -80,6 +80,15 @@ pub fn Sheet.without(self) -> Size { @calls.size - @kept - @new }
 pub fn assign(graph: Graph, goods: Goods, steps: Steps) -> Sheet {
   claim result.is_right(graph, goods)
 
+  // Beside kept singles, names never leave fewer calls than the same sheet has without them.
+  claim if goods.length == :singles {
+    result.new + result.room >= singles_without_names(graph, goods, steps)
+  }
+
+  claim if goods.length == :singles and goods.own_names().is_empty() {
+    result.new + result.room == singles_without_names(graph, goods, steps)
+  }
+
   length = goods.length else return assign_afresh(graph, goods, steps)
   seconds = second_syllables(graph, length)
   kept = keep(graph, seconds, goods)
@@ -90,6 +99,12 @@ pub fn assign(graph: Graph, goods: Goods, steps: Steps) -> Sheet {
 
   proof ceiling.room_in_any_order(graph, seconds, kept.calls, kept_by(goods.list), room.ceiling)
   hand_out(goods, length, kept, room)
+}
+
+// Only a claim calls this. It's how many singles join the kept ones if no good is named for any.
+fn singles_without_names(graph: Graph, goods: Goods, steps: Steps) -> Size {
+  seconds = second_syllables(graph, :singles)
+  own_names.without_names(keep(graph, seconds, goods), steps).0.calls.size
 }
 
 // These are the searches that `read` makes, so they find as many calls.
@@ -108,8 +123,7 @@ fn assign_afresh(graph: Graph, goods: Goods, steps: Steps) -> Sheet {
     names = goods.own_names()
     if names.is_empty() { return sheet }
 
-    least = max(singles.calls.size, goods.list.size)
-    named = own_names.work_in(empty, names, singles, least, edit budget)
+    named = own_names.work_in(empty, names, singles.filled(empty), edit budget)
     return hand_out(goods, :singles, empty, named)
   }
 
@@ -183,10 +197,17 @@ fn hand_out(goods: Goods, length: Length, take roster: Roster, room: Room) -> Sh
   proved require limits_room(roster.firsts, roster.seconds, kept_by(goods.list), room.ceiling)
   claim result.is_right(old roster.firsts, goods)
   claim length is :pairs or respects_names(result.calls, goods.list, room.calls)
+  claim result.new + result.room >= room.calls.size
+  claim if (old roster).is_filled_by(room.calls) { result.new + result.room == room.calls.size }
 
   kept = roster.calls.size
   if not roster.offer(room.calls) { panic("the search chose calls that can be mixed up") }
+  prove if (old roster).is_filled_by(room.calls) {
+    every call: Pair { not roster.can_take(call) }
+  }
+
   roster.fill()
+  prove if (old roster).is_filled_by(room.calls) { roster.calls.size == kept + room.calls.size }
   var others = roster.calls[kept..].sorted_by(call => (call.first, call.second))
   prove roster.calls[..kept] == old roster.calls
 
