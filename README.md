@@ -175,6 +175,8 @@ syllable that a good is named for. These rules start from the goods as they were
   another good can get eel.
 - **Beside kept singles, names never cost room or leave more goods without,** at any budget. The
   vocabulary is at least as large as the one that the same sheet gets with no names.
+- **Kept pairs that are all among those that `read` finds lose no room.** The sheet's vocabulary is at
+  least as large as `read`'s at the same budget, and is proved the largest if that is.
 - **No safe vocabulary with the kept calls has more room** than a sheet's bound, or than "proved the
   most".
 - **No good goes without while a call of the sheet's length could simply be added,** at any budget.
@@ -185,7 +187,8 @@ syllable that a good is named for. These rules start from the goods as they were
 
 **Proved of the budget**
 - **The random walks stop, and the budget never pays for more steps than it has left.** That isn't
-  a limit on time, since some work isn't charged to the budget.
+  a limit on time, since some work isn't charged to the budget, and a sheet with kept calls can have
+  two budgets.
 
 **Checked on every run.** If a check fails, the program panics and prints no calls.
 - **No two singles, and no two pairs, in a report can be mixed up,** under the whole original graph.
@@ -213,6 +216,10 @@ syllable that a good is named for. These rules start from the goods as they were
 - **Which calls a sheet gives out:** singles or pairs, their order, that small cases are settled, and
   that with none kept there are at least as many as `read` finds. test/sheets.py compares the built
   program with brute force on 200 small sheets, and runs it on thousands of goods.
+- **That proved room lasts however often a sheet is given back.** That needs a new sheet's pairs to be
+  `read`'s, and later sheets to go on giving out just those, which are tested on generated lists.
+- **That the command hands your budget to the search, and prints the sheet that it gets back,** and
+  not just some right one. The two proofs about losing no room are about that sheet.
 - **Which own names are given,** that small cases pass over no name without need, and that names
   change neither a sheet of pairs nor the choice of one. test/sheets.py compares 200 small sheets of
   own names with brute force, gives each back, and runs 2000 names on 6000 syllables.

@@ -116,6 +116,17 @@ pub proof fn room_is_the_rest(firsts: Graph, seconds: Graph, kept: [Pair], ceili
   }
 }
 
+// Leaving the kept calls out of a vocabulary leaves out no more calls than there are of those.
+pub proof fn without_kept(firsts: Graph, seconds: Graph, kept: [Pair], pairs: [Pair]) {
+  require are_safe_pairs(firsts, seconds, pairs)
+  claim are_safe_pairs(firsts, seconds, pairs.filter(pair => not kept.has(pair)))
+  claim pairs.filter(pair => not kept.has(pair)).size >= pairs.size - kept.size
+
+  left_out = pairs.filter(pair => kept.has(pair))
+  prove are_safe_pairs(firsts, seconds, left_out)
+  pigeonhole(left_out, pair => pair, kept)
+}
+
 // Pairs whose first syllables all sound alike have to be told apart by their second ones.
 pub proof fn limited_by_seconds(firsts: Graph, seconds: Graph, pairs: [Pair], ceiling: Int) {
   require are_safe_pairs(firsts, seconds, pairs), limits_singles(seconds, ceiling)

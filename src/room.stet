@@ -23,8 +23,18 @@ pub fn Room.beside(kept: Roster, edit budget: Budget) -> Room {
 // Returns the room as a sheet would count it, with any calls that could simply be added.
 pub fn Room.filled(self, kept: Roster) -> Room {
   claim result.ceiling == @ceiling and kept.is_filled_by(result.calls)
+  claim if can_join(kept.firsts, kept.seconds, kept.calls, @calls) {
+    result.calls.size >= @calls.size
+  }
 
-  Room { calls: kept.filled(@calls).calls[kept.calls.size..], ceiling: @ceiling }
+  calls = kept.filled(@calls).calls[kept.calls.size..]
+  prove if can_join(kept.firsts, kept.seconds, kept.calls, @calls) {
+    calls.size >= @calls.size
+  } by {
+    pigeonhole(@calls, call => call, calls)
+  }
+
+  Room { calls, ceiling: @ceiling }
 }
 
 // Returns these calls unless the other room has more, with the lower of the two ceilings.

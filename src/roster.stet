@@ -1,7 +1,7 @@
 // A vocabulary that can only grow safely. It takes a call just if that can't be mixed up with one
 // that it has, so a mistake in a search can't put two confusable calls on a sheet.
 import bitset { BitSet }
-import ./ceiling { Pair, are_safe_pairs, is_free }
+import ./ceiling { Pair, are_safe_pairs, can_join, is_free }
 import ./graph { Graph }
 
 pub type Roster {
@@ -111,6 +111,9 @@ pub fn Roster.fill(edit self) {
 // Returns the roster with what fits of the preferred calls, and then any others that do.
 pub fn Roster.filled(take self, preferred: [Pair]) -> Roster {
   claim result.grew_from(old self) and every call: Pair { not result.can_take(call) }
+  claim if can_join(old @firsts, old @seconds, old @calls, preferred) {
+    every call in preferred { result.calls[old @calls.size..].has(call) }
+  }
 
   _ = @offer(preferred)
   @fill()

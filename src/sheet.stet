@@ -1,6 +1,6 @@
 // Which call each good gets, and the text that says so.
 import ./budget { Budget, Steps }
-import ./ceiling { Pair, are_safe_pairs, is_free, limits_room }
+import ./ceiling { Pair, are_safe_pairs, can_join, is_free, limits_room }
 import ./coin { Coinage, Groundwork }
 import ./goods { Good, Goods, Length, single, spelled }
 import ./graph { Graph }
@@ -9,7 +9,7 @@ import ./report { pair_spelling, spelling }
 import ./room { Room }
 import ./roster { Roster }
 import ./syllables { Syllables }
-import ./vocabulary { Vocabulary }
+import ./vocabulary { Vocabulary, flattened }
 
 pub data Sheet {
   length: Length,
@@ -89,6 +89,15 @@ pub fn assign(graph: Graph, goods: Goods, steps: Steps) -> Sheet {
     result.new + result.room == singles_without_names(graph, goods, steps)
   }
 
+  claim if goods.length == :pairs {
+    matches(
+      coin.coin(graph, steps),
+      kept_by(goods.list),
+      result.new + result.room,
+      result.new + result.most_room,
+    )
+  }
+
   length = goods.length else return assign_afresh(graph, goods, steps)
   seconds = second_syllables(graph, length)
   kept = keep(graph, seconds, goods)
@@ -99,6 +108,14 @@ pub fn assign(graph: Graph, goods: Goods, steps: Steps) -> Sheet {
 
   proof ceiling.room_in_any_order(graph, seconds, kept.calls, kept_by(goods.list), room.ceiling)
   hand_out(goods, length, kept, room)
+}
+
+// If the kept pairs are all the coinage's, the room found beside them is at least the rest of its
+// pairs, and the bound is at most the rest of its ceiling. So if it's proved, the room is too.
+spec fn matches(coinage: Coinage, kept: [Pair], found: Int, most: Int) -> Bool {
+  pairs = coinage.vocabulary.listed_pairs()
+  not kept.all(call => pairs.has(call))
+    or (kept.size + found >= pairs.size and kept.size + most <= coinage.pairs_ceiling)
 }
 
 // Only a claim calls this. It's how many singles join the kept ones if no good is named for any.
@@ -137,6 +154,7 @@ fn assign_afresh(graph: Graph, goods: Goods, steps: Steps) -> Sheet {
 fn beside_kept_pairs(kept: Roster, steps: Steps) -> Room {
   proved require identical(kept.seconds, kept.firsts)
   claim limits_room(kept.firsts, kept.seconds, kept.calls, result.ceiling)
+  claim matches(coin.coin(kept.firsts, steps), kept.calls, result.calls.size, result.ceiling)
 
   rest = rest_of(coin.coin(kept.firsts, steps), kept)
   if rest is some(room) and room.calls.size == room.ceiling { return room }
@@ -152,20 +170,32 @@ fn rest_of(coinage: Coinage, kept: Roster) -> Room? {
     identical(kept.seconds, kept.firsts)
   claim if result is some(room) {
     limits_room(kept.firsts, kept.seconds, kept.calls, room.ceiling)
+      and can_join(kept.firsts, kept.seconds, kept.calls, room.calls)
+      and matches(coinage, kept.calls, room.calls.size, room.ceiling)
+  } else {
+    any call in kept.calls { not coinage.vocabulary.listed_pairs().has(call) }
   }
 
   in_use = Set.of(kept.calls)
   var calls = all_pairs(coinage.vocabulary)
   if calls.any(call => kept.blocks(call) and not in_use.has(call)) { return none }
+  proof ceiling.without_kept(kept.firsts, kept.seconds, kept.calls, calls)
+  prove every call in calls { kept.blocks(call) == kept.calls.has(call) }
+  spec others = calls.filter(call => not kept.calls.has(call))
   calls.retain(call => not kept.blocks(call))
+  prove calls == others
 
   proof ceiling.room_is_the_rest(kept.firsts, kept.seconds, kept.calls, coinage.pairs_ceiling)
   Room { calls, ceiling: coinage.pairs_ceiling - kept.calls.size }
 }
 
 fn all_pairs(vocabulary: Vocabulary) -> List<Pair> {
+  claim result == vocabulary.listed_pairs()
+
   var pairs = List<Pair>()
   for first, seconds in vocabulary.pairs {
+    invariant pairs == flattened(vocabulary.pairs[..first])
+
     for second in seconds { pairs.push(Pair { first, second }) }
   }
 
@@ -198,6 +228,7 @@ fn hand_out(goods: Goods, length: Length, take roster: Roster, room: Room) -> Sh
   claim result.is_right(old roster.firsts, goods)
   claim length is :pairs or respects_names(result.calls, goods.list, room.calls)
   claim result.new + result.room >= room.calls.size
+    and result.new + result.most_room == room.ceiling
   claim if (old roster).is_filled_by(room.calls) { result.new + result.room == room.calls.size }
 
   kept = roster.calls.size
