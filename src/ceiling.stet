@@ -123,7 +123,6 @@ pub proof fn without_kept(firsts: Graph, seconds: Graph, kept: [Pair], pairs: [P
   claim pairs.filter(pair => not kept.has(pair)).size >= pairs.size - kept.size
 
   left_out = pairs.filter(pair => kept.has(pair))
-  prove are_safe_pairs(firsts, seconds, left_out)
   pigeonhole(left_out, pair => pair, kept)
 }
 

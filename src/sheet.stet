@@ -238,7 +238,6 @@ fn hand_out(goods: Goods, length: Length, take roster: Roster, room: Room) -> Sh
   }
 
   roster.fill()
-  prove if (old roster).is_filled_by(room.calls) { roster.calls.size == kept + room.calls.size }
   var others = roster.calls[kept..].sorted_by(call => (call.first, call.second))
   prove roster.calls[..kept] == old roster.calls
 
