@@ -21,7 +21,8 @@
 11. A graph is refused for its size just if it has more than 6000 syllables.
 12. No two calls on a sheet, kept or new, can be mixed up.
 13. A kept call is never changed, dropped or moved to another good. A printed sheet, given back as
-    GOODS with the same list, is accepted and keeps every call.
+    GOODS with the same list, is accepted and keeps every call. The exception is an older sheet
+    with a name that's now refused.
 14. No safe vocabulary with my kept calls has more room than a printed bound, or than "proved the
     most".
 15. At any budget, no good goes without while some call of the sheet's length could simply be added.

@@ -110,16 +110,16 @@ treated like any other, without a warning, if its name:
   fewer singles than `read` finds. Beside kept calls, it means fewer than the same sheet would have
   without names. To have it anyway, type it as a kept call, as in `cob = cob`.
 
-Names are tried in the list's order, so one can be passed over for what it costs beside an earlier one.
+Names are tried in the list's order, so one can be passed over for what it would cost beside an
+earlier one.
 
 ### Time and memory
 **A sheet with kept calls may spend up to twice its budget.** With singles, it searches without the
 goods' names and then around them. With pairs, it searches as if none were kept and then around them.
 
-Thousands of goods on 200 syllables take up to about 4 seconds at the default budget. Pairs from 6000
-syllables that are never confused take about 5 seconds and 2.1 GB, and kept pairs can double that
-time. Thousands of own names on 6000
-syllables have taken up to 8 seconds.
+Thousands of goods on 200 syllables take up to about 5 seconds at the default budget. Pairs from 6000
+syllables that are seldom or never confused take about 5 seconds and 2.2 GB, or up to 9 seconds with
+kept pairs. Thousands of own names on 6000 syllables have taken up to 8 seconds.
 
 ## How it searches
 | File in src/ | What it does |
@@ -175,8 +175,8 @@ syllable that a good is named for. These rules start from the goods as they were
   another good can get eel.
 - **Beside kept singles, names never cost room or leave more goods without,** at any budget. The
   vocabulary is at least as large as the one that the same sheet gets with no names.
-- **Kept pairs that are all among those that `read` finds lose no room.** The sheet's vocabulary is at
-  least as large as `read`'s at the same budget, and is proved the largest if that is.
+- **If the kept pairs are all among those that `read` finds, the sheet's vocabulary is at least as
+  large,** at the same budget. If `read`'s is proved the largest, the room is "proved the most".
 - **No safe vocabulary with the kept calls has more room** than a sheet's bound, or than "proved the
   most".
 - **No good goes without while a call of the sheet's length could simply be added,** at any budget.
@@ -197,6 +197,7 @@ syllable that a good is named for. These rules start from the goods as they were
   proved to let only safe calls through.
 - **Branch and bound has skipped nothing that could beat its answer,** before that's called the
   largest. The proofs of a report's ceilings and verdict, and of a sheet's room, rely on this check.
+- **A syllable is only dropped if another can stand in for it.** Those proofs rely on this too.
 
 **Only tested**
 - **That the searches don't panic.** A bug could still fail one of the checks above, or put an index
@@ -219,7 +220,8 @@ syllable that a good is named for. These rules start from the goods as they were
 - **That proved room lasts however often a sheet is given back.** That needs a new sheet's pairs to be
   `read`'s, and later sheets to go on giving out just those, which are tested on generated lists.
 - **That the command hands your budget to the search, and prints the sheet that it gets back,** and
-  not just some right one. The two proofs about losing no room are about that sheet.
+  not just some right one. The proofs that compare a sheet with `read`, or with one that has no
+  names, are about that sheet.
 - **Which own names are given,** that small cases pass over no name without need, and that names
   change neither a sheet of pairs nor the choice of one. test/sheets.py compares 200 small sheets of
   own names with brute force, gives each back, and runs 2000 names on 6000 syllables.
