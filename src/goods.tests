@@ -95,12 +95,18 @@ test "any other line break is refused, even in a comment" {
   expect faults("cod\r") == ["line 1: U+000D can't end a line. Use LF or CR LF"]
 }
 
-test "every fault is reported, in order" {
+test "faults are reported in the order of their lines" {
   expect faults("= ho\ncod\nCOD") == [
     "line 1: the good has no name",
     "line 1: \"ho\" isn't in the list of syllables",
     "line 3: \"COD\" repeats the name on line 2",
   ]
+}
+
+test "only the first fault in a call is reported, and only a bad line break in its line" {
+  expect faults("cod = ho-hum") == ["line 1: \"ho\" isn't in the list of syllables"]
+  expect faults("cod = ba\neel = ho-ga") == ["line 2: \"ho\" isn't in the list of syllables"]
+  expect faults("cod\ncod = ho\r ") == ["line 2: U+000D can't end a line. Use LF or CR LF"]
 }
 
 test "every line that clashes is reported, with the first good that it clashes with" {

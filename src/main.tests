@@ -46,6 +46,44 @@ test "five syllables in a ring give two singles and five pairs" with scenarios {
   })
 }
 
+test "a ring of five gets just this report, with a budget and without" with scenarios {
+  start = """
+    Syllables: 5
+      ba sounds like da  pa
+      da sounds like ba  ga
+      ga sounds like da  ka
+      ka sounds like ga  pa
+      pa sounds like ba  ka
+
+    Singles: 2, proved the largest vocabulary
+      ba  ka
+
+    """
+
+  searched = """
+    Pairs: 5, proved the largest vocabulary
+      ba-pa  da-ga  ga-ba  ka-ka  pa-da
+
+    Combining the best singles gives 2 x 2 = 4, and pairs give 5.
+    Pairs beat singles.
+
+    """
+
+  combined = """
+    Pairs: 4, the best found within the budget (no more than 5 can exist)
+      ba-ba  ba-ka  ka-ba  ka-ka
+
+    Combining the best singles gives 2 x 2 = 4, and pairs give 4.
+    Undecided: a larger --budget might find better pairs.
+
+    """
+
+  with_tool(() => {
+    expect run_command("ring 5") == CommandResult { stdout: "{start}\n{searched}" }
+    expect run_command("ring 5 --budget 0") == CommandResult { stdout: "{start}\n{combined}" }
+  })
+}
+
 test "with no budget, the singles are only combined" with scenarios {
   with_tool(() => {
     report = run_command("read --budget 0", input: ring).stdout
@@ -285,6 +323,18 @@ test "kept calls stay with their goods, and a sheet can be given back with more"
   })
 }
 
+test "the goods beside a kept pair get the first of the other pairs" with scenarios {
+  with_tool(() => {
+    expect assign_goods("cod\nsmoked eel = cod-dab\ncrab\n", fish) == sheet_of([
+      "cod = cod-eel",
+      "smoked eel = cod-dab",
+      "crab = cod-hake",
+      "# Pairs: 1 kept, 2 new, 0 without a call.",
+      "# Room for 14 more, proved the most.",
+    ])
+  })
+}
+
 test "a kept single means singles, even if they run out" with scenarios {
   with_tool(() => {
     expect assign_goods("cod\neel = pa\nhake\n", "ba pa\npa ta\nta da\n") == sheet_of(
@@ -314,7 +364,7 @@ test "an unfinished search gives a bound on the room" with scenarios {
   })
 }
 
-test "bad goods are refused, with the file and every fault" with scenarios {
+test "bad goods are refused, with the file and each line at fault" with scenarios {
   with_tool(() => {
     expect assign_goods("cod = ba-ba\neel = ga-ga\nhake = pa-ba\ndab = ka-ka\n") == refusal(
       "goods: line 3: \"hake = pa-ba\" can be mixed up with \"cod = ba-ba\"\n"
@@ -323,6 +373,8 @@ test "bad goods are refused, with the file and every fault" with scenarios {
     expect assign_goods("cod = ba-ba\n\neel = ga\n") == refusal(
       "goods: line 3: \"ga\" has one syllable, but the first kept call has two syllables"
     )
+    expect assign_goods("Père's cod\nsole\npe\u{300}re\u{2019}s COD\n", fish)
+      == refusal("goods: line 3: \"pe\u{300}re\u{2019}s COD\" repeats the name on line 1")
     expect assign_goods("# none\n") == refusal("goods: there are no goods")
     expect assign_goods("cod", "ba, pa") == refusal("line 1: \",\" {advice}")
     expect run_command("assign x lips") == refusal("\"x\": no such file or folder")
@@ -462,6 +514,8 @@ test "white space of any kind isn't a good" with scenarios {
   with_tool(() => {
     expect assign_goods("\u{feff}\tbream\t=\tcod\t\n\u{a0}\n# name\tcall\nsole\t\n", "cod\nhake\n")
       == sheet_of(["bream = cod", "sole = hake", singles(1, 1), no_room])
+    expect assign_goods("sole\n\u{c}\n \r \ncod\n", "cod\nhake\n")
+      == sheet_of(["sole = hake", "cod = cod", singles(0, 2), no_room])
     expect assign_goods("\u{a0} = cod\n", fish) == refusal("goods: line 1: the good has no name")
   })
 }

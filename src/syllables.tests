@@ -28,6 +28,11 @@ test "comments, blank lines, tabs, CR LF and a byte-order mark are layout" {
   expect parsed.graph.is_confusable(0, 1) and not parsed.graph.is_confusable(1, 2)
 }
 
+test "two byte-order marks can start a list, but not three" {
+  expect Syllables.parse("\u{feff}\u{feff}ba").names == ["ba"]
+  expect Syllables.parse("\u{feff}\u{feff}\u{feff}ba") fails :bad_character(1, '\u{feff}')
+}
+
 test "case, and the way that an accent was typed, don't make a new syllable" {
   expect Syllables.parse("Bé bé\nbe\u{301} be ma3 कि").names == ["Bé", "be", "ma3", "कि"]
 }
