@@ -1,8 +1,7 @@
 // What a ceiling means: no safe vocabulary has more calls than it. These are the spec's words for
 // the proofs, and nothing here runs.
+import ./call { Pair }
 import ./graph { Graph }
-
-pub data Pair { first: Size, second: Size }
 
 // No two of the singles match or sound alike.
 pub spec fn are_safe_singles(graph: Graph, singles: [Size]) -> Bool {

@@ -2,7 +2,7 @@
 //
 // Here a call is known by its position in that order. Two calls clash if both their syllables do,
 // so there's a set of calls for each syllable, and a call's clashes are what two of those share.
-import ./ceiling { Pair }
+import ./call { Pair }
 import ./product { Product }
 import ./sets { Bits, Chunk, chunk_bits, chunk_words }
 

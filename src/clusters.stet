@@ -1,7 +1,8 @@
 // Shrinks a graph before it's searched, without changing the size of its largest vocabularies.
 import bitset { BitSet }
+import ./call { Pair }
 import ./ceiling {
-  Pair, Pairs, Singles, are_safe_pairs, are_safe_singles, can_join, limits_pairs, limits_room,
+  Pairs, Singles, are_safe_pairs, are_safe_singles, can_join, limits_pairs, limits_room,
   limits_singles,
 }
 import ./graph { Graph }

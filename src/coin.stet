@@ -2,7 +2,8 @@
 import bitset { BitSet }
 import ./anneal
 import ./budget { Budget, Steps }
-import ./ceiling { Pair, are_safe_pairs, limits_pairs, limits_room, limits_singles }
+import ./call { Pair }
+import ./ceiling { are_safe_pairs, limits_pairs, limits_room, limits_singles }
 import ./clusters {
   Cluster, Source, Split, are_kept_in, in_both_orders, limits_blocks, lists_each_source,
   loses_nothing,

@@ -5,7 +5,8 @@
 // singles. Adding that up over cliques that cover every syllable several times counts each pair at
 // least that many times. For a ring, this gives the exact number of pairs.
 import bitset { BitSet }
-import ./ceiling { Pair, Pairs, are_safe_pairs, limits_pairs, limits_singles }
+import ./call { Pair }
+import ./ceiling { Pairs, are_safe_pairs, limits_pairs, limits_singles }
 import ./graph { Graph }
 
 // More rounds bring a cover closer to the best possible, ever more slowly.

@@ -1,29 +1,14 @@
 // The crier's goods, and the text format that they're read from.
 import bitset { BitSet }
 import unicode
-import ./ceiling { Pair }
+import ./call { Length, Pair, single, spelled }
 import ./syllables { ParseError, Syllables, first_line_break, is_syllable, key_for }
-
-pub table Length | title: Str | noun: Str {
-  singles        | "Singles"  | "one syllable"
-  pairs          | "Pairs"    | "two syllables"
-}
 
 pub data Good {
   name: Text,
   call: Pair?,
   own_name: Pair? = none,  // The single that it's named for, if it needs a call.
 } where call is none or own_name is none
-
-// A single is held as a pair whose second syllable is 0, as it is in the searches.
-pub fn single(syllable: Size) -> Pair { Pair { first: syllable, second: 0 } }
-
-pub fn spelled(call: Pair, length: Length, names: [Text]) -> Text {
-  match length {
-    :singles => names[call.first]
-    :pairs => "{names[call.first]}-{names[call.second]}"
-  }
-}
 
 // `length` is that of the kept calls, if there are any.
 pub data Goods { list: List<Good>, length: Length? }
@@ -138,7 +123,11 @@ fn Reading.read_call(edit self, line_number: Int, typed: Str) -> Pair? {
   }
 
   @goods.length = length
-  Pair { first: numbers[0], second: if length is :pairs { numbers[1] } else { 0 } }
+  if length is :singles {
+    single(numbers[0])
+  } else {
+    Pair { first: numbers[0], second: numbers[1] }
+  }
 }
 
 // Refuses the next good's call if it clashes with an earlier one, and records it either way.

@@ -1,7 +1,7 @@
 // The spec's words as slow, plain code, for the tests to compare with. It works on lists of edges,
 // and shares nothing with the searches.
 import random
-import ./ceiling { Pair }
+import ./call { Pair }
 import ./graph { Graph }
 
 pub data Sketch { size: Size, edges: List<(Size, Size)> }

@@ -2,9 +2,9 @@
 // kept calls, so a ceiling has to come from a search that ignores them.
 import bitset { BitSet }
 import ./budget { Budget, Steps }
-import ./ceiling { Pair, limits_room }
+import ./call { Pair, single, syllables_of }
+import ./ceiling { limits_room }
 import ./coin { Groundwork }
-import ./goods { single }
 import ./graph { Graph }
 import ./room { Room }
 import ./roster { Roster }
@@ -48,7 +48,10 @@ pub fn work_in(kept: Roster, names: [Pair], plain: Room, edit budget: Budget) ->
     calls = whole.calls[kept.calls.size..]
   })
 
-  if calls.size < plain.calls.size { calls = one_by_one(kept, plain.calls, names, edit budget) }
+  if calls.size < plain.calls.size {
+    (start, free) = (syllables_of(plain.calls), BitSet.of(syllables_of(kept.free())))
+    calls = one_by_one(kept.firsts, start, syllables_of(names), free, edit budget).map(single)
+  }
 
   Room { calls, ceiling: plain.ceiling }
 }
@@ -65,15 +68,18 @@ fn complete(named: Roster, found: [Pair], enough: Size, edit budget: Budget) -> 
 }
 
 // Works each name into the vocabulary, in the list's order, unless that leaves fewer singles.
-fn one_by_one(kept: Roster, start: [Pair], names: [Pair], edit budget: Budget) -> List<Pair> {
+// `free` has the syllables that are safe beside the kept calls, and the names taken so far.
+fn one_by_one(
+  graph: Graph,
+  start: [Size],
+  names: [Size],
+  take free: BitSet,
+  edit budget: Budget,
+) -> List<Size> {
   claim result.size >= start.size
 
-  graph = kept.firsts
-  var singles = start.map(call => call.first)
-
-  // What's safe beside the kept calls, and the names taken so far.
-  var free = BitSet.of(kept.free().map(call => call.first))
-  for done, name in names.map(call => call.first).sorted() {
+  var singles = copy start
+  for done, name in names.sorted() {
     if not free.has(name) { continue }
 
     var trial = swapped_in(graph, BitSet.of(singles), name, free)
@@ -91,7 +97,7 @@ fn one_by_one(kept: Roster, start: [Pair], names: [Pair], edit budget: Budget) -
     }
   }
 
-  singles.map(single)
+  singles
 }
 
 // Puts the name in place of the singles that sound like it, and fills the gaps that they leave.

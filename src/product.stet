@@ -1,7 +1,8 @@
 // The strong product of two graphs, which is what the searches work on. Its vertices are calls,
 // with a first syllable from one graph and a second from the other. Its edges aren't stored, since
 // there can be as many as the fourth power of the number of syllables.
-import ./ceiling { Pair, can_mix_up }
+import ./call { Pair }
+import ./ceiling { can_mix_up }
 import ./graph { Graph }
 
 // Each list has a syllable's neighborhood, which includes the syllable itself. They're shared,

@@ -1,6 +1,7 @@
 // The text that the crier reads.
 import unicode
-import ./ceiling { Pair, Singles, are_safe_singles, limits_pairs }
+import ./call { Pair }
+import ./ceiling { Singles, are_safe_singles, limits_pairs }
 import ./coin { Coinage }
 import ./graph { Graph }
 import ./verdict { Bounds, Verdict }

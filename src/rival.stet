@@ -3,7 +3,8 @@
 // The proof picks a largest vocabulary, the rival, and follows it down the tree. Until the search's
 // ceiling is as high as its size, some node or fork that's still to be explored holds it.
 import ./batch { Batch }
-import ./ceiling { Pair, Pairs, are_safe_pairs, limits_pairs }
+import ./call { Pair }
+import ./ceiling { Pairs, are_safe_pairs, limits_pairs }
 import ./clashes { Clashes }
 import ./division { are_apart, leader_count, reach }
 import ./forks { Forks, View }

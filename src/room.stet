@@ -1,6 +1,7 @@
 // The calls that can join some that are kept.
 import ./budget { Budget }
-import ./ceiling { Pair, Pairs, Singles, can_join, can_mix_up, limits_room, limits_singles }
+import ./call { Pair }
+import ./ceiling { Pairs, Singles, can_join, can_mix_up, limits_room, limits_singles }
 import ./coin { Groundwork }
 import ./graph { Graph }
 import ./roster { Roster }

@@ -1,7 +1,8 @@
 // A vocabulary that can only grow safely. It takes a call just if that can't be mixed up with one
 // that it has, so a mistake in a search can't put two confusable calls on a sheet.
 import bitset { BitSet }
-import ./ceiling { Pair, are_safe_pairs, can_join, is_free }
+import ./call { Pair }
+import ./ceiling { are_safe_pairs, can_join, is_free }
 import ./graph { Graph }
 
 pub type Roster {

@@ -1,8 +1,9 @@
 // Which call each good gets, and the text that says so.
 import ./budget { Budget, Steps }
-import ./ceiling { Pair, are_safe_pairs, can_join, is_free, limits_room }
+import ./call { Length, Pair, are_second_syllables, second_syllables, single, spelled }
+import ./ceiling { are_safe_pairs, can_join, is_free, limits_room }
 import ./coin { Coinage, Groundwork }
-import ./goods { Good, Goods, Length, single, spelled }
+import ./goods { Good, Goods }
 import ./graph { Graph }
 import ./own_names
 import ./report { pair_spelling, spelling }
@@ -69,10 +70,6 @@ spec fn is_full(firsts: Graph, seconds: Graph, calls: [Pair]) -> Bool {
       not is_free(firsts, seconds, calls, call)
     }
   }
-}
-
-spec fn are_second_syllables(seconds: Graph, graph: Graph, length: Length) -> Bool {
-  if length is :singles { seconds.size() == 1 } else { identical(seconds, graph) }
 }
 
 pub fn Sheet.without(self) -> Size { @calls.size - @kept - @new }
@@ -200,13 +197,6 @@ fn all_pairs(vocabulary: Vocabulary) -> List<Pair> {
   }
 
   pairs
-}
-
-fn second_syllables(graph: Graph, length: Length) -> Graph {
-  match length {
-    :singles => Graph.new(1)
-    :pairs => graph
-  }
 }
 
 fn keep(firsts: Graph, seconds: Graph, goods: Goods) -> Roster {

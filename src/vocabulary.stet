@@ -1,7 +1,8 @@
 // The only way to a printed call. Whatever a search proposes is checked here against the graph that
 // the user gave, so a mistake in a search can't put two confusable calls in a report.
 import bitset { BitSet }
-import ./ceiling { Pair, are_safe_pairs, are_safe_singles }
+import ./call { Pair }
+import ./ceiling { are_safe_pairs, are_safe_singles }
 import ./graph { Graph }
 
 // pairs[first] lists the syllables that may follow first.
