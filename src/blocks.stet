@@ -130,15 +130,14 @@ fn Block.start(parts: [Part], a: Size, b: Size, kept: [Pair]) -> Block {
     return Block { a, b, kept: [], free_count: product.size(), product, best }
   }
 
-  var roster = roster_of(parts[a], parts[b], kept)
+  roster = roster_of(parts[a], parts[b], kept)
   free_count = count_free(roster)
   most = min(free_count, best.ceiling - kept.size)
   proof ceiling.room_is_the_rest(roster.firsts, roster.seconds, roster.calls, best.ceiling)
   proof ceiling.room_in_any_order(roster.firsts, roster.seconds, roster.calls, kept, most)
 
-  _ = roster.offer(best.calls.map(call => pair_in(product, call)))
-  roster.fill()
-  start = Best { calls: calls_in(product, roster.calls[kept.size..]), ceiling: most }
+  filled = roster.filled(best.calls.map(call => pair_in(product, call)))
+  start = Best { calls: calls_in(product, filled.new_calls()), ceiling: most }
 
   Block { a, b, kept, free_count, product, best: start }
 }

@@ -12,6 +12,7 @@ import ./roster { Roster }
 // To know what the names would cost, the search that ignores them needs all the steps that it would
 // have without them. So the searches around the names get as many again, and what it leaves.
 pub fn beside_kept(kept: Roster, names: [Pair], steps: Steps) -> Room {
+  proved require kept.new_calls().is_empty()
   claim limits_room(kept.firsts, kept.seconds, kept.calls, result.ceiling)
   claim result.calls.size >= without_names(kept, steps).0.calls.size
   claim if names.is_empty() {
@@ -29,24 +30,22 @@ pub fn without_names(kept: Roster, steps: Steps) -> (Room, Steps) {
   claim kept.is_filled_by(result.0.calls)
 
   var budget = Budget.new(steps)
-  room = Room.beside(kept, edit budget).filled(kept)
+  room = Room.beside(kept, edit budget).without_gaps(kept)
   (room, budget.left)
 }
 
 // A name is only taken if that leaves as many singles as `plain` has. The names are tried all at
 // once, and one at a time only if that leaves too few.
 pub fn work_in(kept: Roster, names: [Pair], plain: Room, edit budget: Budget) -> Room {
+  proved require kept.new_calls().is_empty()
   claim result.ceiling == plain.ceiling and result.calls.size >= plain.calls.size
   claim if names.is_empty() { result == plain }
 
   var named = copy kept, calls = List<Pair>()
   _ = named.offer(names)
-  if named.calls.size == kept.calls.size { return plain }
+  if named.new_calls().is_empty() { return plain }
 
-  budget.share(2, (edit half) => {
-    whole = complete(named, plain.calls, kept.calls.size + plain.ceiling, edit half)
-    calls = whole.calls[kept.calls.size..]
-  })
+  budget.share(2, (edit half) => { calls = built_around(named, plain, edit half).new_calls() })
 
   if calls.size < plain.calls.size {
     (start, free) = (syllables_of(plain.calls), BitSet.of(syllables_of(kept.free())))
@@ -57,11 +56,11 @@ pub fn work_in(kept: Roster, names: [Pair], plain: Room, edit budget: Budget) ->
 }
 
 // Adds what fits of the calls that were found without the names, and searches if that's too few.
-fn complete(named: Roster, found: [Pair], enough: Size, edit budget: Budget) -> Roster {
+fn built_around(named: Roster, plain: Room, edit budget: Budget) -> Roster {
   claim result.grew_from(named)
 
-  adapted = named.filled(found)
-  if adapted.calls.size >= enough { return adapted }
+  adapted = named.filled(plain.calls)
+  if adapted.new_calls().size >= plain.ceiling { return adapted }
 
   searched = named.filled(Room.beside(named, edit budget).calls)
   if searched.calls.size > adapted.calls.size { searched } else { adapted }

@@ -22,13 +22,13 @@ pub fn Room.beside(kept: Roster, edit budget: Budget) -> Room {
 }
 
 // Returns the room as a sheet would count it, with any calls that could simply be added.
-pub fn Room.filled(self, kept: Roster) -> Room {
+pub fn Room.without_gaps(self, kept: Roster) -> Room {
   claim result.ceiling == @ceiling and kept.is_filled_by(result.calls)
   claim if can_join(kept.firsts, kept.seconds, kept.calls, @calls) {
     result.calls.size >= @calls.size
   }
 
-  calls = kept.filled(@calls).calls[kept.calls.size..]
+  calls = copy kept.filled(@calls).new_calls()
   prove if can_join(kept.firsts, kept.seconds, kept.calls, @calls) {
     calls.size >= @calls.size
   } by {

@@ -9,10 +9,12 @@ pub type Roster {
   pub readonly firsts: read Graph,
   pub readonly seconds: read Graph,
   pub readonly calls: List<Pair>,  // In the order that they were taken.
+  kept_count: Size,                // How many of them it was made with.
   // For each first syllable, the second ones that would make a call too like one of those.
   blocked: List<BitSet>,
 }
   claim are_safe_pairs(@firsts, @seconds, @calls)
+  claim @kept_count <= @calls.size
   claim @blocked.size == @firsts.size() and every call: Pair {
     if @can_say(call) {
       @blocked[call.first].has(call.second) != is_free(@firsts, @seconds, @calls, call)
@@ -38,13 +40,17 @@ pub spec fn Roster.grew_from(self, before: Roster) -> Bool {
   identical(@firsts, before.firsts)
     and identical(@seconds, before.seconds)
     and before.calls.is_prefix_of(@calls)
+    and @kept_count == before.kept_count
 }
 
 pub spec fn Roster.is_of(self, firsts: Graph, seconds: Graph, calls: [Pair]) -> Bool {
-  identical(@firsts, firsts) and identical(@seconds, seconds) and is_permutation(@calls, calls)
+  identical(@firsts, firsts)
+    and identical(@seconds, seconds)
+    and is_permutation(@calls, calls)
+    and @new_calls().is_empty()
 }
 
-// Returns none if any two of the calls could be mixed up.
+// Makes a roster of kept calls. Returns none if any two of them could be mixed up.
 pub fn Roster.of(firsts: Graph, seconds: Graph, calls: [Pair]) -> Roster? {
   claim if result is some(made) { made.is_of(firsts, seconds, calls) }
 
@@ -52,11 +58,17 @@ pub fn Roster.of(firsts: Graph, seconds: Graph, calls: [Pair]) -> Roster? {
     firsts,
     seconds,
     calls: [],
+    kept_count: 0,
     blocked: List.filled(firsts.size(), BitSet.new()),
   }
 
-  if roster.offer(calls) { roster } else { none }
+  if not roster.offer(calls) { return none }
+  roster.kept_count = roster.calls.size
+  roster
 }
+
+// Returns the calls that it has taken beside the kept ones.
+pub fn Roster.new_calls(self) -> [Pair] { @calls[@kept_count..] }
 
 // Takes each of the calls that's safe, in order of first syllable. Returns whether they all were.
 pub fn Roster.offer(edit self, calls: [Pair]) -> Bool {
@@ -113,7 +125,7 @@ pub fn Roster.fill(edit self) {
 pub fn Roster.filled(take self, preferred: [Pair]) -> Roster {
   claim result.grew_from(old self) and every call: Pair { not result.can_take(call) }
   claim if can_join(old @firsts, old @seconds, old @calls, preferred) {
-    every call in preferred { result.calls[old @calls.size..].has(call) }
+    every call in preferred { result.new_calls().has(call) }
   }
 
   _ = @offer(preferred)

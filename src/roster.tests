@@ -27,5 +27,6 @@ test "whatever it's offered, a roster stays safe, and a filled one has no room" 
   roster.fill()
   calls = as_calls(roster.calls)
   expect sketch.is_safe(calls) and roster.calls[0] == first and roster.free().is_empty()
+  expect roster.calls == [first] + roster.new_calls()
   expect sketch.all_pairs().all(call => calls.any(other => sketch.can_mix_up(call, other)))
 }

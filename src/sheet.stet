@@ -137,7 +137,7 @@ fn assign_afresh(graph: Graph, goods: Goods, steps: Steps) -> Sheet {
     names = goods.own_names()
     if names.is_empty() { return sheet }
 
-    named = own_names.work_in(empty, names, singles.filled(empty), edit budget)
+    named = own_names.work_in(empty, names, singles.without_gaps(empty), edit budget)
     return hand_out(goods, :singles, empty, named)
   }
 
@@ -158,7 +158,11 @@ fn beside_kept_pairs(kept: Roster, steps: Steps) -> Room {
 
   var budget = Budget.new(steps)
   searched = coin.room_for_pairs(kept.firsts, kept.calls, edit budget)
-  if rest is some(room) { room.filled(kept).or_larger(searched.filled(kept)) } else { searched }
+  if rest is some(room) {
+    room.without_gaps(kept).or_larger(searched.without_gaps(kept))
+  } else {
+    searched
+  }
 }
 
 // Returns the coinage's other pairs, unless a kept call is in the way of one.
@@ -211,8 +215,8 @@ fn keep(firsts: Graph, seconds: Graph, goods: Goods) -> Roster {
 // Adds the calls that were found, and any that still fit, and gives them out. A single goes to
 // the good that's named for it, and the other calls go in order.
 fn hand_out(goods: Goods, length: Length, take roster: Roster, room: Room) -> Sheet {
-  proved require is_permutation(roster.calls, kept_by(goods.list)),
-    length == (goods.length else length)
+  proved require is_permutation(roster.calls, kept_by(goods.list)), roster.new_calls().is_empty()
+  proved require length == (goods.length else length)
   proved require are_second_syllables(roster.seconds, roster.firsts, length)
   proved require limits_room(roster.firsts, roster.seconds, kept_by(goods.list), room.ceiling)
   claim result.is_right(old roster.firsts, goods)
@@ -228,14 +232,14 @@ fn hand_out(goods: Goods, length: Length, take roster: Roster, room: Room) -> Sh
   }
 
   roster.fill()
-  var others = roster.calls[kept..].sorted_by(call => (call.first, call.second))
+  var others = roster.new_calls().sorted_by(call => (call.first, call.second))
   prove roster.calls[..kept] == old roster.calls
 
   settled = give_own_names(goods.list, length, edit others)
   (calls, taken) = give_in_order(settled, others)
   spec spare = others[taken..]
   left = others.size - taken
-  new = roster.calls.size - kept - left
+  new = roster.new_calls().size - left
 
   // Giving the calls out only reorders the roster's, so they're still safe and leave no gaps.
   prove is_permutation(roster.calls, given(calls) + spare)
