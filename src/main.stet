@@ -8,6 +8,7 @@ import ./goods { Goods, Refusal }
 import ./invent
 import ./report
 import ./sheet
+import ./sheet_text
 import ./syllables { Syllables, max_syllables }
 
 // Coins market calls that can't be mixed up, and shows when pairs of syllables beat singles.
@@ -87,9 +88,9 @@ fn assign(file: cli.File, syllables: Syllables, steps: Steps) -> u8 {
   }
 
   assigned = sheet.assign(syllables.graph, goods, steps)
-  printed = assigned.text(goods, syllables.names)
+  printed = sheet_text.of(assigned, goods, syllables.names)
   has_all = assigned.without() == 0
-  prove sheet.is_sheet(printed, syllables, goods, has_all)
+  prove sheet_text.is_sheet(printed, syllables, goods, has_all)
   print(printed, if has_all { 0 } else { 1 })
 }
 
@@ -110,7 +111,7 @@ fn main() -> u8 {
         any Goods.parse(_, list) returned goods {
           identical(list, loaded)
             and io.printed() is some(printed)
-            and sheet.is_sheet(printed, loaded, goods, result == 0)
+            and sheet_text.is_sheet(printed, loaded, goods, result == 0)
         }
       } else {
         any coin.coin(_, _) returned coinage {

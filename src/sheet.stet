@@ -1,15 +1,13 @@
-// Which call each good gets, and the text that says so.
+// Which call each good gets.
 import ./budget { Budget, Steps }
-import ./call { Length, Pair, are_second_syllables, second_syllables, single, spelled }
+import ./call { Length, Pair, are_second_syllables, second_syllables, single }
 import ./ceiling { are_safe_pairs, can_join, is_free, limits_room }
 import ./coin { Coinage, Groundwork }
 import ./goods { Good, Goods }
 import ./graph { Graph }
 import ./own_names
-import ./report { pair_spelling, spelling }
 import ./room { Room }
 import ./roster { Roster }
-import ./syllables { Syllables }
 import ./vocabulary { Vocabulary, flattened }
 
 pub data Sheet {
@@ -317,73 +315,4 @@ fn give_in_order(settled: [Pair?], others: [Pair]) -> (List<Pair?>, Size) {
 
 spec fn only_fills_gaps(calls: [Pair?], before: [Pair?]) -> Bool {
   calls.size == before.size and every at, call in before { call is none or calls[at] == call }
-}
-
-// The text can be read back as goods.
-pub fn Sheet.text(self, goods: Goods, names: [Text]) -> Text {
-  claim @is_shown_by(result, goods, names)
-
-  var out = ""
-  for at, good in goods.list { out.add(line(good.name, @calls[at], @length, names)) }
-
-  out + @summary()
-}
-
-fn line(name: Str, call: Pair?, length: Length, names: [Text]) -> Text {
-  claim result.bytes == line_for(name, call, length, names)
-
-  if call is some(pair) { "{name} = {spelled(pair, length, names)}\n" } else { "{name}\n" }
-}
-
-fn Sheet.summary(self) -> Text {
-  claim result.bytes == @last_lines()
-
-  standing = if @room == @most_room {
-    "proved the most"
-  } else {
-    "the best found within the budget (no more than {@most_room} can fit)"
-  }
-
-  "# {@length.title}: {@kept} kept, {@new} new, {@without()} without a call.\n"
-    + "# Room for {@room} more, {standing}.\n"
-}
-
-// The text shows a right sheet. `has_all` says whether every good on it has a call.
-pub spec fn is_sheet(text: [u8], syllables: Syllables, goods: Goods, has_all: Bool) -> Bool {
-  opaque
-  any sheet: Sheet {
-    sheet.is_right(syllables.graph, goods)
-      and sheet.is_shown_by(text, goods, syllables.names)
-      and has_all == (sheet.kept + sheet.new == goods.list.size)
-  }
-}
-
-// The text has a line for each good, with its own call, and then the sheet's counts and its room.
-pub spec fn Sheet.is_shown_by(self, text: [u8], goods: Goods, names: [Text]) -> Bool {
-  text == @lines(goods.list, names) + @last_lines()
-}
-
-spec fn Sheet.lines(self, goods: [Good], names: [Text]) -> [u8] {
-  last = goods.last() else return []
-  call = if goods.size <= @calls.size { @calls[goods.size - 1] } else { none }
-  @lines(goods[..goods.size - 1], names) + line_for(last.name, call, @length, names)
-}
-
-spec fn line_for(name: [u8], call: Pair?, length: Length, names: [Text]) -> [u8] {
-  pair = call else return name + "\n"
-  cried = if length is :singles { spelling(names, pair.first) } else { pair_spelling(names, pair) }
-  name + " = " + cried + "\n"
-}
-
-// It says "proved" only at the bound.
-spec fn Sheet.last_lines(self) -> [u8] {
-  without = @calls.size - @kept - @new
-  counts = "# {@length.title}: {@kept} kept, {@new} new, {without} without a call.\n"
-  counts.bytes
-    + if @room == @most_room {
-      "# Room for {@room} more, proved the most.\n".bytes
-    } else {
-      "# Room for {@room} more, the best found within the budget ".bytes
-        + "(no more than {@most_room} can fit).\n"
-    }
 }
