@@ -1,4 +1,4 @@
-// Finds the room beside kept pairs.
+// Searches for room around kept pairs, a block at a time.
 //
 // A block has the pairs whose first syllables are in one cluster, and whose second ones are in
 // another or the same. As with any pairs, each can be searched alone. But kept calls can make the
@@ -22,7 +22,7 @@ spec fn Block.is_for(self, a: Size, b: Size, kept: [Pair]) -> Bool {
   @a == a and @b == b and @kept == kept
 }
 
-pub fn room_for_pairs(graph: Graph, kept: [Pair], edit budget: Budget) -> Room {
+pub fn room_in_blocks(graph: Graph, kept: [Pair], edit budget: Budget) -> Room {
   proved require are_safe_pairs(graph, graph, kept)
   claim limits_room(graph, graph, kept, result.ceiling)
 
@@ -131,7 +131,7 @@ fn Block.start(parts: [Part], a: Size, b: Size, kept: [Pair]) -> Block {
   }
 
   roster = roster_of(parts[a], parts[b], kept)
-  free_count = count_free(roster)
+  free_count = free_calls.count(roster)
   most = min(free_count, best.ceiling - kept.size)
   proof ceiling.room_is_the_rest(roster.firsts, roster.seconds, roster.calls, best.ceiling)
   proof ceiling.room_in_any_order(roster.firsts, roster.seconds, roster.calls, kept, most)
@@ -179,7 +179,7 @@ fn Block.search_free_calls(edit self, parts: [Part], edit budget: Budget) {
   if not budget.spend(setup_steps) { return }
 
   roster = roster_of(parts[@a], parts[@b], @kept)
-  room = Room.beside(roster, edit budget)
+  room = free_calls.search(roster, edit budget)
   proof ceiling.room_in_any_order(roster.firsts, roster.seconds, roster.calls, @kept, room.ceiling)
   if room.calls.size > @best.calls.size { @best.calls = calls_in(@product, room.calls) }
   @best.ceiling = min(@best.ceiling, room.ceiling)

@@ -10,9 +10,10 @@ import ./clusters {
 }
 import ./cover { Cover }
 import ./exact
+import ./free_calls
 import ./graph { Graph }
 import ./product { Best, Factor, Product }
-import ./room { Room, count_free }
+import ./room { Room }
 import ./roster { Roster }
 import ./verdict { Bounds }
 import ./vocabulary { Vocabulary }

@@ -3,36 +3,11 @@
 import bitset { BitSet }
 import ./budget { Budget, Steps }
 import ./call { Pair, single, syllables_of }
-import ./ceiling { limits_room }
 import ./coin { Groundwork }
+import ./free_calls
 import ./graph { Graph }
 import ./room { Room }
 import ./roster { Roster }
-
-// To know what the names would cost, the search that ignores them needs all the steps that it would
-// have without them. So the searches around the names get as many again, and what it leaves.
-pub fn beside_kept(kept: Roster, names: [Pair], steps: Steps) -> Room {
-  proved require kept.new_calls().is_empty()
-  claim limits_room(kept.firsts, kept.seconds, kept.calls, result.ceiling)
-  claim result.calls.size >= without_names(kept, steps).0.calls.size
-  claim if names.is_empty() {
-    result == without_names(kept, steps).0 and kept.is_filled_by(result.calls)
-  }
-
-  (plain, left) = without_names(kept, steps)
-  var budget = Budget.new(steps.saturating_add(left))
-  work_in(kept, names, plain, edit budget)
-}
-
-// Returns the room, and the steps that are left.
-pub fn without_names(kept: Roster, steps: Steps) -> (Room, Steps) {
-  claim limits_room(kept.firsts, kept.seconds, kept.calls, result.0.ceiling)
-  claim kept.is_filled_by(result.0.calls)
-
-  var budget = Budget.new(steps)
-  room = Room.beside(kept, edit budget).without_gaps(kept)
-  (room, budget.left)
-}
 
 // A name is only taken if that leaves as many singles as `plain` has. The names are tried all at
 // once, and one at a time only if that leaves too few.
@@ -62,7 +37,7 @@ fn built_around(named: Roster, plain: Room, edit budget: Budget) -> Roster {
   adapted = named.filled(plain.calls)
   if adapted.new_calls().size >= plain.ceiling { return adapted }
 
-  searched = named.filled(Room.beside(named, edit budget).calls)
+  searched = named.filled(free_calls.search(named, edit budget).calls)
   if searched.calls.size > adapted.calls.size { searched } else { adapted }
 }
 

@@ -1,24 +1,91 @@
-// The calls that can join some that are kept.
-import ./budget { Budget }
+// Finds the room beside kept calls, which is the calls that can join them. This chooses the
+// searches and their budgets. The searches are in free_calls.stet, blocks.stet and own_names.stet.
+import ./budget { Budget, Steps }
 import ./call { Pair }
-import ./ceiling { Pairs, Singles, can_join, can_mix_up, limits_room, limits_singles }
-import ./coin { Groundwork }
-import ./graph { Graph }
+import ./ceiling { can_join, limits_room }
+import ./coin { Coinage }
+import ./free_calls
+import ./own_names
 import ./roster { Roster }
 
 // `calls` are safe beside the kept ones, and no more than `ceiling` can be. Neither counts those.
 pub data Room { calls: List<Pair>, ceiling: Size }
 
-// The calls that are still free are no longer a product, so they're searched as the singles of a
-// graph of their own. That takes time and memory for every two of them.
-pub fn Room.beside(kept: Roster, edit budget: Budget) -> Room {
+// To know what the names would cost, the search that ignores them needs all the steps that it would
+// have without them. So the searches around the names get as many again, and what it leaves.
+pub fn Room.for_singles(kept: Roster, names: [Pair], steps: Steps) -> Room {
+  proved require kept.new_calls().is_empty()
   claim limits_room(kept.firsts, kept.seconds, kept.calls, result.ceiling)
+  claim result.calls.size >= ignoring_names(kept, steps).0.calls.size
+  claim if names.is_empty() {
+    result == ignoring_names(kept, steps).0 and kept.is_filled_by(result.calls)
+  }
 
-  free = kept.free()
-  graph = graph_of(kept.firsts, kept.seconds, free)
-  found = Groundwork.lay(graph, budget.left, edit budget)
-  proof limited_by_free_calls(kept, free, graph, found.ceiling)
-  Room { calls: found.singles.map(at => free[at]), ceiling: found.ceiling }
+  (plain, left) = ignoring_names(kept, steps)
+  var budget = Budget.new(steps.saturating_add(left))
+  own_names.work_in(kept, names, plain, edit budget)
+}
+
+// Returns the room for singles if no good is named for one, and the steps that are left.
+pub fn ignoring_names(kept: Roster, steps: Steps) -> (Room, Steps) {
+  claim limits_room(kept.firsts, kept.seconds, kept.calls, result.0.ceiling)
+  claim kept.is_filled_by(result.0.calls)
+
+  var budget = Budget.new(steps)
+  room = free_calls.search(kept, edit budget).without_gaps(kept)
+  (room, budget.left)
+}
+
+// A search around the kept pairs can miss the vocabulary that they came from. So that's found again
+// first, on a budget of its own, and it's only given up for a larger one.
+pub fn Room.for_pairs(kept: Roster, steps: Steps) -> Room {
+  proved require identical(kept.seconds, kept.firsts)
+  claim limits_room(kept.firsts, kept.seconds, kept.calls, result.ceiling)
+  claim loses_no_room(coin.coin(kept.firsts, steps), kept.calls, result.calls.size, result.ceiling)
+
+  rest = rest_of(coin.coin(kept.firsts, steps), kept)
+  if rest is some(room) and room.calls.size == room.ceiling { return room }
+
+  var budget = Budget.new(steps)
+  searched = coin.room_in_blocks(kept.firsts, kept.calls, edit budget)
+  if rest is some(room) {
+    room.without_gaps(kept).or_larger(searched.without_gaps(kept))
+  } else {
+    searched
+  }
+}
+
+// Returns the coinage's other pairs, unless a kept call is in the way of one.
+fn rest_of(coinage: Coinage, kept: Roster) -> Room? {
+  proved require identical(kept.firsts, coinage.vocabulary.graph),
+    identical(kept.seconds, kept.firsts)
+  claim if result is some(room) {
+    limits_room(kept.firsts, kept.seconds, kept.calls, room.ceiling)
+      and can_join(kept.firsts, kept.seconds, kept.calls, room.calls)
+      and loses_no_room(coinage, kept.calls, room.calls.size, room.ceiling)
+  } else {
+    any call in kept.calls { not coinage.vocabulary.listed_pairs().has(call) }
+  }
+
+  in_use = Set.of(kept.calls)
+  var calls = coinage.vocabulary.all_pairs()
+  if calls.any(call => kept.blocks(call) and not in_use.has(call)) { return none }
+  proof ceiling.without_kept(kept.firsts, kept.seconds, kept.calls, calls)
+  prove every call in calls { kept.blocks(call) == kept.calls.has(call) }
+  spec others = calls.filter(call => not kept.calls.has(call))
+  calls.retain(call => not kept.blocks(call))
+  prove calls == others
+
+  proof ceiling.room_is_the_rest(kept.firsts, kept.seconds, kept.calls, coinage.pairs_ceiling)
+  Room { calls, ceiling: coinage.pairs_ceiling - kept.calls.size }
+}
+
+// If the kept pairs are all the coinage's, the room found beside them is at least the rest of its
+// pairs, and the bound is at most the rest of its ceiling. So if it's proved, the room is too.
+pub spec fn loses_no_room(coinage: Coinage, kept: [Pair], found: Int, most: Int) -> Bool {
+  pairs = coinage.vocabulary.listed_pairs()
+  not kept.all(call => pairs.has(call))
+    or (kept.size + found >= pairs.size and kept.size + most <= coinage.pairs_ceiling)
 }
 
 // Returns the room as a sheet would count it, with any calls that could simply be added.
@@ -42,72 +109,4 @@ pub fn Room.without_gaps(self, kept: Roster) -> Room {
 pub fn Room.or_larger(take self, take other: Room) -> Room {
   ceiling = min(@ceiling, other.ceiling)
   Room { calls: if other.calls.size > @calls.size { other.calls } else { @calls }, ceiling }
-}
-
-// Returns the graph whose syllables stand for these calls, numbered by their places in the list.
-fn graph_of(firsts: Graph, seconds: Graph, calls: [Pair]) -> Graph {
-  claim stands_for(result, firsts, seconds, calls)
-
-  var graph = Graph.new(calls.size)
-  for a, call in calls {
-    for b, other in calls[..a] {
-      invariant every x in 0..calls.size {
-        every y in 0..calls.size {
-          is_done = (x < a and y < a) or (x == a and y < b) or (y == a and x < b)
-          graph.is_confusable(x, y)
-            == (x == y or (is_done and can_mix_up(firsts, seconds, calls[x], calls[y])))
-        }
-      }
-
-      if firsts.is_confusable(call.first, other.first)
-          and seconds.is_confusable(call.second, other.second) {
-        graph.confuse(a, b)
-      }
-    }
-  }
-
-  graph
-}
-
-spec fn stands_for(graph: Graph, firsts: Graph, seconds: Graph, calls: [Pair]) -> Bool {
-  graph.size() == calls.size and every a in 0..calls.size {
-    every b in 0..calls.size {
-      graph.is_confusable(a, b) == can_mix_up(firsts, seconds, calls[a], calls[b])
-    }
-  }
-}
-
-// Any calls that can join the kept ones are safe singles in the graph of the free calls.
-proof fn limited_by_free_calls(kept: Roster, free: [Pair], graph: Graph, most: Int) {
-  require every call: Pair { free.has(call) == kept.can_take(call) }
-  require stands_for(graph, kept.firsts, kept.seconds, free), limits_singles(graph, most)
-  claim limits_room(kept.firsts, kept.seconds, kept.calls, most)
-
-  prove every rival: Pairs {
-    if can_join(kept.firsts, kept.seconds, kept.calls, rival.calls) { rival.calls.size <= most }
-  } by {
-    prove every call in rival.calls { free.has(call) }
-    places = rival.calls.map(call => Size(free.find(call) else 0))
-    prove every at in 0..places.size {
-      places[at] < free.size and free[places[at]] == rival.calls[at]
-    }
-
-    ceiling.singles_are_within(graph, Singles { calls: places }, most)
-  }
-}
-
-// There's no more room than there are free calls.
-pub fn count_free(kept: Roster) -> Size {
-  claim limits_room(kept.firsts, kept.seconds, kept.calls, result)
-
-  free = kept.free()
-  prove every rival: Pairs {
-    if can_join(kept.firsts, kept.seconds, kept.calls, rival.calls) {
-      rival.calls.size <= free.size
-    }
-  } by {
-    pigeonhole(rival.calls, call => call, free)
-  }
-
-  free.size
 }

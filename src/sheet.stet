@@ -1,14 +1,13 @@
 // Which call each good gets.
 import ./budget { Budget, Steps }
 import ./call { Length, Pair, are_second_syllables, second_syllables, single }
-import ./ceiling { are_safe_pairs, can_join, is_free, limits_room }
-import ./coin { Coinage, Groundwork }
+import ./ceiling { are_safe_pairs, is_free, limits_room }
+import ./coin { Groundwork }
 import ./goods { Good, Goods }
 import ./graph { Graph }
 import ./own_names
-import ./room { Room }
+import ./room { Room, ignoring_names, loses_no_room }
 import ./roster { Roster }
-import ./vocabulary { Vocabulary, flattened }
 
 pub data Sheet {
   length: Length,
@@ -85,7 +84,7 @@ pub fn assign(graph: Graph, goods: Goods, steps: Steps) -> Sheet {
   }
 
   claim if goods.length == :pairs {
-    matches(
+    loses_no_room(
       coin.coin(graph, steps),
       kept_by(goods.list),
       result.new + result.room,
@@ -97,26 +96,18 @@ pub fn assign(graph: Graph, goods: Goods, steps: Steps) -> Sheet {
   seconds = second_syllables(graph, length)
   kept = keep(graph, seconds, goods)
   room = match length {
-    :singles => own_names.beside_kept(kept, goods.own_names(), steps)
-    :pairs => beside_kept_pairs(kept, steps)
+    :singles => Room.for_singles(kept, goods.own_names(), steps)
+    :pairs => Room.for_pairs(kept, steps)
   }
 
   proof ceiling.room_in_any_order(graph, seconds, kept.calls, kept_by(goods.list), room.ceiling)
   hand_out(goods, length, kept, room)
 }
 
-// If the kept pairs are all the coinage's, the room found beside them is at least the rest of its
-// pairs, and the bound is at most the rest of its ceiling. So if it's proved, the room is too.
-spec fn matches(coinage: Coinage, kept: [Pair], found: Int, most: Int) -> Bool {
-  pairs = coinage.vocabulary.listed_pairs()
-  not kept.all(call => pairs.has(call))
-    or (kept.size + found >= pairs.size and kept.size + most <= coinage.pairs_ceiling)
-}
-
 // Only a claim calls this. It's how many singles join the kept ones if no good is named for any.
 fn singles_without_names(graph: Graph, goods: Goods, steps: Steps) -> Size {
   seconds = second_syllables(graph, :singles)
-  own_names.without_names(keep(graph, seconds, goods), steps).0.calls.size
+  ignoring_names(keep(graph, seconds, goods), steps).0.calls.size
 }
 
 // These are the searches that `read` makes, so they find as many calls.
@@ -140,65 +131,8 @@ fn assign_afresh(graph: Graph, goods: Goods, steps: Steps) -> Sheet {
   }
 
   coinage = groundwork.coinage(edit budget)
-  pairs = Room { calls: all_pairs(coinage.vocabulary), ceiling: coinage.pairs_ceiling }
+  pairs = Room { calls: coinage.vocabulary.all_pairs(), ceiling: coinage.pairs_ceiling }
   hand_out(goods, :pairs, keep(graph, graph, goods), pairs)
-}
-
-// A search around the kept pairs can miss the vocabulary that they came from. So that's found again
-// first, on a budget of its own, and it's only given up for a larger one.
-fn beside_kept_pairs(kept: Roster, steps: Steps) -> Room {
-  proved require identical(kept.seconds, kept.firsts)
-  claim limits_room(kept.firsts, kept.seconds, kept.calls, result.ceiling)
-  claim matches(coin.coin(kept.firsts, steps), kept.calls, result.calls.size, result.ceiling)
-
-  rest = rest_of(coin.coin(kept.firsts, steps), kept)
-  if rest is some(room) and room.calls.size == room.ceiling { return room }
-
-  var budget = Budget.new(steps)
-  searched = coin.room_for_pairs(kept.firsts, kept.calls, edit budget)
-  if rest is some(room) {
-    room.without_gaps(kept).or_larger(searched.without_gaps(kept))
-  } else {
-    searched
-  }
-}
-
-// Returns the coinage's other pairs, unless a kept call is in the way of one.
-fn rest_of(coinage: Coinage, kept: Roster) -> Room? {
-  proved require identical(kept.firsts, coinage.vocabulary.graph),
-    identical(kept.seconds, kept.firsts)
-  claim if result is some(room) {
-    limits_room(kept.firsts, kept.seconds, kept.calls, room.ceiling)
-      and can_join(kept.firsts, kept.seconds, kept.calls, room.calls)
-      and matches(coinage, kept.calls, room.calls.size, room.ceiling)
-  } else {
-    any call in kept.calls { not coinage.vocabulary.listed_pairs().has(call) }
-  }
-
-  in_use = Set.of(kept.calls)
-  var calls = all_pairs(coinage.vocabulary)
-  if calls.any(call => kept.blocks(call) and not in_use.has(call)) { return none }
-  proof ceiling.without_kept(kept.firsts, kept.seconds, kept.calls, calls)
-  prove every call in calls { kept.blocks(call) == kept.calls.has(call) }
-  spec others = calls.filter(call => not kept.calls.has(call))
-  calls.retain(call => not kept.blocks(call))
-  prove calls == others
-
-  proof ceiling.room_is_the_rest(kept.firsts, kept.seconds, kept.calls, coinage.pairs_ceiling)
-  Room { calls, ceiling: coinage.pairs_ceiling - kept.calls.size }
-}
-
-fn all_pairs(vocabulary: Vocabulary) -> List<Pair> {
-  claim result == vocabulary.listed_pairs()
-
-  var pairs = List<Pair>()
-  for first, seconds in vocabulary.pairs {
-    invariant pairs == flattened(vocabulary.pairs[..first])
-
-    for second in seconds { pairs.push(Pair { first, second }) }
-  }
-
-  pairs
 }
 
 fn keep(firsts: Graph, seconds: Graph, goods: Goods) -> Roster {

@@ -1,3 +1,4 @@
+import ./free_calls
 import ./goods { Good }
 import ./model { Call, Sketch, as_calls, as_pairs }
 
@@ -105,7 +106,7 @@ test "the blocks agree with a search of all the free pairs" (
 
   graph = sketch.graph()
   var budget = Budget.new(plenty)
-  whole = Room.beside(try Roster.of(graph, graph, as_pairs(kept)), edit budget)
+  whole = free_calls.search(try Roster.of(graph, graph, as_pairs(kept)), edit budget)
   expect whole.calls.size == whole.ceiling
 
   sheet = assign_safely(sketch, kept, 0, plenty)

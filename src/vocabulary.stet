@@ -70,6 +70,19 @@ proof fn safe_rows_are_safe_pairs(graph: Graph, rows: [List<Size>], count: Size)
   if count > 0 { safe_rows_are_safe_pairs(graph, rows, count - 1) }
 }
 
+pub fn Vocabulary.all_pairs(self) -> List<Pair> {
+  claim result == @listed_pairs()
+
+  var pairs = List<Pair>()
+  for first, seconds in @pairs {
+    invariant pairs == flattened(@pairs[..first])
+
+    for second in seconds { pairs.push(Pair { first, second }) }
+  }
+
+  pairs
+}
+
 pub fn Vocabulary.pair_count(self) -> Int {
   claim result == @listed_pairs().size
 

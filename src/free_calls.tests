@@ -17,7 +17,7 @@ test "the room beside kept calls is within its bounds, and exact if the budget a
   roster = try Roster.of(graph, seconds, as_pairs(kept))
   for allowed in [Int(steps), 1_000_000_000] {
     var budget = Budget.new(allowed)
-    room = Room.beside(roster, edit budget)
+    room = search(roster, edit budget)
     expect sketch.is_safe(kept + as_calls(room.calls, all[0].size)) and most <= room.ceiling
     expect allowed == steps or room.calls.size == room.ceiling
   }
