@@ -2,12 +2,12 @@
 import cli
 import io
 import system
+import ./assignment
 import ./budget { Steps }
 import ./coin
 import ./goods { Goods, Refusal }
 import ./invent
 import ./report
-import ./sheet
 import ./sheet_text
 import ./syllables { Syllables, max_syllables }
 
@@ -87,7 +87,7 @@ fn assign(file: cli.File, syllables: Syllables, steps: Steps) -> u8 {
     return refuse(file, refusal.faults)
   }
 
-  assigned = sheet.assign(syllables.graph, goods, steps)
+  assigned = assignment.assign(syllables.graph, goods, steps)
   printed = sheet_text.of(assigned, goods, syllables.names)
   has_all = assigned.without() == 0
   prove sheet_text.is_sheet(printed, syllables, goods, has_all)
@@ -125,7 +125,7 @@ fn main() -> u8 {
 
   // Wherever a graph comes from, it isn't searched if it has too many syllables.
   claim before coin.coin(graph, _) { graph.size() <= 6000 }
-  claim before sheet.assign(graph, _, _) { graph.size() <= 6000 }
+  claim before assignment.assign(graph, _, _) { graph.size() <= 6000 }
 
   options = cli.read<Options>("calls") catch e { return cli.report(with_limit(e)) }
   syllables = load(options.command) catch e { return complain(2, "{e}") }

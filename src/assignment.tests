@@ -1,3 +1,4 @@
+import ./call { Length, Pair }
 import ./free_calls
 import ./goods { Good }
 import ./model { Call, Sketch, as_calls, as_pairs }
