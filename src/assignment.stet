@@ -2,7 +2,7 @@
 import ./budget { Budget, Steps }
 import ./call { second_syllables, single }
 import ./ceiling
-import ./coin { Groundwork }
+import ./coin { Halfway }
 import ./goods { Goods }
 import ./graph { Graph }
 import ./own_names
@@ -54,8 +54,8 @@ fn assign_afresh(graph: Graph, goods: Goods, steps: Steps) -> Sheet {
   proved require goods.length is none
   claim result.is_right(graph, goods)
 
-  var budget = Budget.new(steps)
-  groundwork = Groundwork.for_pairs(graph, edit budget)
+  halfway = Halfway.reach(graph, steps)
+  groundwork = halfway.groundwork
   singles = Room { calls: groundwork.singles.map(single), ceiling: groundwork.ceiling }
   one = second_syllables(graph, :singles)
   proof ceiling.limits_as_pairs(graph, one, singles.ceiling)
@@ -65,11 +65,12 @@ fn assign_afresh(graph: Graph, goods: Goods, steps: Steps) -> Sheet {
     names = goods.own_names()
     if names.is_empty() { return sheet }
 
+    var budget = Budget.new(halfway.left)
     named = own_names.work_in(empty, names, singles.without_gaps(empty), edit budget)
     return hand_out(goods, :singles, empty, named)
   }
 
-  coinage = groundwork.coinage(edit budget)
+  coinage = halfway.finish()
   pairs = Room { calls: coinage.vocabulary.all_pairs(), ceiling: coinage.pairs_ceiling }
   hand_out(goods, :pairs, roster_of_kept(graph, graph, goods), pairs)
 }

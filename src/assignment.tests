@@ -1,4 +1,5 @@
 import ./call { Length, Pair }
+import ./coin { Groundwork }
 import ./free_calls
 import ./goods { Good }
 import ./model { Call, Sketch, as_calls, as_pairs }

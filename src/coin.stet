@@ -67,11 +67,31 @@ pub type Groundwork {
   claim @parts.size == @split.clusters.size
     and every at in 0..@parts.size { identical(@parts[at].cluster, @split.clusters[at]) }
 
+// `coin`, stopped after the singles, since a new sheet may need no more. If it goes on, it gets the
+// same pairs as `coin` does, which is how they're found again when the sheet is given back.
+pub type Halfway { pub readonly groundwork: Groundwork, pub readonly left: Steps }
+
 pub fn coin(graph: Graph, steps: Steps) -> Coinage {
   claim identical(result.vocabulary.graph, graph)
 
+  Halfway.reach(graph, steps).finish()
+}
+
+pub fn Halfway.reach(graph: Graph, steps: Steps) -> Halfway {
+  from graph
+
+  claim identical(result.groundwork.graph, graph)
+
   var budget = Budget.new(steps)
-  Groundwork.for_pairs(graph, edit budget).coinage(edit budget)
+  groundwork = Groundwork.for_pairs(graph, edit budget)
+  Halfway { groundwork, left: budget.left }
+}
+
+pub fn Halfway.finish(self) -> Coinage {
+  claim identical(result.vocabulary.graph, @groundwork.graph)
+
+  var budget = Budget.new(@left)
+  @groundwork.coinage(edit budget)
 }
 
 // The singles may take half of the budget, though they seldom need much of it.
@@ -112,7 +132,7 @@ pub fn Groundwork.lay(
   Groundwork { graph, singles: gather_singles(parts), ceiling: ceilings.sum(), split, parts }
 }
 
-pub fn Groundwork.coinage(self, edit budget: Budget) -> Coinage {
+fn Groundwork.coinage(self, edit budget: Budget) -> Coinage {
   claim identical(result.vocabulary.graph, @graph)
 
   sources = all_sources(@parts)
