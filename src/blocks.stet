@@ -142,14 +142,15 @@ fn Block.start(parts: [Part], a: Size, b: Size, kept: [Pair]) -> Block {
   Block { a, b, kept, free_count, product, best: start }
 }
 
-// The smallest go first, so that the larger ones inherit the steps that they don't need.
 fn search_blocks(edit blocks: [Block], parts: [Part], edit budget: Budget) {
   claim every at in 0..blocks.size { blocks[at].follows((old blocks)[at], parts) }
 
-  order = List.filled_by(blocks.size, at => at).sorted_by(at => blocks[at].free_count)
-  for done, at in order {
-    budget.share(order.size - done, (edit share) => blocks[at].search(parts, edit share))
-  }
+  smallest_first(
+    edit blocks,
+    edit budget,
+    block => block.free_count,
+    (edit block, edit share) => block.search(parts, edit share),
+  )
 }
 
 spec fn Block.follows(self, before: Block, parts: [Part]) -> Bool {
@@ -187,10 +188,7 @@ fn Block.search_free_calls(edit self, parts: [Part], edit budget: Budget) {
 
 fn Block.add_to(self, edit room: Room, parts: [Part]) {
   for call in @best.calls {
-    (in_a, in_b) = @product.syllables(call)
-    first = parts[@a].cluster.syllables[in_a]
-    second = parts[@b].cluster.syllables[in_b]
-    room.calls.push(Pair { first, second })
+    room.calls.push(in_whole_graph(pair_in(@product, call), parts[@a], parts[@b]))
   }
 
   room.ceiling += @best.ceiling
@@ -202,11 +200,6 @@ fn roster_of(first: Part, second: Part, kept: [Pair]) -> Roster {
   claim result.is_of(first.cluster.graph, second.cluster.graph, kept)
 
   Roster.of(first.cluster.graph, second.cluster.graph, kept) else panic("the kept calls clash")
-}
-
-fn pair_in(product: Product, call: Size) -> Pair {
-  (first, second) = product.syllables(call)
-  Pair { first, second }
 }
 
 fn calls_in(product: Product, pairs: [Pair]) -> List<Size> {

@@ -268,9 +268,7 @@ fn gather_pairs(
     for done, call in job.best.calls {
       invariant pairs.sum(seconds => seconds.size) == before + if a == b { done } else { 2 * done }
 
-      (in_a, in_b) = job.product.syllables(call)
-      first = parts[a].cluster.syllables[in_a]
-      second = parts[b].cluster.syllables[in_b]
+      Pair { first, second } = in_whole_graph(pair_in(job.product, call), parts[a], parts[b])
       pairs[first].push(second)
       if a != b { pairs[second].push(first) }
     }
@@ -278,6 +276,16 @@ fn gather_pairs(
 
   for edit seconds in pairs { seconds.sort() }
   pairs
+}
+
+// A product numbers its syllables as their clusters do.
+inline fn in_whole_graph(pair: Pair, first: Part, second: Part) -> Pair {
+  Pair { first: first.cluster.syllables[pair.first], second: second.cluster.syllables[pair.second] }
+}
+
+fn pair_in(product: Product, call: Size) -> Pair {
+  (first, second) = product.syllables(call)
+  Pair { first, second }
 }
 
 fn pairs_ceiling(sources: [Source], jobs: [Job]) -> Size {
@@ -320,19 +328,40 @@ spec fn is_for_pairs(job: Job, first: Part, second: Part) -> Bool {
     and job.best.calls.size >= first.singles.calls.size * second.singles.calls.size
 }
 
-// The smallest jobs go first, so that the larger ones inherit the steps that they don't need.
 fn run_jobs(edit jobs: [Job], edit budget: Budget) {
   claim every at in 0..jobs.size { jobs[at].improves_on((old jobs)[at]) }
 
   // Every step comes out of this budget, which the walks borrow from and settle with.
   claim never uses Budget.new except [Budget.lend, anneal.walk_from]
 
-  open = List
-    .filled_by(jobs.size, at => at)
-    .filter(at => not jobs[at].best.is_largest())
-    .sorted_by(at => jobs[at].product.size())
-  for done, at in open {
-    budget.share(open.size - done, (edit share) => jobs[at].run(edit share))
+  smallest_first(
+    edit jobs,
+    edit budget,
+    job => job.size_if_open(),
+    (edit job, edit share) => job.run(edit share),
+  )
+}
+
+fn Job.size_if_open(self) -> Size? {
+  if @best.is_largest() { none } else { @product.size() }
+}
+
+// Shares the budget among the items that have a size. The smallest go first, so that the larger
+// ones inherit the steps that they don't need.
+fn smallest_first<T>(
+  edit items: [T],
+  edit budget: Budget,
+  size: fn(T) -> Size?,
+  search: fn(edit T, edit Budget),
+) {
+  var open = List<(Size, Size)>()
+  for at, item in items {
+    if size(item) is some(count) { open.push((count, at)) }
+  }
+
+  open.sort()
+  for done, (_, at) in open {
+    budget.share(open.size - done, (edit share) => search(edit items[at], edit share))
   }
 }
 
