@@ -2,7 +2,7 @@
 import bitset { BitSet }
 import unicode
 import ./call { Length, Pair, single, spelled }
-import ./syllables { ParseError, Syllables, first_line_break, is_syllable, key_for }
+import ./syllables { ParseError, Syllables, first_line_break, is_syllable, spelling_key }
 
 pub data Good {
   name: Text,
@@ -18,17 +18,22 @@ pub fn Goods.own_names(self) -> List<Pair> { @list.filter_map(good => good.own_n
 // Each fault is a line for the crier to read.
 pub data Refusal { faults: List<Text> }
 
-const blanks = ascii_set(" \t")
+// Only these are cut from around a name or a call, or can come before a comment's #. Other white
+// space stays in a printed name, and makes a call malformed. But nobody can see it, so
+// `unicode.trim` decides whether a line is blank, whether a name is empty, and where a name really
+// starts and ends.
+const layout = ascii_set(" \t")
 
 // In a name, these would hide a call that's in use, or make one good into two.
-table Misfit  | character: Char | noun: Str {
+table Barred  | character: Char | noun: Str {
   tab         | '\t'            | "U+0009, a tab"
   wide_equals | '\u{ff1d}'      | "U+FF1D, a full-width equals sign"
   zero_width  | '\u{200b}'      | "U+200B, a zero-width space"
   mark        | '\u{feff}'      | "U+FEFF, a byte-order mark"
 }
 
-// Each line has a name, and perhaps = and a call to keep.
+// Each line has a name, and perhaps = and a call to keep. `lines` drops a byte-order mark that
+// starts the text.
 pub fn Goods.parse(text: Str, syllables: Syllables) -> Goods {
   var reading = Reading.new(syllables)
   for index, line in text.lines() { reading.add_line(index + 1, line) }
@@ -53,7 +58,7 @@ type Reading {
 
 fn Reading.new(syllables: Syllables) -> Reading {
   var numbers = Map<Text, Size>()
-  for number, name in syllables.names { numbers[key_for(name)] = number }
+  for number, name in syllables.names { numbers[spelling_key(name)] = number }
   rows = List.filled(syllables.names.size, Row { seconds: BitSet.new(), keepers: [] })
   Reading { syllables, rows, numbers }
 }
@@ -65,14 +70,14 @@ fn Reading.add_line(edit self, line_number: Int, line: Str) {
     return
   }
 
-  content = line.trim_chars(blanks)
+  content = line.trim_chars(layout)
   if content.starts_with("#") { return }
 
   (before, after) = content.cut('=')
-  name = before.trim_chars(blanks)
-  key = key_for(name)
+  name = before.trim_chars(layout)
+  key = spelling_key(name)
   @check_name(line_number, name, key)
-  typed = (after else "").trim_chars(blanks)
+  typed = (after else "").trim_chars(layout)
   call = if typed.is_empty() { none } else { @read_call(line_number, typed) }
   if call is some(kept) { @keep(line_number, name, kept) }
   syllable: Size? = if call is none { @numbers.get(key) } else { none }
@@ -86,9 +91,9 @@ fn Reading.check_name(edit self, line_number: Int, name: Str, key: Str) {
     return
   }
 
-  for misfit in Misfit.all {
-    if trimmed.chars.has(misfit.character) {
-      @refuse(line_number, "{misfit.noun}, can't be in a name")
+  for barred in Barred.all {
+    if trimmed.chars.has(barred.character) {
+      @refuse(line_number, "{barred.noun}, can't be in a name")
     }
   }
 
@@ -108,7 +113,7 @@ fn Reading.read_call(edit self, line_number: Int, typed: Str) -> Pair? {
 
   var numbers = List<Size>()
   for word in words {
-    number = @numbers.get(key_for(word)) else {
+    number = @numbers.get(spelling_key(word)) else {
       @refuse(line_number, "\"{word}\" isn't in the list of syllables")
       return none
     }

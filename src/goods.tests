@@ -147,7 +147,7 @@ test "the clashes are those that a plain search finds" (
   expect found == expected
 }
 
-table Piece   | text: Str  | is_white: Bool | misfit: Str? {
+table Piece   | text: Str  | is_white: Bool | barred: Str? {
   letter      | "c"        | false          | none
   hash        | "#"        | false          | none
   space       | " "        | true           | none
@@ -170,18 +170,18 @@ test "a line is skipped, or is the one good that it looks like, or is refused" {
     text = "sole\n{line}{call}\n"
     start = pieces.find_where(piece => not piece.is_white) else 0
     seen = pieces[start..1 + (pieces.find_last_where(piece => not piece.is_white) else -1)]
-    misfits = Set.of(seen.filter_map(piece => piece.misfit.map(code => Text(code))))
+    codes = Set.of(seen.filter_map(piece => piece.barred.map(code => Text(code))))
     if pieces.first_where(piece => piece is not :space | :tab) == :hash
         or (seen.is_empty() and call.is_empty()) {
       expect read(text) == read("sole")
     } else if seen.is_empty() {
       expect faults(text) == ["line 2: the good has no name"]
-    } else if misfits.is_empty() {
+    } else if codes.is_empty() {
       expect read(text).list.map(each => copy each.name) == ["sole", line.trim()]
     } else {
       found = faults(text)
-      expect found.size == misfits.size
-      expect misfits.all(code => found.any(fault => fault.starts_with("line 2: {code}")))
+      expect found.size == codes.size
+      expect codes.all(code => found.any(fault => fault.starts_with("line 2: {code}")))
     }
   }
 }

@@ -14,8 +14,9 @@ pub const part_size = 64
 pub const rows = 128
 const chosen: u8 = 128
 
-// These leave a cell room to gain a blocker before it loses one.
-const max_syllables = 124
+// The most rows or columns that a grid can use, and the most blockers that a call can have. These
+// leave a cell room to gain a blocker before it loses one.
+const max_side = 124
 const max_blockers = 126
 
 // Trios are filled up with a row that's read from `idle_row` and written to `waste_row`.
@@ -56,7 +57,7 @@ pub data Format { parts: Int, trios: Int }
 
 // Returns none if the product has too many syllables, or a call could have too many blockers.
 pub fn Format.of(product: Product, ceiling: Size) -> Format? {
-  if max(product.firsts.size, product.seconds.size) > max_syllables { return none }
+  if max(product.firsts.size, product.seconds.size) > max_side { return none }
   if min(ceiling, product.most_confusable()) > max_blockers
       and most_cliques(product.firsts) * most_cliques(product.seconds) > max_blockers {
     return none

@@ -23,7 +23,7 @@ pub fn Syllables.parse(text: Str) -> Syllables {
   }
 
   claim fails
-    == (lines.all(line => words_in(line).is_empty())
+    == (lines.all(line => proof_words(line).is_empty())
       or not lines.all(line => is_allowed(line))
       or has_too_many(lines))
   claim if fails :too_many_syllables { has_too_many(lines) }
@@ -39,10 +39,10 @@ pub fn Syllables.parse(text: Str) -> Syllables {
       fail ParseError.bad_character(index + 1, character)
     }
 
-    words = words_on(line)
-    prove words == words_in(line)
+    words = words_before_comment(line)
+    prove words == proof_words(line)
     for word in words {
-      if first_misfit(word) is some(character) {
+      if first_bad_character(word) is some(character) {
         fail ParseError.bad_character(index + 1, character)
       }
 
@@ -60,9 +60,11 @@ pub fn Syllables.parse(text: Str) -> Syllables {
   Syllables { names: reading.names, graph: reading.graph }
 }
 
+// `lines` drops one byte-order mark by itself, which is all that GOODS gets. A list may start with
+// two, so the trim isn't redundant.
 fn lines_of(text: Str) -> List<Str> { text.trim_prefix("\u{feff}").lines() }
 
-fn words_on(line: Str) -> List<Str> {
+fn words_before_comment(line: Str) -> List<Str> {
   // These are the line's whole words, up to the first that begins with #.
   spec whole = line.words().remaining()
   claim if first_line_break(line) is none {
@@ -81,22 +83,32 @@ fn words_on(line: Str) -> List<Str> {
 }
 
 // "K'é" and "k’é" are cried the same way, however the apostrophe and the accent were typed.
-pub fn key_for(word: Str) -> Text {
+pub fn spelling_key(word: Str) -> Text {
   // Case is folded first, since that turns ŉ into U+02BC and n.
   key = unicode.name_key(word)
-  if not key.chars.any(character => character is '\u{2019}' | '\u{2bc}') { return key }
-  key.replace("\u{2019}", "'").replace("\u{2bc}", "'")
+  if not key.chars.any(character => character != '\'' and is_apostrophe(character)) { return key }
+
+  var straight = ""
+  for character in key.chars {
+    straight.push_char(if is_apostrophe(character) { '\'' } else { character })
+  }
+
+  straight
 }
 
-// To a proof, these are none if the call runs out of memory.
-fn words_of(line: Str) -> List<Str>? { words_on(line) }
+fn is_apostrophe(character: Char) -> Bool { character is '\'' | '\u{2019}' | '\u{2bc}' }
 
-fn key_of(word: Str) -> Text? { key_for(word) }
+// Only proofs use these three. A spec can't suppose that a call returns, since it may run out of
+// memory. So it calls the real functions through optionals, which it takes to be none if they
+// don't.
+fn proof_key(word: Str) -> Text? { spelling_key(word) }
 
-spec fn words_in(line: Str) -> List<Str> { words_of(line) else [] }
+fn proof_words_or_none(line: Str) -> List<Str>? { words_before_comment(line) }
+
+spec fn proof_words(line: Str) -> List<Str> { proof_words_or_none(line) else [] }
 
 spec fn is_allowed(line: Str) -> Bool {
-  first_line_break(line) is none and words_in(line).all(word => is_syllable(word))
+  first_line_break(line) is none and proof_words(line).all(word => is_syllable(word))
 }
 
 pub spec fn Syllables.are_those_of(self, lines: [Str]) -> Bool { has_read(@names, @graph, lines) }
@@ -105,28 +117,28 @@ pub spec fn Syllables.are_those_of(self, lines: [Str]) -> Bool { has_read(@names
 // share a line, and not otherwise.
 spec fn has_read(names: [Text], graph: Graph, lines: [Str]) -> Bool {
   names.size == graph.size()
-    and names.all_distinct(name => key_of(name))
+    and names.all_distinct(name => proof_key(name))
     and (every line in lines {
-      every word in words_in(line) {
-        any name in names { key_of(name) == key_of(word) }
+      every word in proof_words(line) {
+        any name in names { proof_key(name) == proof_key(word) }
       }
     })
     and (every name in names {
       any line in lines {
-        any word in words_in(line) { word == name }
+        any word in proof_words(line) { word == name }
       }
     })
     and every a in 0..names.size {
       every b in 0..names.size {
         graph.is_confusable(a, b) == any line in lines {
-          says(words_in(line), names[a]) and says(words_in(line), names[b])
+          says(proof_words(line), names[a]) and says(proof_words(line), names[b])
         }
       }
     }
 }
 
 spec fn says(words: [Str], name: Str) -> Bool {
-  any word in words { key_of(word) == key_of(name) }
+  any word in words { proof_key(word) == proof_key(name) }
 }
 
 // The lines have more than 6000 words, of which no two are the same syllable.
@@ -137,9 +149,9 @@ spec fn has_too_many(lines: [Str]) -> Bool {
 data Sample { words: List<Text> }
 
 spec fn Sample.is_from(self, lines: [Str]) -> Bool {
-  @words.all_distinct(word => key_of(word)) and every sampled in @words {
+  @words.all_distinct(word => proof_key(word)) and every sampled in @words {
     any line in lines {
-      any word in words_in(line) { word == sampled }
+      any word in proof_words(line) { word == sampled }
     }
   }
 }
@@ -148,7 +160,7 @@ spec fn Sample.is_from(self, lines: [Str]) -> Bool {
 proof fn overflow_is_too_many(before: Reading, lines: [Str], index: Size) {
   require index < lines.size, has_read(before.names, before.graph, lines[..index])
   claim every now: Reading {
-    if now.has_named(before, words_in(lines[index])) and now.names.size > max_syllables {
+    if now.has_named(before, proof_words(lines[index])) and now.names.size > max_syllables {
       has_too_many(lines)
     }
   } by {
@@ -163,14 +175,14 @@ proof fn has_no_more(names: [Text], graph: Graph, lines: [Str]) {
   prove every sample: Sample {
     if sample.is_from(lines) { sample.words.size <= names.size }
   } by {
-    pigeonhole(sample.words, word => key_of(word), names.map(name => key_of(name)))
+    pigeonhole(sample.words, word => proof_key(word), names.map(name => proof_key(name)))
   }
 }
 
 type Reading { names: List<Text>, graph: Graph, by_key: Map<Text, Size> }
   claim @names.size == @graph.size()
-  claim every at, name in @names { key_of(name) is some(key) and @by_key.get(key) == at }
-  claim every key, at in @by_key { at < @names.size and key_of(@names[at]) == key }
+  claim every at, name in @names { proof_key(name) is some(key) and @by_key.get(key) == at }
+  claim every key, at in @by_key { at < @names.size and proof_key(@names[at]) == key }
 
 fn Reading.add_line(edit self, words: [Str]) {
   proved require @names.size <= max_syllables
@@ -181,7 +193,7 @@ fn Reading.add_line(edit self, words: [Str]) {
   for done, word in words {
     invariant @has_named(old self, words[..done]) and @names.size <= max_syllables
     invariant every said in words[..done] {
-      any name in @names { key_of(name) == key_of(said) }
+      any name in @names { proof_key(name) == proof_key(said) }
     }
 
     invariant every a in 0..@names.size {
@@ -211,7 +223,7 @@ spec fn Reading.has_named(self, before: Reading, words: [Str]) -> Bool {
 spec fn Reading.has_added(self, before: Reading, words: [Str]) -> Bool {
   @has_named(before, words)
     and (every word in words {
-      any name in @names { key_of(name) == key_of(word) }
+      any name in @names { proof_key(name) == proof_key(word) }
     })
     and every a in 0..@names.size {
       every b in 0..@names.size {
@@ -223,15 +235,15 @@ spec fn Reading.has_added(self, before: Reading, words: [Str]) -> Bool {
 }
 
 proof fn reads_one_more(before: Reading, now: Reading, lines: [Str], line: Str) {
-  require has_read(before.names, before.graph, lines), now.has_added(before, words_in(line))
+  require has_read(before.names, before.graph, lines), now.has_added(before, proof_words(line))
   claim has_read(now.names, now.graph, lines + [line])
 }
 
 // Adds the word's syllable if it's new.
 fn Reading.number(edit self, word: Str) -> Size {
-  claim result < @names.size and key_of(@names[result]) == key_of(word)
+  claim result < @names.size and proof_key(@names[result]) == proof_key(word)
   claim @names
-    == if (old @names).any(name => key_of(name) == key_of(word)) {
+    == if (old @names).any(name => proof_key(name) == proof_key(word)) {
       old @names
     } else {
       old @names + [word]
@@ -245,7 +257,7 @@ fn Reading.number(edit self, word: Str) -> Size {
     }
   }
 
-  key = key_for(word)
+  key = spelling_key(word)
   if @by_key.get(key) is some(known) { return known }
 
   @by_key[key] = @names.size
@@ -253,16 +265,16 @@ fn Reading.number(edit self, word: Str) -> Size {
   @graph.add_syllable()
 }
 
-pub fn is_syllable(word: Str) -> Bool { first_misfit(word) is none and can_be_cried(word) }
+pub fn is_syllable(word: Str) -> Bool { first_bad_character(word) is none and can_be_cried(word) }
 
 // Unicode counts the apostrophe U+02BC as a letter.
 fn can_be_cried(word: Str) -> Bool {
   word.chars.any(character => {
-    character != '\u{2bc}' and (unicode.is_letter(character) or unicode.is_digit(character))
+    not is_apostrophe(character) and (unicode.is_letter(character) or unicode.is_digit(character))
   })
 }
 
-fn first_misfit(word: Str) -> Char? {
+fn first_bad_character(word: Str) -> Char? {
   for character in word.chars {
     if not can_spell(character) { return character }
   }
@@ -290,7 +302,7 @@ fn can_spell(character: Char) -> Bool {
   unicode.is_letter(character)
     or unicode.is_digit(character)
     or unicode.category(character) is :nonspacing_mark | :spacing_mark
-    or character is '\'' | '\u{2019}' | '\u{2bc}'
+    or is_apostrophe(character)
 }
 
 ParseError is Shown {
