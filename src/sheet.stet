@@ -90,6 +90,7 @@ pub fn hand_out(goods: Goods, length: Length, take roster: Roster, room: Room) -
   roster.fill()
   var others = roster.new_calls().sorted_by(call => (call.first, call.second))
   prove roster.calls[..kept] == old roster.calls
+  spec offered = others
 
   settled = give_own_names(goods.list, length, edit others)
   (calls, taken) = give_in_order(settled, others)
@@ -99,6 +100,9 @@ pub fn hand_out(goods: Goods, length: Length, take roster: Roster, room: Room) -
 
   // Giving the calls out only reorders the roster's, so they're still safe and leave no gaps.
   prove is_permutation(roster.calls, given(calls) + spare)
+  prove length is :pairs or respects_names(calls, goods.list, offered)
+  prove length is :pairs or respects_names(calls, goods.list, kept_by(goods.list))
+  prove length is :pairs or respects_names(calls, goods.list, roster.calls)
   proof ceiling.safe_in_any_order(roster.firsts, roster.seconds, roster.calls, given(calls) + spare)
   prove is_full(roster.firsts, roster.seconds, given(calls) + spare)
   Sheet {
