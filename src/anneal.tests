@@ -1,5 +1,5 @@
 import ./graph { Graph }
-import ./model { Sketch }
+import ./model { Sketch, plenty }
 import ./plain_anneal
 
 test "after any moves, the chosen calls are safe and their counts are right" (
@@ -9,7 +9,7 @@ test "after any moves, the chosen calls are safe and their counts are right" (
   sketch = Sketch.of_seed(6, seed)
   all = sketch.all_pairs()
   product = Product.new(sketch.graph(), sketch.graph())
-  var budget = Budget.new(1_000_000_000)
+  var budget = Budget.new(plenty)
   var walk = Walk.new(product, [], 0, edit budget) else panic("the budget is ample")
   for move in moves {
     call = Int(move) % all.size

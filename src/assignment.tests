@@ -2,9 +2,7 @@ import ./call { Length, Pair }
 import ./coin { Groundwork }
 import ./free_calls
 import ./goods { Good }
-import ./model { Call, Sketch, as_calls, as_pairs }
-
-const plenty = 1_000_000_000
+import ./model { Call, Sketch, as_calls, as_pairs, plenty }
 
 // The kept calls alternate with the goods that need one, for as long as there are both.
 fn goods_of(kept: [Call], needy: Size) -> Goods {
@@ -100,9 +98,7 @@ test "the blocks agree with a search of all the free pairs" (
 ) {
   set_time_limit(120s)
   var sketch = Sketch.sparse(11, 2, seed)
-  if seed % 2 == 0 {
-    sketch.edges = sketch.edges.last_items(4) + Sketch.ring(5).edges
-  }
+  if seed % 2 == 0 { sketch.plant_ring() }
 
   kept = sketch.safe_picks(sketch.all_pairs(), [u8.wrap(seed / 2)] + picks.first_items(8))
 
@@ -139,6 +135,11 @@ fn named_goods(sketch: Sketch, kept: [Call], needy: Size, picks: [u8]) -> Goods 
     goods.list.push_unique(Good { name: "s{own_name.first}", call: none, own_name })
   }
 
+  goods
+}
+
+fn nameless(take goods: Goods) -> Goods {
+  for edit good in goods.list { good.own_name = none }
   goods
 }
 
@@ -244,10 +245,8 @@ test "names don't change the choice of singles or pairs, or a sheet of pairs" (
   set_time_limit(120s)
   sketch = Sketch.of_seed(9, seed)
   goods = named_goods(sketch, if keeps_pair { [[1, 2]] } else { [] }, 1, picks)
-  var nameless = copy goods
-  for edit good in nameless.list { good.own_name = none }
   sheet = assign(sketch.graph(), goods, steps)
-  plain = assign(sketch.graph(), nameless, steps)
+  plain = assign(sketch.graph(), nameless(goods), steps)
   expect sheet.length == plain.length
   if plain.length is :pairs {
     expect (sheet.calls, sheet.room, sheet.most_room) == (plain.calls, plain.room, plain.most_room)
@@ -265,11 +264,9 @@ test "beside kept singles, names never cost room or a good's call, at any budget
   sketch = if seed % 2 == 0 { Sketch.sparse(60, 6, seed) } else { Sketch.of_seed(40, seed) }
   kept = sketch.safe_picks(sketch.all_singles(), [u8.wrap(seed / 2), u8.wrap(seed / 512)])
   goods = named_goods(sketch, kept, needy % 20, picks)
-  var nameless = copy goods
-  for edit good in nameless.list { good.own_name = none }
   for allowed in [0, Int(steps), 10 * Int(steps)] {
     sheet = assign(sketch.graph(), goods, allowed)
-    plain = assign(sketch.graph(), nameless, allowed)
+    plain = assign(sketch.graph(), nameless(goods), allowed)
     expect sheet.room >= plain.room and sheet.without() <= plain.without()
     expect sheet.new + sheet.most_room == plain.new + plain.most_room
   }

@@ -1,7 +1,5 @@
-import ./model { Call, Sketch }
+import ./model { Call, Sketch, plenty }
 import ./verdict
-
-const plenty = 1_000_000_000
 
 // Expects all that has to hold whatever the budget is, apart from the ceilings.
 fn coin_safely(sketch: Sketch, steps: Steps) -> Coinage {
@@ -69,11 +67,7 @@ test "an even ring is settled with no search at all" {
 test "the shortcuts agree with a search of the whole product" (seed: u64, steps: u16) {
   set_time_limit(120s)
   var sketch = Sketch.of_seed(9, seed)
-
-  // Thinning the edges and planting a ring makes pairs win far more often.
-  if seed % 2 == 0 {
-    sketch.edges = sketch.edges.last_items(4) + Sketch.ring(5).edges
-  }
+  if seed % 2 == 0 { sketch.plant_ring() }
 
   var whole = Best { calls: [], ceiling: 81 }, budget = Budget.new(plenty)
   exact.improve(Product.new(sketch.graph(), sketch.graph()), edit whole, edit budget)

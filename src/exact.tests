@@ -1,9 +1,7 @@
 import random
 import ./graph { Graph }
-import ./model { Call, Sketch }
+import ./model { Call, Sketch, plenty }
 import ./plain_exact
-
-const plenty = 1_000_000_000
 
 fn solve(product: Product, steps: Size) -> Best {
   var best = Best { calls: [], ceiling: product.size() }, budget = Budget.new(steps)

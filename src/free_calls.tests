@@ -1,4 +1,4 @@
-import ./model { Sketch, as_calls, as_pairs }
+import ./model { Sketch, as_calls, as_pairs, plenty }
 
 test "the room beside kept calls is within its bounds, and exact if the budget allows" (
   seed: u64,
@@ -15,7 +15,7 @@ test "the room beside kept calls is within its bounds, and exact if the budget a
   graph = sketch.graph()
   seconds = if is_pairs { sketch.graph() } else { Graph.new(1) }
   roster = try Roster.of(graph, seconds, as_pairs(kept))
-  for allowed in [Int(steps), 1_000_000_000] {
+  for allowed in [Int(steps), plenty] {
     var budget = Budget.new(allowed)
     room = search(roster, edit budget)
     expect sketch.is_safe(kept + as_calls(room.calls, all[0].size)) and most <= room.ceiling

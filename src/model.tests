@@ -4,6 +4,9 @@ import random
 import ./call { Pair }
 import ./graph { Graph }
 
+// This many steps settle any graph that's small enough for these tests to check.
+pub const plenty = 1_000_000_000
+
 pub data Sketch { size: Size, edges: List<(Size, Size)> }
 
 pub type Call = List<Size>
@@ -66,6 +69,9 @@ pub fn Sketch.sparse(size: Size, most: Size, seed: u64) -> Sketch {
 
   Sketch { size, edges }
 }
+
+// Thinning the edges and planting a ring of five makes pairs win far more often.
+pub fn Sketch.plant_ring(edit self) { @edges = @edges.last_items(4) + Sketch.ring(5).edges }
 
 // Only for giving the sketch to the code that's tested.
 pub fn Sketch.graph(self) -> Graph {
