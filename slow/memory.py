@@ -14,15 +14,14 @@ import thousands
 too_large = []
 
 
-def check(name, megabytes, usage):
-    peak = usage.ru_maxrss // 1000
-    print(f"{name}: {peak} MB for {megabytes:.0f} MB of text")
-    if peak > 50 + 10 * megabytes:
+def check(name, measured):
+    print(f"{name}: {measured.peak_mb} MB for {measured.megabytes:.0f} MB of text")
+    if measured.peak_mb > 50 + 10 * measured.megabytes:
         too_large.append(name)
 
 
 for name, lines, singles in thousands.shapes():
-    check(name, *thousands.run(lines, singles))
+    check(name, thousands.run(lines, singles))
 for name, pieces in limit.millions():
-    check(name, *limit.refuse(["read"], pieces))
+    check(name, limit.refuse(["read"], pieces))
 assert not too_large, f"too much memory: {too_large}"

@@ -1,11 +1,8 @@
 #!/usr/bin/env python3
 """Runs the built program on graphs at the limit of 6000 syllables, just past it and far past it."""
 import itertools
-import os
-import subprocess
-import tempfile
 
-PROGRAM = os.environ["PROGRAM"]
+from common import measure, output
 
 # This is about ten times what the slowest refusal takes.
 SECONDS = 2
@@ -31,26 +28,16 @@ def millions():
 
 
 def refuse(args, pieces=()):
-    """Expects a refusal for size. Returns the megabytes of input, and the resources that were used."""
-    with tempfile.TemporaryFile() as text:
-        text.writelines(piece.encode() for piece in pieces)
-        size = text.tell()
-        text.seek(0)
-        child = subprocess.Popen(
-            [PROGRAM, *args], stdin=text, stdout=subprocess.PIPE, stderr=subprocess.PIPE
-        )
-        report, message = child.stdout.read(), child.stderr.read()
-        _, status, usage = os.wait4(child.pid, 0)
-
-    assert os.waitstatus_to_exitcode(status) == 2 and not report, f"{args} wasn't refused"
-    assert b"6000" in message, (args, message)
-    assert usage.ru_utime + usage.ru_stime < SECONDS, f"{args} was refused too slowly"
-    return size / 1e6, usage
+    """Expects a quick refusal for size, and returns the run's measurements."""
+    measured = measure(args, pieces)
+    assert measured.exit_code == 2 and not measured.ending, f"{args} wasn't refused"
+    assert "6000" in measured.message, (args, measured.message)
+    assert measured.seconds < SECONDS, f"{args} was refused too slowly"
+    return measured
 
 
 def answer(args, pieces=()):
-    report = subprocess.check_output([PROGRAM, *args], input="".join(pieces).encode())
-    assert report.startswith(b"Syllables: 6000\n"), args
+    assert output(args, "".join(pieces)).startswith("Syllables: 6000\n"), args
 
 
 if __name__ == "__main__":

@@ -5,12 +5,12 @@ Tuning mustn't change a report, so each group's reports are compared with a dige
 first, plain version of the program wrote. A change to the search order has to record new digests.
 """
 import hashlib
-import os
 import random
-import subprocess
 import sys
 import tempfile
 import time
+
+from common import output
 
 
 def market(folder, seed, consonants, vowels):
@@ -44,7 +44,7 @@ with tempfile.TemporaryDirectory() as folder:
     changed = False
     for name, expected, runs in groups:
         start = time.monotonic()
-        reports = b"".join(subprocess.check_output([os.environ["PROGRAM"], *run]) for run in runs)
+        reports = "".join(map(output, runs)).encode()
         digest = hashlib.sha256(reports).hexdigest()[:12]
         print(f"{name}: {time.monotonic() - start:.2f} s")
         if digest != expected:

@@ -4,9 +4,9 @@
 Each list has a part that comes apart a syllable at a time, and a part that's costly to look through.
 """
 import itertools
-import os
 import random
-import subprocess
+
+from common import list_lines, output
 
 # This is about ten times what the slowest run takes.
 SECONDS = 20
@@ -18,11 +18,7 @@ chain = [[a, a + 1] for a in range(2999, 5999)]
 
 def run(args, order, lines):
     """Returns what's printed for a list that starts with each syllable on a line, in this order."""
-    text = "".join(" ".join(f"s{a}" for a in line) + "\n" for line in [*zip(order), *lines])
-    return subprocess.run(
-        [os.environ["PROGRAM"], *args, "--budget", "0"],
-        input=text, stdout=subprocess.PIPE, text=True, check=True, timeout=SECONDS,
-    ).stdout
+    return output([*args, "--budget", 0], "".join(list_lines([*zip(order), *lines])), SECONDS)
 
 
 with open("goods", "w") as file:

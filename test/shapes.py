@@ -4,19 +4,11 @@
 The proofs only cover runs that end, and the tests in src/ can't afford budgets as large as these.
 For a longer hunt, give it a number of graphs and a seed.
 """
-import itertools
 import os
 import random
-import subprocess
 import sys
 
-
-def scatter(size, chance, rng):
-    return [edge for edge in itertools.combinations(range(size), 2) if rng.random() < chance]
-
-
-def circle(size, steps):
-    return [(a, (a + step) % size) for a in range(size) for step in steps]
+from common import alike_in, alone, list_text, output, ring, scatter
 
 
 def any_graph(rng):
@@ -25,31 +17,25 @@ def any_graph(rng):
     size = rng.choice([rng.randint(5, 24), rng.randint(5, 70), rng.choice(edge_sizes)])
     shape = rng.choice(["scatter", "sparse", "dense", "circle", "against", "hubs", "apart"])
     if shape == "scatter":
-        return size, scatter(size, rng.uniform(0.1, 0.7), rng)
+        return size, [*scatter(size, rng.uniform(0.1, 0.7), rng)]
     if shape == "sparse":
-        return size, circle(size, [1]) + scatter(size, rng.uniform(0, 2) / size, rng)
+        return size, [*ring(size), *scatter(size, rng.uniform(0, 2) / size, rng)]
     if shape == "dense":
-        return size, scatter(size, rng.uniform(0.7, 0.97), rng)
+        return size, [*scatter(size, rng.uniform(0.7, 0.97), rng)]
     if shape == "circle":
-        return size, circle(size, rng.sample(range(1, size), rng.randint(1, 4)))
+        return size, ring(size, rng.sample(range(1, size), rng.randint(1, 4)))
     if shape == "against":  # Everything sounds alike but the neighbors on a ring.
-        return size, circle(size, range(2, size - 1))
+        return size, ring(size, range(2, size - 1))
     if shape == "hubs":  # Their calls have the most blockers, and set the most calls free.
         hubs = [(hub, a) for hub in range(3) for a in range(size) if rng.random() < 0.4]
-        return size, circle(size, [1]) + hubs
+        return size, ring(size) + hubs
     other = rng.randint(5, 15)
     beside = [(size + a, size + b) for a, b in scatter(other, 0.4, rng)]
-    return size + other, circle(size, [1, 3]) + beside
+    return size + other, ring(size, [1, 3]) + beside
 
 
 def run(text, budget, cores=None):
-    done = subprocess.run(
-        [os.environ["PROGRAM"], "read", "--budget", str(budget)],
-        input=text, capture_output=True, text=True, timeout=120,
-        preexec_fn=cores and (lambda: os.sched_setaffinity(0, cores)),
-    )
-    assert (done.returncode, done.stderr) == (0, ""), f"--budget {budget}: {done.stderr}\n{text}"
-    return done.stdout
+    return output(["read", "--budget", budget], text, seconds=120, cores=cores)
 
 
 def read_confusions(report):
@@ -69,15 +55,12 @@ count, seed = map(int, sys.argv[1:] or [150, 1])
 rng = random.Random(seed)
 for number in range(count):
     size, edges = any_graph(rng)
-    text = "\n".join([f"s{a} s{b}" for a, b in edges] + [f"s{a}" for a in range(size)])
+    text = list_text(edges + alone(size))
     budget = rng.choice([0, 1, 3, 10, 30, 100, 300, 600])
     report = run(text, budget)
 
-    alike = {f"s{a}": set() for a in range(size)}
-    for a, b in edges:
-        alike[f"s{a}"].add(f"s{b}")
-        alike[f"s{b}"].add(f"s{a}")
-    expected = {a: sorted(others - {a}) for a, others in alike.items()}
+    alike = alike_in(size, edges)
+    expected = {f"s{a}": sorted(f"s{b}" for b in alike[a] - {a}) for a in range(size)}
     assert read_confusions(report) == expected, report
 
     # The number of cores doesn't change a report.
