@@ -2,16 +2,15 @@
 """Runs `assign` at real sizes, and checks the sheets that it prints against the rules for them.
 
 Nothing here is shared with the program. For a longer hunt, give it a number of small sheets and a
-seed.
+seed. A good that has no call has the empty tuple here.
 """
-import functools
-import itertools
-import os
 import random
 import re
-import subprocess
 import sys
 import tempfile
+
+import common
+from common import alike_in, alone, brute_force, free_beside, heard_as, list_text, ring, scatter
 
 ROOM = re.compile(
     r"# Room for (\d+) more, "
@@ -19,88 +18,70 @@ ROOM = re.compile(
 )
 
 
-def graph(size, ring=0, chance=0):
-    """Returns, for each syllable, those that can be taken for it."""
-    edges = [(a, (a + 1) % ring) for a in range(ring)]
-    if chance:
-        edges += [edge for edge in itertools.combinations(range(size), 2) if rng.random() < chance]
-    alike = [{a} for a in range(size)]
-    for a, b in edges:
-        alike[a].add(b)
-        alike[b].add(a)
-    return alike
+def graph(size, ring_size=0, chance=0, rng=None):
+    """Returns a graph that starts with a ring, and has other edges by chance."""
+    return alike_in(size, [*ring(ring_size), *(scatter(size, chance, rng) if chance else [])])
 
 
-def heard_as(alike, calls):
-    """Returns all that can be taken for one of the calls, which have to be safe."""
-    heard = set()
-    for call in calls:
-        assert call not in heard, call
-        heard.update(itertools.product(*(alike[a] for a in call)))
-    return heard
+def numbered(calls):
+    """Returns a good for each call, with a name that isn't a syllable."""
+    return [(f"good {at}", call) for at, call in enumerate(calls)]
 
 
-def free_beside(alike, calls, length):
-    return sorted(set(itertools.product(range(len(alike)), repeat=length)) - heard_as(alike, calls))
-
-
-def brute_force(alike, calls):
-    clashes = [
-        sum(1 << at for at, other in enumerate(calls) if other in heard_as(alike, [call]))
-        for call in calls
-    ]
-
-    @functools.cache
-    def most(allowed):
-        if allowed == 0:
-            return 0
-        last = allowed.bit_length() - 1
-        return max(most(allowed ^ (1 << last)), 1 + most(allowed & ~clashes[last]))
-
-    return most((1 << len(calls)) - 1)
-
-
-def line(at, call):
-    return f"good {at}" + (" = " + "-".join(f"s{a}" for a in call) if call else "")
+def goods_text(goods):
+    return "\n".join(
+        name + (" = " + "-".join(f"s{a}" for a in call) if call else "") for name, call in goods
+    )
 
 
 def run(alike, goods, budget):
-    lines = [f"s{a}" for a in range(len(alike))]
-    lines += [f"s{a} s{b}" for a, others in enumerate(alike) for b in others if a < b]
+    edges = [(a, b) for a, others in enumerate(alike) for b in others if a < b]
     with tempfile.NamedTemporaryFile("w") as file:
         file.write(goods)
         file.flush()
-        return subprocess.run(
-            [os.environ["PROGRAM"], "assign", file.name, "--budget", str(budget)],
-            input="\n".join(lines), capture_output=True, text=True, timeout=60,
-        )
+        args = ["assign", file.name, "--budget", budget]
+        return common.run(args, list_text(alone(len(alike)) + edges), seconds=60)
 
 
-def assign(alike, goods, budget=5000):
-    """Returns each good's call, and how many calls were found and can fit beside the kept ones.
+def checked_sheet(alike, goods, budget):
+    """Runs a sheet for goods that are each a name and a call, and checks what any sheet has to obey.
 
-    A call is a tuple of syllables, which is empty for a good that has none.
+    Returns its text, each good's call, and how many calls were found and can fit beside those kept.
     """
-    done = run(alike, "\n".join(line(at, call) for at, call in enumerate(goods)), budget)
+    done = run(alike, goods_text(goods), budget)
     assert done.stderr == "", done.stderr
     *lines, counts, last = done.stdout.splitlines()
-    calls = [tuple(map(int, re.findall(r"s(\d+)", each))) for each in lines]
-    assert lines == [line(at, call or calls[at]) for at, call in enumerate(goods)]
-
-    given = [call for call, kept in zip(calls, goods) if not kept]
-    new = sorted(filter(None, given))
-    without = len(given) - len(new)
-    assert given == new + [()] * without and done.returncode == min(without, 1)
+    calls = [tuple(map(int, re.findall(r"s(\d+)", line))) for line in lines]
+    shown = [(name, kept or call) for (name, kept), call in zip(goods, calls, strict=True)]
+    assert lines == goods_text(shown).splitlines()
 
     (length,) = {len(call) for call in calls if call}
-    title, kept = {1: "Singles", 2: "Pairs"}[length], len(goods) - len(given)
-    assert counts == f"# {title}: {kept} kept, {len(new)} new, {without} without a call."
+    title = {1: "Singles", 2: "Pairs"}[length]
+    kept, without = sum(bool(call) for _, call in goods), calls.count(())
+    new = len(goods) - kept - without
+    assert counts == f"# {title}: {kept} kept, {new} new, {without} without a call."
+    assert done.returncode == min(without, 1)
 
     room, bound = ROOM.fullmatch(last).groups()
     assert bound is None or int(room) < int(bound)
     heard = heard_as(alike, filter(None, calls))
     assert not without or (room, len(heard)) == ("0", len(alike) ** length)
-    return calls, len(new) + int(room), len(new) + int(bound or room)
+    return done.stdout, calls, new + int(room), new + int(bound or room)
+
+
+def are_in_order(calls):
+    """Returns whether these follow the list's order, with the goods that go without at the end."""
+    return calls == sorted(filter(None, calls)) + [()] * calls.count(())
+
+
+def assign(alike, kept, budget=5000):
+    """Runs a sheet with a good for each of these calls, and none that's named for a syllable.
+
+    Returns each good's call, and how many calls were found and can fit beside those kept.
+    """
+    _, calls, found, bound = checked_sheet(alike, numbered(kept), budget)
+    assert are_in_order([call for call, had in zip(calls, kept) if not had])
+    return calls, found, bound
 
 
 def assign_named(alike, names, kept=(), budget=5000):
@@ -108,99 +89,101 @@ def assign_named(alike, names, kept=(), budget=5000):
 
     Returns the names that were given, and how many calls were found and can fit beside those kept.
     """
-    goods = [f"S{a}" for (a,) in names] + [line(at, call) for at, call in enumerate(kept)]
-    done = run(alike, "\n".join(goods), budget)
-    assert done.stderr == "", done.stderr
-    *lines, counts, last = done.stdout.splitlines()
-    calls = [tuple(map(int, re.findall(r"s(\d+)", each))) for each in lines[:len(names)]]
-    shown = [good + "".join(f" = s{a}" for a in call) for good, call in zip(goods, calls)]
-    assert lines == shown + goods[len(names):]
-    assert run(alike, done.stdout, 0).stdout.splitlines()[:-2] == lines
-
-    without = calls.count(())
-    new = len(calls) - without
-    assert counts == f"# Singles: {len(kept)} kept, {new} new, {without} without a call."
-    assert done.returncode == min(without, 1)
+    goods = [(f"S{a}", ()) for (a,) in names] + numbered(kept)
+    text, calls, found, bound = checked_sheet(alike, goods, budget)
+    assert all(len(call) <= 1 for call in calls)
+    assert run(alike, text, 0).stdout.splitlines()[:-2] == text.splitlines()[:-2]
 
     others = [call for call, name in zip(calls, names) if call != name]
-    assert others == sorted(filter(None, others)) + [()] * without and not set(others) & set(names)
-    heard = heard_as(alike, [*kept, *filter(None, calls)])
-    room, bound = ROOM.fullmatch(last).groups()
-    assert not without or (room, len(heard)) == ("0", len(alike))
-    return sorted(set(calls) & set(names)), new + int(room), new + int(bound or room)
+    assert are_in_order(others) and not set(others) & set(names)
+    return sorted(set(calls[:len(names)]) & set(names)), found, bound
 
 
-def most_singles(alike, kept):
-    return brute_force(alike, free_beside(alike, kept, 1))
-
-
-count, seed = map(int, sys.argv[1:] or [200, 1])
-rng = random.Random(seed)
-
-# A few dozen calls are solved exactly, and no budget gives too low a bound.
-for _ in range(count):
+def check_small_sheet(rng):
+    """A few dozen calls are solved exactly, and no budget gives too low a bound."""
     size, length, kept = rng.randint(5, 8), rng.choice([1, 2, 2]), []
-    alike = graph(size, rng.choice([0, 5, size]), rng.choice([0.1, 0.4]))
+    alike = graph(size, rng.choice([0, 5, size]), rng.choice([0.1, 0.4]), rng)
     for _ in range(rng.randint(1, 4)):
         free = free_beside(alike, kept, length)
         kept += rng.sample(free, min(len(free), 1))
-    most = brute_force(alike, free_beside(alike, kept, length))
+    most = brute_force(alike, length, kept)
     goods = kept + [()] * rng.randint(0, 12)
     rng.shuffle(goods)
     assert assign(alike, goods)[1:] == (most, most), (alike, goods)
     _, found, bound = assign(alike, goods, budget=0)
     assert found <= most <= bound, (alike, goods)
 
-# Thousands of goods on 200 syllables. A later sheet keeps some or all of the first one's calls, so
-# its bound has to allow for the first one's vocabulary.
-for ring, chance, stride in [(0, 0, 1), (199, 0, 1), (0, 0.012, 2), (0, 0.05, 2), (0, 0.5, 50)]:
-    alike = graph(200, ring, chance)
-    calls, size, _ = assign(alike, [()] * 3000, budget=100)
-    goods = [call if at % stride == 0 else () for at, call in enumerate(calls)] + [()] * 2000
-    for budget in [0, 5000]:
-        assert assign(alike, goods, budget)[2] + sum(map(bool, goods)) >= size
 
-# However many lines clash, each is reported.
-done = run(graph(200, 200), "\n".join(line(at, divmod(at, 200)) for at in range(20_000)), 0)
-assert (done.returncode, done.stdout, done.stderr.count("can be mixed up with")) == (2, "", 19_999)
+def check_thousands_of_goods(rng):
+    """A later sheet keeps some or all of the first one's calls, so its bound allows for the rest."""
+    shapes = [(0, 0, 1), (199, 0, 1), (0, 0.012, 2), (0, 0.05, 2), (0, 0.5, 50)]
+    for ring_size, chance, stride in shapes:
+        alike = graph(200, ring_size, chance, rng)
+        calls, size, _ = assign(alike, [()] * 3000, budget=100)
+        goods = [call if at % stride == 0 else () for at, call in enumerate(calls)] + [()] * 2000
+        for budget in [0, 5000]:
+            assert assign(alike, goods, budget)[2] + sum(map(bool, goods)) >= size
 
-# The most syllables that a list may have.
-alike = graph(6000, 6000)
-assert assign(alike, [(1,)] + [()] * 5000)[1:] == (2999, 2999)
-assert assign(alike, [(0, 1)] + [()] * 5000)[2] == 3000**2 - 1
 
-# Each name is given, in the list's order, if it's safe and doesn't cost a single.
-for _ in range(count):
+def check_every_clash_is_reported():
+    done = run(graph(200, 200), goods_text(numbered(divmod(at, 200) for at in range(20_000))), 0)
+    assert (done.returncode, done.stdout) == (2, "")
+    assert done.stderr.count("can be mixed up with") == 19_999
+
+
+def check_longest_list():
+    alike = graph(6000, 6000)
+    assert assign(alike, [(1,)] + [()] * 5000)[1:] == (2999, 2999)
+    assert assign(alike, [(0, 1)] + [()] * 5000)[2] == 3000**2 - 1
+
+
+def check_small_sheet_of_names(rng):
+    """Each name is given, in the list's order, if it's safe and doesn't cost a single."""
     size = rng.randint(5, 24)
-    alike = graph(size, rng.choice([0, 5, size]), rng.choice([0, 0.08, 0.3]))
+    alike = graph(size, rng.choice([0, 5, size]), rng.choice([0, 0.08, 0.3]), rng)
     singles = free_beside(alike, [], 1)
     kept, due = rng.sample(singles, rng.choice([0, 0, 1])), []
-    most = most_singles(alike, kept)
+    most = brute_force(alike, 1, kept)
     names = rng.sample(singles, rng.randint(1, size if kept else most))
     for name in sorted(names):
         if name in free_beside(alike, kept + due, 1):
-            if len(due) + 1 + most_singles(alike, kept + due + [name]) == most:
+            if len(due) + 1 + brute_force(alike, 1, kept + due + [name]) == most:
                 due.append(name)
     assert assign_named(alike, names, kept) == (due, most, most), (alike, names, kept)
 
-# Thousands of names at the limit. A ring's largest vocabulary with s1 has just the odd syllables.
-alike = graph(6000, 6000)
-names = [(a,) for a in range(1, 6000, 3)]
-assert assign_named(alike, names) == (names[::2], 3000, 3000)
-assert assign_named(alike, names[1:], names[:1]) == (names[2::2], 2999, 2999)
+
+def check_thousands_of_names():
+    """A ring's largest vocabulary with s1 has just the odd syllables."""
+    alike = graph(6000, 6000)
+    names = [(a,) for a in range(1, 6000, 3)]
+    assert assign_named(alike, names) == (names[::2], 3000, 3000)
+    assert assign_named(alike, names[1:], names[:1]) == (names[2::2], 2999, 2999)
 
 
-def circles(count, size, *steps):
-    """Returns a graph in which a syllable is like those that are some steps away in its circle."""
-    return [
-        {a - a % size + (a + sign * step) % size for step in [0, *steps] for sign in [1, -1]}
-        for a in range(count * size)
-    ]
+def check_proved_room_lasts():
+    """Proved room is still there when the sheet is given back, and it can all be used."""
+    four_rings = alike_in(100, [edge for at in range(4) for edge in ring(25, start=25 * at)])
+    long_steps = alike_in(120, ring(120, [24, 33]))
+    for alike, goods, room in [(four_rings, 60, 2340), (long_steps, 61, 2819)]:
+        calls, found, bound = assign(alike, [()] * goods)
+        assert found == bound == goods + room
+        assert assign(alike, calls) == (calls, room, room)
+        assert all(assign(alike, calls + [()] * room)[0])
 
 
-# Proved room is still there when the sheet is given back, and it can all be used.
-for alike, goods, room in [(circles(4, 25, 1), 60, 2340), (circles(1, 120, 24, 33), 61, 2819)]:
-    calls, found, bound = assign(alike, [()] * goods)
-    assert found == bound == goods + room
-    assert assign(alike, calls) == (calls, room, room)
-    assert all(assign(alike, calls + [()] * room)[0])
+def main():
+    count, seed = map(int, sys.argv[1:] or [200, 1])
+    rng = random.Random(seed)
+    for _ in range(count):
+        check_small_sheet(rng)
+    check_thousands_of_goods(rng)
+    check_every_clash_is_reported()
+    check_longest_list()
+    for _ in range(count):
+        check_small_sheet_of_names(rng)
+    check_thousands_of_names()
+    check_proved_room_lasts()
+
+
+if __name__ == "__main__":
+    main()
