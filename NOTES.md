@@ -28,9 +28,6 @@
 
 ## Other rules
 ### Reading the list and the goods
-- Sounding alike goes both ways, and isn't passed on: "ba pa" and "pa ta" don't confuse ba with ta.
-- A syllable is made of letters, accents, digits and the three apostrophes. Any other character is
-  refused, with its line number, and so is input that has no syllables.
 - A letter is whatever Unicode calls one, apart from the apostrophe U+02BC. So ʻ (U+02BB) or the tone
   mark ˇ (U+02C7) can be a syllable by itself.
 - The letter ŉ (U+0149) is the same as 'n, since its capital is an apostrophe and N.
@@ -58,7 +55,3 @@
   budget isn't always in proportion to the text, as the first of README.md's slow lists shows.
 - When the kept pairs all belong to a new sheet's vocabulary, and that isn't proved the largest, the
   bound is the lower of that vocabulary's and the one from the search around the kept pairs.
-- A larger budget starts its search afresh, so it can end with fewer calls than a smaller one did.
-  Losses near a tenth have been seen.
-- A name is only given once a vocabulary with it has been found that meets rules 11 and 12. So a
-  search that runs out of budget can pass over a name that a longer one would give.

@@ -1,0 +1,3 @@
+cod
+smoked eel = cod-dab
+crab
